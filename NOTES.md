@@ -1,0 +1,27 @@
+# Notes
+
+## Open questions
+The brief leaves these open. Each says what the app does today.
+
+1. **Which grains count toward the minimum?** Only those in the percentage total, added over all of a depth's slides. A depth with 40 tree grains and 900 fern spores would otherwise shape the zones on the strength of 40 grains.
+2. **What is the share of a plant type that's outside the total?** Its grains divided by that same total, so it can pass 100%.
+3. **May the lab head change an analyst's slide?** No. But someone who has left can't mend a bad slide, so the head may set one aside, with a reason that everyone sees. It stays as it was entered, and isn't pooled until the head puts it back.
+4. **What is "most similar"?** What pollen analysts know as CONISS. Depths are compared by the square roots of their shares, over the plant types in the total. Each step merges the two neighboring groups whose merger adds least to the spread within groups.
+5. **When does the merging stop?** At the number of zones that the broken-stick test supports. Anyone can look at another number, which changes nothing for the others.
+6. **Which are "the two least alike"?** The two neighboring depths that differ most, among those that reach the minimum. They're often at a zone's edge, but needn't be.
+
+## Rules that always hold
+Who may see and do what:
+- A visitor sees nothing of the lab's work. People get in only by a lab head's invitation.
+- Everyone in the lab sees every core, slide and diagram, and who counted each slide. Only a lab head sees email addresses.
+- Nobody changes or deletes a slide that isn't theirs, or enters one in another's name. That goes for a lab head too, who may count slides like anyone else.
+- Only a lab head changes the plant types, the minimum or the cores, or sets a slide aside.
+
+The counts:
+- Counts from one depth are added before percentages are taken.
+- A depth below the lab's minimum never shapes the zones, or decides which two depths are least alike.
+- Every zone is an unbroken run of the remaining depths, and each of those is in exactly one zone.
+- A suggested depth lies strictly between the two neighbors that are least alike.
+- Every slide lies within a core that exists, and counts only plant types that are listed. So nobody's counts are lost by removing a plant type, or by removing or shortening a core.
+
+## Other rules
