@@ -1,0 +1,16 @@
+// How a plant type is described. A form shows the message that follows each `where`.
+
+pub type PlantName = Text
+  where not it.is_blank() and it.char_count() <= 30, "Enter a name of up to 30 characters."
+
+pub type LatinName = Text where it.char_count() <= 60, "Keep the Latin name to 60 characters."
+
+pub table Group | label: Str {
+  trees         | "Trees"
+  shrubs        | "Shrubs and heaths"
+  herbs         | "Herbs and grasses"
+  aquatics      | "Water plants"
+  spores        | "Ferns and mosses"
+}
+
+pub data PlantDetails { name: PlantName, latin_name: LatinName = "", group: Group = :trees }
