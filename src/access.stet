@@ -1,7 +1,10 @@
 // Who may see and do what. Queries and mutations get their rows from these functions, and don't
 // test the user themselves.
 import server/backend { User }
+import ./roles
 import ./state { Plant, State }
+
+pub fn is_head(user: User) -> Bool { roles.with_rank(user.role) is :head }
 
 // The lab's plant types with their ids, in the diagram's order.
 pub fn plants(db: State, _: User) -> List<(Text, Plant)> {

@@ -1,13 +1,12 @@
 // The lab's plant types.
 import ../../src/plants
-import ./layout { Layout }
+import ./shell { Shell }
 
-view PlantsScreen() at "/" in Layout {
+view PlantsScreen() at "/" in Shell {
   live plant_types = await Server.plants.list()
 
   <header>
     <h1>"Plant types"</h1>
-    <button on.click={Server.sign_out("/")}>"Sign out"</button>
   </header>
   <ul class="list">
     for plant in @plant_types { <li>{plant.details.name}</li> }
