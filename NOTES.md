@@ -25,3 +25,5 @@ The counts:
 - Every slide lies within a core that exists, and counts only plant types that are listed. So nobody's counts are lost by removing a plant type, or by removing or shortening a core.
 
 ## Other rules
+- The minimum starts at 300 grains. It and the plant types are the same for every core.
+- No two plant types share a name, whatever its capitals, or a tally key.

@@ -13,4 +13,13 @@ pub table Group | label: Str {
   spores        | "Ferns and mosses"
 }
 
-pub data PlantDetails { name: PlantName, latin_name: LatinName = "", group: Group = :trees }
+// The key that an analyst presses for each grain, so that they needn't look up from the microscope.
+pub type TallyKey = Text
+  where it.size == 1 and it[0] is 'a'..='z' | '0'..='9', "Use one lowercase letter or one digit."
+
+pub data PlantDetails {
+  name: PlantName,
+  latin_name: LatinName = "",
+  group: Group = :trees,
+  tally_key: TallyKey? = none,
+}

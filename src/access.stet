@@ -1,6 +1,7 @@
 // Who may see and do what. Queries and mutations get their rows from these functions, and don't
 // test the user themselves.
-import server/backend { User }
+import calls
+import server/backend { Staff, User }
 import ./roles
 import ./state { Plant, State }
 
@@ -9,4 +10,8 @@ pub fn is_head(user: User) -> Bool { roles.with_rank(user.role) is :head }
 // The lab's plant types with their ids, in the diagram's order.
 pub fn plants(db: State, _: User) -> List<(Text, Plant)> {
   db.plants.all().to_list().sorted_by(((_, plant)) => plant.position)
+}
+
+pub fn plant_to_change(db: State, _: Staff, id: Str) -> Plant {
+  db.plants.get(id) else fail calls.not_found("That plant type has been removed.")
 }

@@ -1,5 +1,6 @@
 // What the server saves, and the rules that it follows. Rows are held in memory, and each change is
 // synced to a log on disk before the reply is sent.
+import unicode
 import server/members
 import server/saved_state
 import server/store
@@ -10,14 +11,26 @@ import ./roles { Role }
 pub type UserName = Text
   where not it.is_blank() and it.char_count() <= 100, "Enter a name of up to 100 characters."
 
+pub type Minimum = Int where it >= 1, "Enter a whole number of grains, 1 or more."
+
+pub data Plant { details: PlantDetails, is_in_total: Bool, position: Int }
+
+pub data PlantIndexes { name: store.Index<Text>, tally_key: store.Index<Text> }
+
+pub PlantIndexes is store.Indexes<Text, Plant> {
+  fn add_keys(edit self, _id: Text, plant: Plant) {
+    @name.add_unique(unicode.name_key(plant.details.name))
+    if plant.details.tally_key is some(tally_key) { @tally_key.add_unique(tally_key) }
+  }
+}
+
 // Everyone in the lab may see all of these rows.
 pub type State {
   // By user id. Show these to others, and not email addresses.
   pub names: store.Table<Text, UserName> = store.Table(),
-  pub plants: store.Table<Text, Plant> = store.Table(),
+  pub plants: store.Table<Text, Plant, store.InMemory, PlantIndexes> = store.Table(),
+  pub minimum: Minimum = 300,
 }
-
-pub data Plant { details: PlantDetails, is_in_total: Bool, position: Int }
 
 pub State is store.Tables
 
@@ -41,10 +54,18 @@ pub State is saved_state.Stored {
   // This runs after every change, whichever mutation, job or sign-up made it. If a rule is broken,
   // nothing is saved.
   fn rules(before: State, after: State, edit tx: saved_state.Tx) {
-    State { names, plants: _ } = after
+    State { names, plants, minimum } = after
     is_head = tx.role >= Role.head.rank
 
     only_own_name = names.all_changes(before.names, (member_id, _, _) => member_id == tx.user_id)
     tx.guard_rule("only a lab head can set someone else's name", only_own_name or is_head)
+
+    same_method =
+      plants.all_changes(before.plants, (_, _, _) => false) and minimum == before.minimum
+    kept_method = tx.keeps_rule(
+      "only a lab head changes the plant types or the minimum",
+      is_head or same_method,
+    )
+    proved require kept_method
   }
 }
