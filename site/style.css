@@ -8,6 +8,14 @@
 h1 { font-size: 2rem }
 h2 { font-size: 1.3rem }
 
+/* Each group of plants has the same color wherever it's drawn. */
+.group-trees { --group: #3f7d52 }
+.group-shrubs { --group: #9a6aa8 }
+.group-herbs { --group: #d9a326 }
+.group-aquatics { --group: #4a90c0 }
+.group-spores { --group: #a9744c }
+
+.field-pair { display: grid; grid-template-columns: 2fr 1fr; gap: 1rem; align-items: start }
 .account-link { color: inherit; text-decoration: none }
 
 /* A main column, with a narrow one beside it if there's room. */

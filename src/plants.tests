@@ -1,3 +1,4 @@
+import test_tabs { css }
 import server/scenarios { TestClient, anonymous }
 import ./account { joined, signed_in }
 import ./main { play }
@@ -54,5 +55,58 @@ test "a minimum from a screen that's behind doesn't replace a newer one" with sc
     _ = head.send(Server.plants.set_minimum(Edit.of(300, 500)))
     expect head.send(Server.plants.set_minimum(Edit.of(300, 200))) fails _
     expect head.send(Server.plants.minimum()) == 500
+  })
+}
+
+// ## Through the page
+
+test "a head lists a plant type, takes it out of the total, renames it and removes it"
+    with scenarios, test_tabs {
+  play(() => {
+    head = signed_in("head")
+    tab = head.open_tab("/")
+    tab.type("Name", "Sedge")
+    tab.type("Group", "Herbs and grasses")
+    tab.type("Tally key", "!")
+    tab.click("Add plant type")
+    expect tab.is_visible("Use one lowercase letter or one digit.")
+    tab.type("Tally key", "s")
+    tab.click("Add plant type")
+    expect tab.is_checked("Sedge is in the total") and tab.value("Name") == ""
+
+    tab.click("Sedge is in the total")
+    tab.click("Change Sedge")
+    tab.click("Edit")
+    tab.type("Name", "Sedges")
+    tab.click("Save")
+    [saved] = head.send(Server.plants.list()) else panic("one was added")
+    expect saved.details == PlantDetails { name: "Sedges", group: :herbs, tally_key: "s" }
+    expect not saved.is_in_total
+
+    tab.click("Change Sedges")
+    tab.click("Remove")
+    tab.click("Remove it")
+    expect names(head).is_empty()
+  })
+}
+
+test "an analyst reads the list and the head's minimum, and has nothing to change them with"
+    with scenarios, test_tabs {
+  play(() => {
+    head = signed_in("head")
+    _ = add_plant(head, "Oak")
+    head.send(Server.plants.set_in_total(add_plant(head, "Fern"), false))
+    office = head.open_tab("/")
+    office.type("Minimum grain count", "0")
+    office.click("Set minimum")
+    expect office.is_visible("Enter a whole number of grains, 1 or more.")
+    office.type("Minimum grain count", "250")
+    office.click("Set minimum")
+
+    tab = joined("ann").open_tab("/")
+    expect tab.texts(css("main .name")) == ["Oak", "Fern"]
+    expect tab.texts(css("main .badge")) == ["In the total", "Outside it"]
+    expect tab.is_visible("A depth needs 250 grains in the total to shape the zones.")
+    expect tab.count(css("main input, main button")) == 0
   })
 }
