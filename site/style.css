@@ -15,6 +15,7 @@ h2 { font-size: 1.3rem }
 .group-aquatics { --group: #4a90c0 }
 .group-spores { --group: #a9744c }
 
+.full-width { max-width: 96rem }
 .field-pair { display: grid; grid-template-columns: 2fr 1fr; gap: 1rem; align-items: start }
 .account-link { color: inherit; text-decoration: none }
 

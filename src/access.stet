@@ -3,7 +3,7 @@
 import calls
 import server/backend { Staff, User }
 import ./roles
-import ./state { Plant, State }
+import ./state { Core, Plant, State }
 
 pub fn is_head(user: User) -> Bool { roles.with_rank(user.role) is :head }
 
@@ -14,4 +14,11 @@ pub fn plants(db: State, _: User) -> List<(Text, Plant)> {
 
 pub fn plant_to_change(db: State, _: Staff, id: Str) -> Plant {
   db.plants.get(id) else fail calls.not_found("That plant type has been removed.")
+}
+
+// The lab's cores with their ids, newest first.
+pub fn cores(db: State, _: User) -> List<(Text, Core)> { db.cores.all().reversed().to_list() }
+
+pub fn core(db: State, _: User, id: Str) -> Core {
+  db.cores.get(id) else fail calls.not_found("There's no such core. It may have been removed.")
 }

@@ -64,7 +64,7 @@ test "a head lists a plant type, takes it out of the total, renames it and remov
     with scenarios, test_tabs {
   play(() => {
     head = signed_in("head")
-    tab = head.open_tab("/")
+    tab = head.open_tab("/plants")
     tab.type("Name", "Sedge")
     tab.type("Group", "Herbs and grasses")
     tab.type("Tally key", "!")
@@ -96,14 +96,14 @@ test "an analyst reads the list and the head's minimum, and has nothing to chang
     head = signed_in("head")
     _ = add_plant(head, "Oak")
     head.send(Server.plants.set_in_total(add_plant(head, "Fern"), false))
-    office = head.open_tab("/")
+    office = head.open_tab("/plants")
     office.type("Minimum grain count", "0")
     office.click("Set minimum")
     expect office.is_visible("Enter a whole number of grains, 1 or more.")
     office.type("Minimum grain count", "250")
     office.click("Set minimum")
 
-    tab = joined("ann").open_tab("/")
+    tab = joined("ann").open_tab("/plants")
     expect tab.texts(css("main .name")) == ["Oak", "Fern"]
     expect tab.texts(css("main .badge")) == ["In the total", "Outside it"]
     expect tab.is_visible("A depth needs 250 grains in the total to shape the zones.")

@@ -5,6 +5,7 @@ import server/members
 import server/saved_state
 import server/store
 import ../share/botany { PlantDetails }
+import ../share/records { CoreDetails }
 import ./roles { Role }
 
 // A form shows the message that follows each `where`.
@@ -24,12 +25,15 @@ pub PlantIndexes is store.Indexes<Text, Plant> {
   }
 }
 
+pub data Core { details: CoreDetails }
+
 // Everyone in the lab may see all of these rows.
 pub type State {
   // By user id. Show these to others, and not email addresses.
   pub names: store.Table<Text, UserName> = store.Table(),
   pub plants: store.Table<Text, Plant, store.InMemory, PlantIndexes> = store.Table(),
   pub minimum: Minimum = 300,
+  pub cores: store.Table<Text, Core> = store.Table(),
 }
 
 pub State is store.Tables
@@ -54,7 +58,7 @@ pub State is saved_state.Stored {
   // This runs after every change, whichever mutation, job or sign-up made it. If a rule is broken,
   // nothing is saved.
   fn rules(before: State, after: State, edit tx: saved_state.Tx) {
-    State { names, plants, minimum } = after
+    State { names, plants, minimum, cores } = after
     is_head = tx.role >= Role.head.rank
 
     only_own_name = names.all_changes(before.names, (member_id, _, _) => member_id == tx.user_id)
@@ -67,5 +71,9 @@ pub State is saved_state.Stored {
       is_head or same_method,
     )
     proved require kept_method
+
+    same_cores = cores.all_changes(before.cores, (_, _, _) => false)
+    kept_cores = tx.keeps_rule("only a lab head changes the cores", is_head or same_cores)
+    proved require kept_cores
   }
 }

@@ -1,7 +1,10 @@
 // These tests break each rule on purpose. The mutations never do, so nothing else would notice if a
 // rule were weakened or removed.
+import ../share/depths { Depth }
 
 const oak = Plant { details: PlantDetails { name: "Oak" }, is_in_total: true, position: 0 }
+
+fn tarn(length: Depth) -> Core { Core { details: CoreDetails { name: "Tarn", length } } }
 
 fn small_lab() -> State {
   var lab = State {}
@@ -33,4 +36,8 @@ test "only a lab head changes the plant types or the minimum" {
   expect is_only_for_heads(lab => lab.plants.put("elm", elm))
   expect is_only_for_heads(lab => lab.plants.put("oak", Plant { ..oak, is_in_total: false }))
   expect is_only_for_heads(lab => { lab.minimum = 1 })
+}
+
+test "only a lab head changes the cores" {
+  expect is_only_for_heads(lab => lab.cores.put("second", tarn(50)))
 }

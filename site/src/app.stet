@@ -3,6 +3,8 @@ import calls { CallError }
 import site
 import ./layout { Doorstep }
 import ./account_screen
+import ./core_screen
+import ./cores_screen
 import ./people_screen
 import ./plants_screen
 import ./reset_screens

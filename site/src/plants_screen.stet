@@ -10,7 +10,7 @@ import ./plant_forms { MinimumForm, NewPlantForm, PlantEditor }
 import ./plant_name { PlantName }
 import ./shell { Shell }
 
-view PlantsScreen() at "/" in Shell {
+view PlantsScreen() at "/plants" in Shell {
   live plant_types = await Server.plants.list()
   live minimum = await Server.plants.minimum()
   live is_head = await Server.account.is_head()

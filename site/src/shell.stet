@@ -20,7 +20,10 @@ pub view Shell(children: view()) in Layout {
     <header>
       <a class="brand" href="/"><Icon name={icons.microscope}/>"Pollen Down the Core"</a>
       <nav>
-        <a href="/" aria-current={if @section == "" { "page" }}>
+        <a href="/" aria-current={if @section is "" | "cores" | "slides" { "page" }}>
+          <Icon name={icons.layers}/>"Cores"
+        </a>
+        <a href="/plants" aria-current={if @section == "plants" { "page" }}>
           <Icon name={icons.leaf}/>"Plant types"
         </a>
         if @is_head {

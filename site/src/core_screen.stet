@@ -1,0 +1,51 @@
+// One core, and all that has been counted from it.
+import calls
+import icons { Icon }
+import router
+import widgets/dialog
+import widgets/menus
+import ../../share/depths { cm }
+import ../../src/account
+import ../../src/lake_cores { Core }
+import ./core_forms { CoreEditor }
+import ./shell { Shell }
+
+view CoreScreen(id: Text) at "/cores/{id}" in Shell {
+  live core = await Server.lake_cores.one(id)
+  live is_head = await Server.account.is_head()
+
+  <title>{@core.details.name}</title>
+  <main class="flow full-width">
+    <header>
+      <hgroup>
+        <h1>{@core.details.name}</h1>
+        <p>"{cm(@core.details.length)} of mud. {@core.details.site}"</p>
+      </hgroup>
+      if @is_head { <CoreMenu core={@core}/> }
+    </header>
+  </main>
+}
+
+view CoreMenu(core: Core) {
+  live decision = calls.deciding_on(core)
+  var is_editing = false
+
+  fn remove() {
+    is_sure = await dialog.confirm(
+      "Remove {core.details.name}?",
+      detail: "Any slides of yours go with it.",
+      accept: "Remove it",
+      is_destructive: true,
+    )
+    if not is_sure { return }
+    await Server.lake_cores.remove(@decision.seen)
+    router.push("/")
+  }
+
+  <menus.Menu class="icon" aria-label="Change the core">
+    view label() { <Icon name={icons.ellipsis}/> }
+    <menus.MenuItem on.click={@is_editing = true}>"Edit"</menus.MenuItem>
+    <menus.MenuItem on.click={await remove()}>"Remove"</menus.MenuItem>
+  </menus.Menu>
+  if @is_editing { <CoreEditor core={core} on.close={@is_editing = false}/> }
+}

@@ -1,0 +1,39 @@
+// The lab's cores. Everyone sees them, and a lab head adds, changes and removes them.
+import calls { Edit, Seen }
+import server/backend { Staff, Tx, User }
+import ../share/records { CoreDetails }
+import ./access
+import ./state { State }
+
+pub data Core { key id: Text, details: CoreDetails }
+
+export query list(user: User, db: State) -> List<Core> {
+  access.cores(db, user).map(((id, saved)) => shown(id, saved))
+}
+
+export query one(user: User, db: State, id: Text) -> Core { shown(id, access.core(db, user, id)) }
+
+pub fn shown(id: Str, saved: state.Core) -> Core { Core { id, details: saved.details } }
+
+export mutation add(_: Staff, edit db: State, edit tx: Tx, details: CoreDetails) -> Text {
+  id = tx.new_id()
+  db.cores.insert(id, state.Core { details })
+  id
+}
+
+export mutation update(
+  head: Staff,
+  edit db: State,
+  id: Text,
+  change: Edit<CoreDetails>,
+) -> CoreDetails {
+  details = change.over(access.core(db, User.of_staff(head), id).details)
+  db.cores.put(id, state.Core { details })
+  details
+}
+
+export mutation remove(head: Staff, edit db: State, seen: Seen<Core>) {
+  id = seen.value.id
+  seen.check_unchanged(shown(id, access.core(db, User.of_staff(head), id)))
+  db.cores.remove(id)
+}

@@ -1,0 +1,43 @@
+import test_tabs { css }
+import server/scenarios
+import ./account { joined, signed_in }
+import ./main { play }
+
+test "a head adds a core, corrects it and removes it" with scenarios, test_tabs {
+  play(() => {
+    tab = signed_in("head").open_tab("/")
+    tab.click("New core")
+    tab.type("Name", "Tarn")
+    tab.type("Length in cm", "420")
+    tab.click("Add")
+    expect tab.texts(css("h1")) == ["Tarn"] and tab.is_visible("420 cm of mud.")
+
+    tab.click("Change the core")
+    tab.click("Edit")
+    tab.type("Length in cm", "402.5")
+    tab.click("Save")
+    expect tab.is_visible("402.5 cm of mud.")
+
+    tab.click("Change the core")
+    tab.click("Remove")
+    tab.click("Remove it")
+    expect tab.address() == "/" and not tab.is_visible("Tarn")
+  })
+}
+
+test "an analyst sees a core, and can't add, change or remove one" with scenarios, test_tabs {
+  play(() => {
+    (ann, details) = (joined("ann"), CoreDetails { name: "Tarn", length: 100 })
+    id = signed_in("head").send(Server.lake_cores.add(details))
+    tab = ann.open_tab("/")
+    expect not tab.is_visible("New core")
+    tab.click("Tarn")
+    expect not tab.is_visible("Change the core")
+
+    longer = Edit.of(details, CoreDetails { ..details, length: 200 })
+    expect ann.send(Server.lake_cores.add(details)) fails e and e.kind is :forbidden
+    expect ann.send(Server.lake_cores.update(id, longer)) fails e and e.kind is :forbidden
+    expect ann.send(Server.lake_cores.remove(Seen.of(Core { id, details }))) fails e
+      and e.kind is :forbidden
+  })
+}
