@@ -27,3 +27,6 @@ The counts:
 ## Other rules
 - The minimum starts at 300 grains. It and the plant types are the same for every core.
 - No two plant types share a name, whatever its capitals, or a tally key.
+- Depths are in centimeters, to one decimal place. Slides are from one depth only if those numbers are equal.
+- A slide has at most 99,999 grains of one type. It may have none at all, which records a barren depth.
+- A core can be removed only if all of its slides are that lab head's own, and they go with it.

@@ -1,4 +1,5 @@
-// What people write down about a core. A form shows the message that follows each `where`.
+// What people write down about a core and a slide. A form shows the message that follows each
+// `where`.
 import ./depths { Depth }
 
 pub type CoreName = Text
@@ -7,3 +8,13 @@ pub type CoreName = Text
 pub type Note = Text where it.char_count() <= 500, "Keep this to 500 characters."
 
 pub data CoreDetails { name: CoreName, length: Depth, site: Note = "" }
+
+pub type SlideLabel = Text where it.char_count() <= 30, "Keep the label to 30 characters."
+
+// The limit is far more than anyone counts on one slide.
+pub type Grains = Int where 0 <= it <= 99_999, "Enter a whole number from 0 to 99,999."
+
+pub data Count { key plant_id: Text, grains: Grains }
+
+// An analyst's count sheet for one slide. A plant type that they didn't see needn't have a row.
+pub data Sheet { depth: Depth, counts: List<Count>, label: SlideLabel = "", note: Note = "" }

@@ -3,7 +3,7 @@
 import calls
 import server/backend { Staff, User }
 import ./roles
-import ./state { Core, Plant, State }
+import ./state { Core, Plant, Slide, State }
 
 pub fn is_head(user: User) -> Bool { roles.with_rank(user.role) is :head }
 
@@ -21,4 +21,35 @@ pub fn cores(db: State, _: User) -> List<(Text, Core)> { db.cores.all().reversed
 
 pub fn core(db: State, _: User, id: Str) -> Core {
   db.cores.get(id) else fail calls.not_found("There's no such core. It may have been removed.")
+}
+
+// Removing a core removes its slides, so it's refused if any of those is someone else's.
+pub fn slides_to_remove(db: State, head: Staff, core_id: Str) -> List<Text> {
+  if db.slides_in(core_id).any(saved => saved.analyst_id != head.id) {
+    fail calls.forbidden("Other people have slides in this core, so it can't be removed.")
+  }
+
+  db.slides.all_with_key(it => it.core, core_id).keys()
+}
+
+// A core's slides with their ids, in the order that they were entered.
+pub fn slides(db: State, user: User, core_id: Str) -> List<(Text, Slide)> {
+  _ = core(db, user, core_id)
+  db.slides.all_with_key(it => it.core, core_id).to_list()
+}
+
+pub fn slide(db: State, _: User, id: Str) -> Slide {
+  db.slides.get(id) else fail calls.not_found("There's no such slide. It may have been deleted.")
+}
+
+// The page is sent this answer too, so it offers only what the server would allow.
+pub fn may_change(user: User, saved: Slide) -> Bool { saved.analyst_id == user.id }
+
+pub fn slide_to_change(db: State, user: User, id: Str) -> Slide {
+  saved = slide(db, user, id)
+  if not may_change(user, saved) {
+    fail calls.forbidden("Only the analyst who counted a slide can change it.")
+  }
+
+  saved
 }

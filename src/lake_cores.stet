@@ -1,6 +1,7 @@
 // The lab's cores. Everyone sees them, and a lab head adds, changes and removes them.
 import calls { Edit, Seen }
 import server/backend { Staff, Tx, User }
+import ../share/depths { cm }
 import ../share/records { CoreDetails }
 import ./access
 import ./state { State }
@@ -28,6 +29,14 @@ export mutation update(
   change: Edit<CoreDetails>,
 ) -> CoreDetails {
   details = change.over(access.core(db, User.of_staff(head), id).details)
+  if db.slides_in(id).map(slide => slide.depth).max() is some(deepest)
+      and deepest > details.length {
+    fail calls.invalid(
+      "It can't be shorter than its deepest slide, at {cm(deepest)}.",
+      field: "length",
+    )
+  }
+
   db.cores.put(id, state.Core { details })
   details
 }
@@ -35,5 +44,6 @@ export mutation update(
 export mutation remove(head: Staff, edit db: State, seen: Seen<Core>) {
   id = seen.value.id
   seen.check_unchanged(shown(id, access.core(db, User.of_staff(head), id)))
+  for slide_id in access.slides_to_remove(db, head, id) { db.slides.remove(slide_id) }
   db.cores.remove(id)
 }

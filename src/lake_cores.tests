@@ -1,7 +1,9 @@
 import test_tabs { css }
 import server/scenarios
 import ./account { joined, signed_in }
+import ./lab { Lab }
 import ./main { play }
+import ./slides
 
 test "a head adds a core, corrects it and removes it" with scenarios, test_tabs {
   play(() => {
@@ -39,5 +41,23 @@ test "an analyst sees a core, and can't add, change or remove one" with scenario
     expect ann.send(Server.lake_cores.update(id, longer)) fails e and e.kind is :forbidden
     expect ann.send(Server.lake_cores.remove(Seen.of(Core { id, details }))) fails e
       and e.kind is :forbidden
+  })
+}
+
+test "a core can't be removed or shortened from under an analyst's slide" with scenarios {
+  play(() => {
+    lab = Lab()
+    core = lab.head.send(Server.lake_cores.one(lab.core))
+    (heads_slide, anns_slide) = (lab.count(lab.head, 10), lab.count(lab.ann, 80))
+    shorter = Edit.of(core.details, CoreDetails { ..core.details, length: 79.9 })
+    expect lab.head.send(Server.lake_cores.update(core.id, shorter)) fails e
+      and e.message == "It can't be shorter than its deepest slide, at 80 cm."
+    expect lab.head.send(Server.lake_cores.remove(Seen.of(core))) fails e
+      and e.message == "Other people have slides in this core, so it can't be removed."
+    expect lab.saved_slides().size == 2
+
+    lab.ann.send(Server.slides.delete(Seen.of(anns_slide)))
+    lab.head.send(Server.lake_cores.remove(Seen.of(core)))
+    expect lab.head.send(Server.slides.one(heads_slide.id)) fails e and e.kind is :not_found
   })
 }

@@ -76,6 +76,12 @@ export mutation remove(head: Staff, edit db: State, seen: Seen<PlantType>) {
   id = seen.value.id
   saved = access.plant_to_change(db, head, id)
   seen.check_unchanged(shown(id, saved))
+  if db.slides.count_by(it => it.plant, id) > 0 {
+    fail calls.invalid(
+      "{saved.details.name} has been counted, so it stays listed. You can take it out of the total."
+    )
+  }
+
   db.plants.remove(id)
 }
 

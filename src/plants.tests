@@ -1,6 +1,7 @@
 import test_tabs { css }
 import server/scenarios { TestClient, anonymous }
 import ./account { joined, signed_in }
+import ./lab { Lab }
 import ./main { play }
 
 test "a new lab has no plant types, and a visitor can't ask" with scenarios {
@@ -55,6 +56,18 @@ test "a minimum from a screen that's behind doesn't replace a newer one" with sc
     _ = head.send(Server.plants.set_minimum(Edit.of(300, 500)))
     expect head.send(Server.plants.set_minimum(Edit.of(300, 200))) fails _
     expect head.send(Server.plants.minimum()) == 500
+  })
+}
+
+test "a plant type can be removed only if nobody has seen a grain of it" with scenarios {
+  play(() => {
+    lab = Lab()
+    lab.count(lab.ann, 10, oak: 1, grass: 0)
+    listed = lab.head.send(Server.plants.list())
+    expect lab.head.send(Server.plants.remove(Seen.of(listed[0]))) fails e
+      and e.message.starts_with("Oak has been counted")
+    lab.head.send(Server.plants.remove(Seen.of(listed[1])))
+    expect names(lab.ann) == ["Oak", "Fern"]
   })
 }
 

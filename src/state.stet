@@ -5,7 +5,8 @@ import server/members
 import server/saved_state
 import server/store
 import ../share/botany { PlantDetails }
-import ../share/records { CoreDetails }
+import ../share/depths { Depth }
+import ../share/records { CoreDetails, Grains, Note, SlideLabel }
 import ./roles { Role }
 
 // A form shows the message that follows each `where`.
@@ -27,6 +28,25 @@ pub PlantIndexes is store.Indexes<Text, Plant> {
 
 pub data Core { details: CoreDetails }
 
+pub data Slide {
+  core_id: Text,
+  analyst_id: Text,
+  depth: Depth,
+  grains: Map<Text, Grains>,  // By plant id, for the types that were seen.
+  label: SlideLabel = "",
+  note: Note = "",
+  entered_at: Moment,
+}
+
+pub data SlideIndexes { core: store.Index<Text>, plant: store.Index<Text> }
+
+pub SlideIndexes is store.Indexes<Text, Slide> {
+  fn add_keys(edit self, _id: Text, slide: Slide) {
+    @core.add(slide.core_id)
+    for plant_id, _ in slide.grains { @plant.add(plant_id) }
+  }
+}
+
 // Everyone in the lab may see all of these rows.
 pub type State {
   // By user id. Show these to others, and not email addresses.
@@ -34,6 +54,7 @@ pub type State {
   pub plants: store.Table<Text, Plant, store.InMemory, PlantIndexes> = store.Table(),
   pub minimum: Minimum = 300,
   pub cores: store.Table<Text, Core> = store.Table(),
+  pub slides: store.Table<Text, Slide, store.InMemory, SlideIndexes> = store.Table(),
 }
 
 pub State is store.Tables
@@ -58,7 +79,7 @@ pub State is saved_state.Stored {
   // This runs after every change, whichever mutation, job or sign-up made it. If a rule is broken,
   // nothing is saved.
   fn rules(before: State, after: State, edit tx: saved_state.Tx) {
-    State { names, plants, minimum, cores } = after
+    State { names, plants, minimum, cores, slides } = after
     is_head = tx.role >= Role.head.rank
 
     only_own_name = names.all_changes(before.names, (member_id, _, _) => member_id == tx.user_id)
@@ -75,5 +96,49 @@ pub State is saved_state.Stored {
     same_cores = cores.all_changes(before.cores, (_, _, _) => false)
     kept_cores = tx.keeps_rule("only a lab head changes the cores", is_head or same_cores)
     proved require kept_cores
+
+    only_own_slides = slides.all_old_rows(before.slides, slide => slide.analyst_id == tx.user_id)
+      and slides.all_new_values(before.slides, slide => slide.analyst_id, id => id == tx.user_id)
+    kept_slides =
+      tx.keeps_rule("only its analyst enters, changes or deletes a slide", only_own_slides)
+    proved require kept_slides
   }
+
+  // These hold of all the rows. They're tested after every change, and when a new release starts.
+  fn invariants(before: State, after: State, edit checks: saved_state.Checks) {
+    State { plants, cores, slides, .. } = after
+
+    new_slides_fit = slides.all_new_values(
+      before.slides,
+      slide => (slide.core_id, slide.depth),
+      ((core_id, depth)) => after.core_reaches(core_id, depth),
+    )
+    old_slides_fit = cores.all_changes(before.cores, (id, _, _) => {
+      after.slides_in(id).all(slide => after.core_reaches(id, slide.depth))
+    })
+
+    checks.guard_rule("every slide lies within a core", new_slides_fit and old_slides_fit)
+
+    counts_are_listed = slides.all_new_values(
+      before.slides,
+      slide => slide.grains.keys(),
+      plant_ids => plant_ids.all(id => plants.has(id)),
+    )
+    counted_stay_listed = plants.all_changes(before.plants, (id, _, _) => {
+      plants.has(id) or slides.count_by(it => it.plant, id) == 0
+    })
+
+    checks.guard_rule(
+      "slides count only listed plant types",
+      counts_are_listed and counted_stay_listed,
+    )
+  }
+}
+
+pub fn State.slides_in(self, core_id: Str) -> List<Slide> {
+  @slides.all_with_key(it => it.core, core_id).values()
+}
+
+fn State.core_reaches(self, core_id: Str, depth: Depth) -> Bool {
+  @cores.get(core_id) is some(core) and depth <= core.details.length
 }

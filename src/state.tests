@@ -1,14 +1,21 @@
 // These tests break each rule on purpose. The mutations never do, so nothing else would notice if a
 // rule were weakened or removed.
-import ../share/depths { Depth }
 
 const oak = Plant { details: PlantDetails { name: "Oak" }, is_in_total: true, position: 0 }
 
 fn tarn(length: Depth) -> Core { Core { details: CoreDetails { name: "Tarn", length } } }
 
+fn slide_by(analyst_id: Str, depth: Depth = 40, plant_id: Str = "oak") -> Slide {
+  var grains = Map<Text, Grains>()
+  grains[plant_id] = 12
+  Slide { core_id: "tarn", analyst_id, depth, grains, entered_at: Moment.epoch() }
+}
+
 fn small_lab() -> State {
   var lab = State {}
   lab.plants.insert("oak", oak)
+  lab.cores.insert("tarn", tarn(100))
+  lab.slides.insert("anns", slide_by("ann"))
   lab
 }
 
@@ -40,4 +47,26 @@ test "only a lab head changes the plant types or the minimum" {
 
 test "only a lab head changes the cores" {
   expect is_only_for_heads(lab => lab.cores.put("second", tarn(50)))
+}
+
+test "only its analyst enters, changes or deletes a slide" {
+  user = each("ann", "bo", "head", "")
+  is_ann = user == "ann"
+  expect is_allowed(user, lab => lab.slides.put("new", slide_by("ann"))) == is_ann
+  expect is_allowed(user, lab => lab.slides.put("anns", slide_by("ann", depth: 41))) == is_ann
+  expect is_allowed(user, lab => lab.slides.put("anns", slide_by(user))) == is_ann
+  expect is_allowed(user, lab => lab.slides.remove("anns")) == is_ann
+  expect not is_allowed(user, lab => lab.slides.put("anns", slide_by("cy")))
+}
+
+test "every slide lies within a core" {
+  expect not is_allowed("ann", lab => lab.slides.put("new", slide_by("ann", depth: 100.1)))
+  expect is_allowed("head", lab => lab.cores.put("tarn", tarn(40)))
+  expect not is_allowed("head", lab => lab.cores.put("tarn", tarn(39.9)))
+  expect not is_allowed("head", lab => lab.cores.remove("tarn"))
+}
+
+test "slides count only listed plant types" {
+  expect not is_allowed("ann", lab => lab.slides.put("new", slide_by("ann", plant_id: "palm")))
+  expect not is_allowed("head", lab => lab.plants.remove("oak"))
 }

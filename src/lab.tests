@@ -1,0 +1,65 @@
+// A small lab for scenes to start from.
+import server/scenarios { TestClient }
+import ../share/botany { PlantDetails }
+import ../share/depths { Depth }
+import ../share/records { CoreDetails, Count, Grains, Sheet }
+import ./account { joined, signed_in }
+import ./lake_cores
+import ./plants
+import ./slides { Slide }
+
+// Ann and Bo are analysts, the core is 100 cm long, and Fern is outside the total.
+pub data Lab {
+  head: TestClient,
+  ann: TestClient,
+  bo: TestClient,
+  core: Text,
+  oak: Text,
+  grass: Text,
+  fern: Text,
+}
+
+const oak_details = PlantDetails { name: "Oak", group: :trees, tally_key: "o" }
+const grass_details = PlantDetails { name: "Grass", group: :herbs, tally_key: "g" }
+const fern_details = PlantDetails { name: "Fern", group: :spores, tally_key: "f" }
+
+pub fn Lab.new() -> Lab {
+  head = signed_in("head")
+  Lab {
+    ann: joined("ann"),
+    bo: joined("bo"),
+    core: head.send(Server.lake_cores.add(CoreDetails { name: "Tarn", length: 100 })),
+    oak: head.send(Server.plants.add(oak_details, true)),
+    grass: head.send(Server.plants.add(grass_details, true)),
+    fern: head.send(Server.plants.add(fern_details, false)),
+    head,
+  }
+}
+
+pub fn Lab.sheet(
+  self,
+  depth: Depth,
+  oak: Grains = 0,
+  grass: Grains = 0,
+  fern: Grains = 0,
+) -> Sheet {
+  rows = [(@oak, oak), (@grass, grass), (@fern, fern)]
+  Sheet { depth, counts: rows.map(((plant_id, grains)) => Count { plant_id, grains }) }
+}
+
+// Has someone enter a slide, and returns it as it was saved.
+pub fn Lab.count(
+  self,
+  analyst: TestClient,
+  depth: Depth,
+  oak: Grains = 0,
+  grass: Grains = 0,
+  fern: Grains = 0,
+) -> ignorable Slide {
+  id = analyst.send(Server.slides.add(@core, @sheet(depth, oak, grass, fern)))
+  analyst.send(Server.slides.one(id)).slide
+}
+
+pub fn Lab.saved_slides(self) -> List<Slide> {
+  @head.send(Server.slides.list(@core)).map(listed => listed.slide)
+}

@@ -1,0 +1,98 @@
+// The slides that analysts have counted. Everyone reads them, and each person changes their own.
+import calls { Edit, Seen }
+import server/backend { Tx, User }
+import ../share/depths { cm }
+import ../share/records { Count, Grains, Sheet }
+import ./access
+import ./account
+import ./state { State }
+
+// A slide as someone saw it when they chose to delete it.
+pub data Slide { key id: Text, sheet: Sheet }
+
+pub data ListedSlide {
+  slide: Slide,
+  core_id: Text,
+  analyst: Text,
+  entered_at: Moment,
+  may_change: Bool,
+}
+
+export query list(user: User, db: State, core_id: Text) -> List<ListedSlide> {
+  access.slides(db, user, core_id).map(((id, saved)) => listed(db, user, id, saved))
+}
+
+export query one(user: User, db: State, id: Text) -> ListedSlide {
+  listed(db, user, id, access.slide(db, user, id))
+}
+
+fn listed(db: State, user: User, id: Str, saved: state.Slide) -> ListedSlide {
+  ListedSlide {
+    slide: Slide { id, sheet: sheet_of(saved) },
+    core_id: saved.core_id,
+    analyst: account.name_of(db, saved.analyst_id),
+    entered_at: saved.entered_at,
+    may_change: access.may_change(user, saved),
+  }
+}
+
+pub fn sheet_of(saved: state.Slide) -> Sheet {
+  counts = saved.grains.map((plant_id, grains) => Count { plant_id, grains })
+  Sheet { depth: saved.depth, counts, label: saved.label, note: saved.note }
+}
+
+export mutation add(user: User, edit db: State, edit tx: Tx, core_id: Text, sheet: Sheet) -> Text {
+  check_depth(db, user, core_id, sheet)
+  Sheet { depth, counts, label, note } = sheet
+  (id, grains) = (tx.new_id(), grains_by_plant(db, counts))
+  db.slides.insert(id, state.Slide {
+    core_id,
+    analyst_id: user.id,
+    depth,
+    grains,
+    label,
+    note,
+    entered_at: tx.now,
+  })
+
+  id
+}
+
+export mutation update(user: User, edit db: State, id: Text, change: Edit<Sheet>) -> Sheet {
+  saved = access.slide_to_change(db, user, id)
+  sheet = change.over(sheet_of(saved))
+  check_depth(db, user, saved.core_id, sheet)
+  Sheet { depth, counts, label, note } = sheet
+  changed = state.Slide { ..saved, depth, grains: grains_by_plant(db, counts), label, note }
+  db.slides.put(id, changed)
+  sheet_of(changed)
+}
+
+export mutation delete(user: User, edit db: State, seen: Seen<Slide>) {
+  id = seen.value.id
+  seen.check_unchanged(Slide { id, sheet: sheet_of(access.slide_to_change(db, user, id)) })
+  db.slides.remove(id)
+}
+
+fn check_depth(db: State, user: User, core_id: Str, sheet: Sheet) {
+  length = access.core(db, user, core_id).details.length
+  if sheet.depth > length {
+    fail calls.invalid("This core ends at {cm(length)}.", field: "depth")
+  }
+}
+
+// Zeros aren't saved, so a plant type that nobody has seen can still be removed.
+fn grains_by_plant(db: State, counts: [Count]) -> Map<Text, Grains> {
+  var grains = Map<Text, Grains>()
+  for count in counts {
+    if count.grains == 0 { continue }
+    if not db.plants.has(count.plant_id) {
+      fail calls.invalid("You've counted a plant type that's no longer listed. Set its count to 0.")
+    }
+
+    if grains.has(count.plant_id) { fail calls.invalid("A plant type is on this sheet twice.") }
+    grains[count.plant_id] = count.grains
+  }
+
+  grains
+}
