@@ -24,12 +24,13 @@ pub fn core(db: State, _: User, id: Str) -> Core {
 }
 
 // Removing a core removes its slides, so it's refused if any of those is someone else's.
-pub fn slides_to_remove(db: State, head: Staff, core_id: Str) -> List<Text> {
-  if db.slides_in(core_id).any(saved => saved.analyst_id != head.id) {
+pub fn slides_to_remove(db: State, user_id: Str, core_id: Str) -> List<Text> {
+  ids = db.slides.all_with_key(it => it.core, core_id).keys()
+  if ids.any(id => db.slides.get(id)?.analyst_id != user_id) {
     fail calls.forbidden("Other people have slides in this core, so it can't be removed.")
   }
 
-  db.slides.all_with_key(it => it.core, core_id).keys()
+  ids
 }
 
 // A core's slides with their ids, in the order that they were entered.

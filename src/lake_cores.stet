@@ -41,9 +41,9 @@ export mutation update(
   details
 }
 
-export mutation remove(head: Staff, edit db: State, seen: Seen<Core>) {
+export mutation remove(head: Staff, edit db: State, edit tx: Tx, seen: Seen<Core>) {
   id = seen.value.id
   seen.check_unchanged(shown(id, access.core(db, User.of_staff(head), id)))
-  for slide_id in access.slides_to_remove(db, head, id) { db.slides.remove(slide_id) }
+  for slide_id in access.slides_to_remove(db, tx.user_id, id) { db.slides.remove(slide_id) }
   db.cores.remove(id)
 }
