@@ -30,3 +30,4 @@ The counts:
 - Depths are in centimeters, to one decimal place. Slides are from one depth only if those numbers are equal.
 - A slide has at most 99,999 grains of one type. It may have none at all, which records a barren depth.
 - A core can be removed only if all of its slides are that lab head's own, and they go with it.
+- If two pairs of depths are equally alike, or equally unlike, the shallower pair is taken.

@@ -1,0 +1,30 @@
+// How alike two depths are.
+import ../share/levels { Level }
+import ./plants { PlantType }
+
+// The square roots of a depth's shares, for the plant types in the total. Without the roots, the
+// few plants that shed the most pollen would drown out the rest.
+pub type Profile = List<F64>
+
+pub fn profile(level: Level, plant_types: [PlantType]) -> Profile {
+  require level.total > 0
+
+  var roots = List<F64>()
+  for i, plant in plant_types {
+    if plant.is_in_total { roots.push((F64(level.grains[i]) / F64(level.total)).sqrt()) }
+  }
+
+  roots
+}
+
+// The squared chord distance, from 0 for the same shares to 2 for no plant in common.
+pub fn distance(a: [F64], b: [F64]) -> F64 {
+  var sum = 0.0
+  for i, root in a { sum += (root - b[i]) * (root - b[i]) }
+  sum
+}
+
+// Distances are compared as whole billionths, so that rounding error doesn't decide a tie.
+pub fn billionths(amount: F64) -> Int {
+  (amount * 1e9).round().to_int() else panic("distances are small and finite")
+}
