@@ -6,6 +6,8 @@ pub type Percent = Decimal(1)
 // and `total` adds up those that belong in the percentage total.
 pub data Level { depth: Depth, slide_count: Int, grains: List<Int>, total: Int }
 
+pub fn Level.reaches(self, minimum: Int) -> Bool { @total >= minimum }
+
 // Some grains as a percentage of this depth's total, to the nearest tenth. There's none if the
 // total is empty.
 pub fn Level.percent(self, grains: Int) -> Percent? {
