@@ -1,0 +1,28 @@
+import ./pooling { level, three_types }
+
+fn sharpest(levels: [Level]) -> Gap? { sharpest_change(levels, three_types, 100) }
+
+test "the least alike neighbors are chosen, and not the farthest apart" {
+  levels = [level(0, 0, 100), level(60, 5, 95), level(65, 70, 30), level(90, 100, 0)]
+  expect sharpest(levels) == Gap { upper: 60, lower: 65, middle: 62.5 }
+}
+
+test "a depth below the minimum is stepped over, however odd it looks" {
+  levels = [level(10, 50, 50), level(12, 0, 99), level(20, 52, 48), level(30, 60, 40)]
+  expect sharpest(levels) == Gap { upper: 20, lower: 30, middle: 25 }
+}
+
+test "a tie goes to the shallower pair" {
+  expect sharpest([level(1, 100, 0), level(2, 0, 100), level(3, 300, 0)])?.middle == some(1.5)
+}
+
+test "no depth is suggested where there's no room for one" {
+  expect sharpest([level(1, 100, 0), level(1.1, 0, 100)])
+    == Gap { upper: 1, lower: 1.1, middle: none }
+  expect sharpest([level(1, 100, 0), level(1.3, 0, 100)])?.middle == some(1.1)
+}
+
+test "nothing is suggested until two depths differ" {
+  expect sharpest([]) is none and sharpest([level(1, 100, 0), level(2, 0, 99)]) is none
+  expect sharpest([level(1, 30, 70), level(2, 90, 210, fern: 400)]) is none
+}
