@@ -31,7 +31,7 @@ test "only a lab head can tell what an analyst's email address is" with scenario
 const only_for_heads = """
   /_calls/* except /_calls/account/* /_calls/reset/* /_calls/session /_calls/sign_out
   /_calls/plants/list /_calls/plants/minimum /_calls/lake_cores/list /_calls/lake_cores/one
-  /_calls/slides/*
+  /_calls/slides/* /_calls/diagrams/of_core
   """
 
 // This is called for each of two users, on one server.
