@@ -32,3 +32,4 @@ The counts:
 - A core can be removed only if all of its slides are that lab head's own, and they go with it.
 - If two pairs of depths are equally alike, or equally unlike, the shallower pair is taken.
 - The suggested depth is halfway, rounded toward the top. None is suggested between depths that are 0.1 cm apart, or while no two depths differ. If it already has slides below the minimum, the app asks for the grains that it lacks.
+- A lab head can load a sample core while the lab has no plant types or cores. Its slides are in that head's name.

@@ -8,6 +8,7 @@ import ./lake_cores
 import ./people
 import ./plants
 import ./reset
+import ./sample
 import ./slides
 import ./state { database }
 
@@ -26,6 +27,7 @@ pub fn add(edit router: backend.Router) {
   people.add_routes(edit router)
   plants.add_routes(edit router)
   reset.add_routes(edit router)
+  sample.add_routes(edit router)
   slides.add_routes(edit router)
   backend.add_sign_out(edit router, database)
   router.background(() => account_mail.send_codes(database))

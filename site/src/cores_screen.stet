@@ -1,8 +1,11 @@
 // The first screen lists the lab's cores.
 import icons { Icon }
+import router
 import ../../share/depths { cm }
 import ../../src/account
 import ../../src/lake_cores { Core }
+import ../../src/plants
+import ../../src/sample
 import ./core_forms { NewCoreDialog }
 import ./shell { Shell }
 
@@ -24,7 +27,13 @@ view CoresScreen() at "/" in Shell {
         </button>
       }
     </header>
-    if @cores.is_empty() { <p class="empty">"The lab head hasn't added a core yet."</p> }
+    if @cores.is_empty() {
+      if @is_head {
+        <FirstSteps/>
+      } else {
+        <p class="empty">"The lab head hasn't added a core yet."</p>
+      }
+    }
     <ul class="cores">
       for core in @cores { <CoreCard core={core}/> }
     </ul>
@@ -37,4 +46,32 @@ view CoreCard(core: Core) {
     <h2><a href="/cores/{core.id}">{core.details.name}</a></h2>
     <p class="muted">{cm(core.details.length)}</p>
   </li>
+}
+
+view FirstSteps() {
+  live plant_types = Server.plants.list()
+
+  <div class="card stack">
+    <h2>"Set up your lab"</h2>
+    <ol>
+      <li>
+        <a href="/plants">"List the plant types"</a>", and mark which are in the percentage total."
+      </li>
+      <li>"Add a core."</li>
+      <li><a href="/people">"Invite your analysts"</a>". The diagram grows as they count."</li>
+    </ol>
+    if @plant_types?.is_empty() == true {
+      <div class="row">
+        <button
+          on.click={
+            id = await Server.sample.load()
+            router.push("/cores/{id}")
+          }
+        >
+          "Load a sample core"
+        </button>
+        <span class="muted">"It comes with plant types, and you can remove it all later."</span>
+      </div>
+    }
+  </div>
 }

@@ -1,0 +1,28 @@
+import test_tabs { css }
+import server/scenarios
+import ./account { joined, signed_in }
+import ./diagrams
+import ./main { play }
+
+test "a head can load the sample once, and an analyst can't" with scenarios, test_tabs {
+  play(() => {
+    (head, ann) = (signed_in("head"), joined("ann"))
+    expect not ann.open_tab("/").is_visible("Load a sample core")
+    expect ann.send(Server.sample.load()) fails e and e.kind is :forbidden
+
+    tab = head.open_tab("/")
+    tab.click("Load a sample core")
+    expect tab.texts(css("h1")) == ["Heron Tarn"]
+    expect head.send(Server.sample.load()) fails e and e.message.starts_with("The sample can only")
+  })
+}
+
+test "the zones find the changes that the sample was made with" with scenarios {
+  play(() => {
+    head = signed_in("head")
+    diagram = head.send(Server.diagrams.of_core(head.send(Server.sample.load()), none))
+    tops = diagram.zoning.zones.map(zone => zone.depths[0])
+    [_, farms, elm_decline, forest, scrub] = tops else panic("the sample has five stages")
+    expect 84 < farms <= 108 and elm_decline == 216 and 324 < forest <= 348 and 408 < scrub <= 432
+  })
+}
