@@ -3,10 +3,13 @@
 /* Moss and mud. */
 @palette { color: #3f6b3a; gray: warm }
 
-:root { --font-heading: "Iowan Old Style", "Palatino Linotype", Georgia, "Liberation Serif", serif }
+:root {
+  --font-heading: "Iowan Old Style", "Palatino Linotype", Georgia, "Liberation Serif", serif;
+  --notice: light-dark(#c2410c, #fb923c);  /* It marks where more counting would help. */
+}
 
 h1 { font-size: 2rem }
-h2 { font-size: 1.3rem }
+h2 { font-family: var(--font-heading); font-size: 1.35rem }
 
 /* Each group of plants has the same color wherever it's drawn. */
 .group-trees { --group: #3f7d52 }
@@ -15,7 +18,6 @@ h2 { font-size: 1.3rem }
 .group-aquatics { --group: #4a90c0 }
 .group-spores { --group: #a9744c }
 
-.full-width { max-width: 96rem }
 .field-pair { display: grid; grid-template-columns: 2fr 1fr; gap: 1rem; align-items: start }
 .account-link { color: inherit; text-decoration: none }
 
@@ -23,7 +25,11 @@ h2 { font-size: 1.3rem }
 .with-aside { display: grid; grid-template-columns: minmax(0, 1fr); gap: 2rem; align-items: start }
 
 @media (min-width: 60rem) {
-  .with-aside { grid-template-columns: minmax(0, 1fr) 20rem }
+  /* A pollen diagram needs a wider page than the look's. */
+  .shell > header { padding-inline: max(2.5rem, (100% - 83rem) / 2) }
+  .shell > main:not(.narrow) { max-width: 88rem; padding-inline: 2.5rem }
+
+  .with-aside { grid-template-columns: minmax(0, 1fr) 24rem }
 }
 
 /* Signing in */

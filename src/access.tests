@@ -4,6 +4,7 @@ import server/two_worlds
 import ./account { joined, signed_in }
 import ./main { play }
 import ./people { invited }
+import ./sample
 
 // The lab shares all of its work, so this is about visitors, people who have left, and what's only
 // for a lab head. It finds each export by itself.
@@ -24,6 +25,7 @@ test "only a lab head can tell what an analyst's email address is" with scenario
       () => head.post_call(Server.people.invite("Ann", "ann@example.com", :analyst)),
       () => head.post_call(Server.people.invite("Ann", "amy@example.com", :analyst)),
     )
+    for outsider in [bo, anonymous()] { expect outsider.send(Server.sample.load()) fails _ }
   })
 }
 

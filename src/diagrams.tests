@@ -4,7 +4,7 @@ import ./lab { Lab }
 import ./main { play }
 import ../share/depths
 import ./lake_cores
-import ../share/records
+import ../share/records { CoreDetails }
 import ./slides
 
 with scenarios
@@ -41,7 +41,7 @@ test "the diagram follows the head's minimum and total" {
 test "another core's slides aren't pooled with this one's" {
   play(() => {
     lab = cleared_wood()
-    mere = lab.head.send(Server.lake_cores.add(records.CoreDetails { name: "Mere", length: 50 }))
+    mere = lab.head.send(Server.lake_cores.add(CoreDetails { name: "Mere", length: 50 }))
     _ = lab.ann.send(Server.slides.add(mere, lab.sheet(20, oak: 7)))
     levels = lab.bo.send(Server.diagrams.of_core(lab.core, none)).levels
     expect levels[1] == Level { depth: 20, slide_count: 2, grains: [80, 320, 8], total: 400 }

@@ -6,16 +6,19 @@ import widgets/dialog
 import widgets/menus
 import ../../share/depths { cm }
 import ../../src/account
+import ../../src/diagrams
 import ../../src/lake_cores { Core }
 import ./core_forms { CoreEditor }
+import ./diagram_tab { DiagramTab }
 import ./shell { Shell }
 
 view CoreScreen(id: Text) at "/cores/{id}" in Shell {
   live core = await Server.lake_cores.one(id)
+  live diagram = await Server.diagrams.of_core(id, none)
   live is_head = await Server.account.is_head()
 
   <title>{@core.details.name}</title>
-  <main class="flow full-width">
+  <main class="flow">
     <header>
       <hgroup>
         <h1>{@core.details.name}</h1>
@@ -23,6 +26,7 @@ view CoreScreen(id: Text) at "/cores/{id}" in Shell {
       </hgroup>
       if @is_head { <CoreMenu core={@core}/> }
     </header>
+    <DiagramTab diagram={@diagram}/>
   </main>
 }
 

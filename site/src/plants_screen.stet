@@ -68,7 +68,6 @@ view EditableList(plant_types: List<PlantType>) {
     id={plant => plant.id}
     name={plant => plant.details.name}
     label="Plant types, in the diagram's order"
-    class="plant-list"
     by_handle_only
     on.move={Server.plants.move(value.id, value.before)}
   >

@@ -1,0 +1,126 @@
+// The columns of the pollen diagram.
+import ../../../share/botany { Group }
+import ../../../share/levels { Level }
+import ../../../src/plants { PlantType }
+import ./scales { Column, DepthAxis }
+import ./shapes
+
+// A plant that never passes 10% is also drawn this many times as wide, in a paler color.
+pub const magnification = 5
+
+pub view DepthLabels(axis: DepthAxis) {
+  <g class="depth-labels">
+    <Heading x={scales.core_x}>"Depth (cm)"</Heading>
+    for i in 0..=(axis.last - axis.first) / axis.step {
+      millimeters = axis.first + i * axis.step
+      y = axis.y_of_mm(millimeters)
+      <text x={scales.core_x - 9.0} y={y}>"{millimeters / 10}"</text>
+      <line class="rule" x1={scales.core_x - 5.0} x2={scales.core_x} y1={y} y2={y}/>
+    }
+  </g>
+}
+
+// The core itself, with a dot at each depth that has been counted.
+pub view Mud(axis: DepthAxis, levels: List<Level>, minimum: Int) {
+  <rect
+    class="mud"
+    x={scales.core_x}
+    y={scales.top - 6.0}
+    width={scales.core_width}
+    height={axis.height + 12.0}
+    rx="5"
+  />
+  for level in levels key level.depth {
+    <circle
+      class="sample"
+      class.short={not level.reaches(minimum)}
+      cx={scales.core_x + scales.core_width / 2.0}
+      cy={axis.y(level.depth)}
+      r="2.6"
+    />
+  }
+}
+
+// The groups' shares of the total, side by side. The widest is drawn first, under the rest.
+pub view GroupStack(
+  axis: DepthAxis,
+  column: Column,
+  levels: List<Level>,
+  plant_types: List<PlantType>,
+) {
+  for group in groups_in_total(plant_types).reversed() key group {
+    points =
+      shapes.curve(levels, axis, column, level => shapes.stacked_grains(level, plant_types, group))
+    <polygon class="stacked group-{group.name}" points={shapes.silhouette(column, points)}/>
+  }
+}
+
+fn groups_in_total(plant_types: [PlantType]) -> List<Group> {
+  Group.all.filter(
+    group => plant_types.any(plant => plant.is_in_total and plant.details.group == group)
+  )
+}
+
+// One plant's share down the core. A depth below the minimum gets a ring, and doesn't bend the
+// curve.
+pub view PlantCurve(
+  axis: DepthAxis,
+  column: Column,
+  plant: PlantType,
+  index: Int,
+  remaining: List<Level>,
+  thin: List<Level>,
+) {
+  points = shapes.curve(remaining, axis, column, level => level.grains[index])
+
+  <g class="plant group-{plant.details.group.name}" class.outside={not plant.is_in_total}>
+    if column.most == 10 {
+      wider = shapes.curve(remaining, axis, column, level => level.grains[index] * magnification)
+      <polygon class="magnified" points={shapes.silhouette(column, wider)}/>
+    }
+    <polygon class="share" points={shapes.silhouette(column, points)}/>
+    <path class="bars" d={shapes.bars(column, points)}/>
+    for i, point in shapes.curve(thin, axis, column, level => level.grains[index]) key i {
+      <circle class="ring" cx={point.x} cy={point.y} r="2.4"/>
+    }
+    <Heading x={column.left}>{plant.details.name}</Heading>
+    <Ruler axis={axis} column={column} unit="%"/>
+  </g>
+}
+
+// How many grains each depth has in the total, against a line at the minimum.
+pub view Totals(axis: DepthAxis, column: Column, levels: List<Level>, minimum: Int) {
+  minimum_x = column.x(F64(minimum))
+
+  <g class="totals">
+    for level in levels key level.depth {
+      y = axis.y(level.depth)
+      <line
+        class="total"
+        class.short={not level.reaches(minimum)}
+        x1={column.left}
+        x2={column.x(F64(level.total))}
+        y1={y}
+        y2={y}
+      />
+    }
+    <line class="minimum" x1={minimum_x} x2={minimum_x} y1={scales.top} y2={axis.bottom()}/>
+    <Heading x={column.left}>"Grains in total"</Heading>
+    <Ruler axis={axis} column={column}/>
+  </g>
+}
+
+pub view Heading(x: F64, children: view()) {
+  <text class="heading" transform="translate({x + 8.0} {scales.top - 12.0}) rotate(-45)">
+    children()
+  </text>
+}
+
+pub view Ruler(axis: DepthAxis, column: Column, unit: Str = "") {
+  y = axis.bottom() + 8.0
+
+  <line class="rule" x1={column.left} x2={column.left} y1={scales.top - 6.0} y2={y + 4.0}/>
+  <line class="rule ruler" x1={column.left} x2={column.right()} y1={y} y2={y}/>
+  <line class="rule" x1={column.right()} x2={column.right()} y1={y} y2={y + 4.0}/>
+  <text class="most" x={column.right() + 3.0} y={y + 17.0}>"{column.most}{unit}"</text>
+}

@@ -1,0 +1,110 @@
+// The pollen diagram, drawn as analysts know it: depth runs down the page, each plant has a column,
+// and the zones cross them all.
+import ../../../share/botany { Group }
+import ../../../src/diagrams { Diagram }
+import ../../../src/sampling { Gap }
+import ../../../src/zoning { Zone }
+import ./columns { DepthLabels, GroupStack, Heading, Mud, PlantCurve, Ruler, Totals }
+import ./scales { Scales }
+import ./shapes
+
+pub view PollenDiagram(diagram: Diagram) {
+  live at = Scales(diagram.levels, diagram.plant_types.size, diagram.minimum)
+  live longest_name = diagram.plant_types.map(plant => plant.details.name.char_count()).max() else 0
+  live headroom = F64(max(92, 20 + 5 * @longest_name))
+
+  <figure class="card">
+    <div class="scroller" tabindex="0" role="group" aria-label="Pollen diagram">
+      <svg
+        viewBox="0 {-@headroom} {@at.width()} {@headroom + @at.axis.bottom() + 32.0}"
+        style.min-width="{@at.width() * 0.85}px"
+        role="img"
+        aria-label="Each plant's share down the core. The Counts tab has the same figures."
+      >
+        if diagram.sharpest_change is some(gap) { <ChangeBand at={@at} gap={gap}/> }
+        <Columns at={@at} diagram={diagram}/>
+        <Zones at={@at} zones={diagram.zoning.zones}/>
+      </svg>
+    </div>
+    <Legend diagram={diagram}/>
+  </figure>
+}
+
+view Columns(at: Scales, diagram: Diagram) {
+  live remaining = diagram.levels.filter(level => level.reaches(diagram.minimum))
+  live thin = diagram.levels.filter(level => not level.reaches(diagram.minimum))
+
+  <DepthLabels axis={at.axis}/>
+  <Mud axis={at.axis} levels={diagram.levels} minimum={diagram.minimum}/>
+  <g class="summary">
+    <GroupStack
+      axis={at.axis}
+      column={at.summary}
+      levels={@remaining}
+      plant_types={diagram.plant_types}
+    />
+    <Heading x={at.summary.left + 20.0}>"By group"</Heading>
+    <Ruler axis={at.axis} column={at.summary} unit="%"/>
+  </g>
+  <g>
+    for i, plant in diagram.plant_types {
+      <PlantCurve
+        axis={at.axis}
+        column={at.plants[i]}
+        plant={plant}
+        index={i}
+        remaining={@remaining}
+        thin={@thin}
+      />
+    }
+  </g>
+  <Totals axis={at.axis} column={at.totals} levels={diagram.levels} minimum={diagram.minimum}/>
+  <Heading x={at.tree.left + 10.0}>"Order of merging"</Heading>
+  <path class="tree" d={shapes.tree(@remaining, diagram.zoning.merges, at.axis, at.tree)}/>
+}
+
+// Zones are numbered from the oldest, which is at the bottom.
+view Zones(at: Scales, zones: List<Zone>) {
+  <Heading x={at.zones.left + 8.0}>"Zone"</Heading>
+  for i, zone in zones key i {
+    above = if i > 0 { zones[i - 1].depths.last() } else { none }
+    band = at.axis.band(above, zone.depths, zones.get(i + 1)?.depths.first())
+    height = band.bottom - band.top
+
+    <g class="zone" class.shaded={i % 2 == 0}>
+      <rect x={at.zones.left} y={band.top} width={at.zones.width} height={height}/>
+      if height >= 11.0 {
+        <text x={at.zones.x(0.5)} y={band.top + height / 2.0}>"{zones.size - i}"</text>
+      }
+      if i > 0 {
+        <line x1={at.summary.left} x2={at.zones.right()} y1={band.top} y2={band.top}/>
+      }
+    </g>
+  }
+}
+
+view ChangeBand(at: Scales, gap: Gap) {
+  (top, bottom) = (at.axis.y(gap.upper), at.axis.y(gap.lower))
+
+  <rect
+    class="change"
+    x={scales.core_x}
+    y={top}
+    width={at.tree.right() - scales.core_x}
+    height={bottom - top}
+  />
+}
+
+view Legend(diagram: Diagram) {
+  <figcaption class="row">
+    for group in Group.all
+        if diagram.plant_types.any(plant => plant.details.group == group)
+        key group {
+      <span class="key group-{group.name}">{group.label}</span>
+    }
+    <span class="key outside-key">"Outside the total"</span>
+    <span class="key magnified-key">"Rare plant × {columns.magnification}"</span>
+    <span class="key ring-key">"Below the minimum"</span>
+    <span class="key change-key">"Greatest change"</span>
+  </figcaption>
+}

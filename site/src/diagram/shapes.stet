@@ -1,0 +1,65 @@
+// The outlines that the pollen diagram is drawn from.
+import ../../../share/botany { Group }
+import ../../../share/levels { Level }
+import ../../../src/merging { Merge }
+import ../../../src/plants { PlantType }
+import ./scales { Column, DepthAxis }
+
+pub data Point { x: F64, y: F64 }
+
+fn Point.text(self) -> Text { "{@x.to_fixed(2)},{@y.to_fixed(2)}" }
+
+// A point for each depth that has percentages, at the share that `grains` of it makes.
+pub fn curve(
+  levels: [Level],
+  axis: DepthAxis,
+  column: Column,
+  grains: fn(Level) -> Int,
+) -> List<Point> {
+  levels.filter_map(level => {
+    share = try level.percent(grains(level))
+    some(Point { x: column.x(F64(share.units) / 10.0), y: axis.y(level.depth) })
+  })
+}
+
+// The points of a polygon that fills from a column's edge out to a curve.
+pub fn silhouette(column: Column, points: [Point]) -> Text {
+  if points.is_empty() { return "" }
+  start = Point { x: column.left, y: points[0].y }
+  end = Point { x: column.left, y: points[points.size - 1].y }
+  "{start.text()} {points.map(point => point.text()).join(" ")} {end.text()}"
+}
+
+// A path with a line from a column's edge out to each point.
+pub fn bars(column: Column, points: [Point]) -> Text {
+  points.map(point => "M{point.text()}H{column.left.to_fixed(2)}").join(" ")
+}
+
+// A depth's grains in the total that are from this group, or from one that's stacked before it.
+pub fn stacked_grains(level: Level, plant_types: [PlantType], group: Group) -> Int {
+  var grains = 0
+  for i, plant in plant_types {
+    if plant.is_in_total and Int(plant.details.group) <= Int(group) { grains += level.grains[i] }
+  }
+
+  grains
+}
+
+// The path of the tree of merges. Each fork stands at the spread that has built up by then.
+pub fn tree(levels: [Level], merges: [Merge], axis: DepthAxis, column: Column) -> Text {
+  whole_spread = max(1, merges.sum(merge => merge.cost))
+
+  // A group's tip is kept at the position of its first depth.
+  var tips = levels.map(level => Point { x: column.left, y: axis.y(level.depth) })
+  var forks = List<Text>(), spread = 0
+  for merge in merges {
+    spread += merge.cost
+    (upper, lower) = (tips[merge.start], tips[merge.seam])
+    x = column.x(F64(spread) / F64(whole_spread))
+    corners = [upper, Point { x, y: upper.y }, Point { x, y: lower.y }, lower]
+    forks.push("M{corners.map(point => point.text()).join(" ")}")
+    tips[merge.start] = Point { x, y: (upper.y + lower.y) / 2.0 }
+  }
+
+  forks.join(" ")
+}

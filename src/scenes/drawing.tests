@@ -1,0 +1,92 @@
+// These read the drawing back as a person would, by measuring it against its own rulers and labels.
+import test_tabs { BrowserTab, css }
+import server/scenarios
+import ../diagrams { cleared_wood }
+import ../lab { Lab }
+import ../main { play }
+
+with scenarios
+
+fn number(tab: BrowserTab, target: Str, attribute: Str) -> F64 {
+  tab.attribute(target, attribute)?.to_float() else panic("{target} has no {attribute}")
+}
+
+fn depth_at(tab: BrowserTab, y: F64) -> Text {
+  [top, bottom] =
+    ["0", "80"].map(label => number(tab, css(".depth-labels text", text: label), "y")) else never
+  ((y - top) / (bottom - top) * 80.0).to_fixed(0)
+}
+
+fn amount_at(tab: BrowserTab, column: Str, x: F64) -> Text {
+  ruler = css("{column} .ruler")
+  (left, right) = (number(tab, ruler, "x1"), number(tab, ruler, "x2"))
+  most = tab.texts(css("{column} .most"))[0].replace("%", "").to_float() else panic("not a number")
+  ((x - left) / (right - left) * most).abs().to_fixed(0)
+}
+
+fn points(text: Str) -> List<(F64, F64)> {
+  text.words().list().filter_map(point => {
+    (x, y) = point.cut(',')
+    some((try x.to_float(), try y?.to_float()))
+  })
+}
+
+// Each corner of a silhouette as "depth:percent", but for the two that close it.
+fn curve(tab: BrowserTab, column: Str, shape: Str = ".share") -> Text {
+  corners = points(tab.attribute(css("{column} {shape}"), "points") else "")
+  corners[1..corners.size - 1]
+    .map(((x, y)) => "{depth_at(tab, y)}:{amount_at(tab, column, x)}")
+    .join(" ")
+}
+
+test "each plant's curve is its share of the pooled total" with test_tabs {
+  play(() => {
+    lab = cleared_wood()
+    tab = lab.ann.open_tab("/cores/{lab.core}")
+    expect tab.texts(css(".plant .heading")) == ["Oak", "Grass", "Fern"]
+    expect curve(tab, ".plant.group-trees") == "0:10 20:20 60:90 80:80"
+    expect curve(tab, ".plant.group-herbs") == "0:90 20:80 60:10 80:20"
+    expect curve(tab, ".plant.outside") == "0:0 20:2 60:10 80:20"
+    expect curve(tab, ".summary", ".group-trees") == "0:10 20:20 60:90 80:80"
+    expect curve(tab, ".summary", ".group-herbs") == "0:100 20:100 60:100 80:100"
+  })
+}
+
+test "a depth below the minimum is drawn apart from the curves" with test_tabs {
+  play(() => {
+    lab = cleared_wood()
+    (tab, ring) = (lab.ann.open_tab("/cores/{lab.core}"), css(".plant.outside .ring"))
+    expect depth_at(tab, number(tab, ring, "cy")) == "30"
+    expect amount_at(tab, ".plant.outside", number(tab, ring, "cx")) == "250"
+    expect amount_at(tab, ".totals", number(tab, css(".total.short"), "x2")) == "100"
+    expect amount_at(tab, ".totals", number(tab, css(".totals .minimum"), "x1")) == "300"
+  })
+}
+
+test "the zones' edge, the greatest change and the tree are drawn where they belong"
+    with test_tabs {
+  play(() => {
+    lab = cleared_wood()
+    tab = lab.ann.open_tab("/cores/{lab.core}")
+    expect tab.texts(css("g.zone text")) == ["2", "1"]
+    expect depth_at(tab, number(tab, css("g.zone line"), "y1")) == "40"
+
+    (top, height) =
+      (number(tab, css("rect.change"), "y"), number(tab, css("rect.change"), "height"))
+    expect depth_at(tab, top) == "20" and depth_at(tab, top + height) == "60"
+
+    tree = points((tab.attribute(css(".tree"), "d") else "").replace("M", ""))
+    expect tree.map(((_, y)) => depth_at(tab, y)).join(" ") == "0 0 20 20 60 60 80 80 10 10 70 70"
+  })
+}
+
+test "a core with no slides, or with only a barren one, still has a screen" with test_tabs {
+  play(() => {
+    lab = Lab()
+    tab = lab.ann.open_tab("/cores/{lab.core}")
+    expect tab.is_visible("The diagram begins with the first slide that's counted.")
+    lab.count(lab.ann, 5)
+    tab.reload()
+    expect tab.count(css(".sample.short")) == 1 and tab.count(css("g.zone")) == 0
+  })
+}
