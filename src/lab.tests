@@ -57,7 +57,7 @@ pub fn Lab.count(
   fern: Grains = 0,
 ) -> ignorable Slide {
   id = analyst.send(Server.slides.add(@core, @sheet(depth, oak, grass, fern)))
-  analyst.send(Server.slides.one(id)).slide
+  analyst.send(Server.slides.own(id))
 }
 
 pub fn Lab.saved_slides(self) -> List<Slide> {

@@ -14,7 +14,7 @@ export query list(user: User, db: State) -> List<Core> {
 
 export query one(user: User, db: State, id: Text) -> Core { shown(id, access.core(db, user, id)) }
 
-pub fn shown(id: Str, saved: state.Core) -> Core { Core { id, details: saved.details } }
+fn shown(id: Str, saved: state.Core) -> Core { Core { id, details: saved.details } }
 
 export mutation add(_: Staff, edit db: State, edit tx: Tx, details: CoreDetails) -> Text {
   id = tx.new_id()

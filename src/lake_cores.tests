@@ -58,6 +58,6 @@ test "a core can't be removed or shortened from under an analyst's slide" with s
 
     lab.ann.send(Server.slides.delete(Seen.of(anns_slide)))
     lab.head.send(Server.lake_cores.remove(Seen.of(core)))
-    expect lab.head.send(Server.slides.one(heads_slide.id)) fails e and e.kind is :not_found
+    expect lab.head.send(Server.slides.own(heads_slide.id)) fails e and e.kind is :not_found
   })
 }

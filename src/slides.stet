@@ -5,38 +5,48 @@ import ../share/depths { cm }
 import ../share/records { Count, Grains, Sheet }
 import ./access
 import ./account
+import ./lake_cores { Core }
+import ./plants { PlantType }
 import ./state { State }
 
 // A slide as someone saw it when they chose to delete it.
 pub data Slide { key id: Text, sheet: Sheet }
 
-pub data ListedSlide {
-  slide: Slide,
-  core_id: Text,
-  analyst: Text,
-  entered_at: Moment,
-  may_change: Bool,
-}
+pub data ListedSlide { slide: Slide, analyst: Text, entered_at: Moment, may_change: Bool }
 
 export query list(user: User, db: State, core_id: Text) -> List<ListedSlide> {
   access.slides(db, user, core_id).map(((id, saved)) => listed(db, user, id, saved))
 }
 
-export query one(user: User, db: State, id: Text) -> ListedSlide {
-  listed(db, user, id, access.slide(db, user, id))
+// One of the user's own slides, to correct.
+export query own(user: User, db: State, id: Text) -> Slide {
+  shown(id, access.slide_to_change(db, user, id))
+}
+
+// What an analyst has at hand while they count. `slides` are those that are pooled so far.
+pub data Bench { core: Core, plant_types: List<PlantType>, minimum: Int, slides: List<Slide> }
+
+export query bench(user: User, db: State, core_id: Text) -> Bench {
+  Bench {
+    core: lake_cores.one(user, db, core_id),
+    plant_types: plants.list(user, db),
+    minimum: db.minimum,
+    slides: access.slides(db, user, core_id).map(((id, saved)) => shown(id, saved)),
+  }
 }
 
 fn listed(db: State, user: User, id: Str, saved: state.Slide) -> ListedSlide {
   ListedSlide {
-    slide: Slide { id, sheet: sheet_of(saved) },
-    core_id: saved.core_id,
+    slide: shown(id, saved),
     analyst: account.name_of(db, saved.analyst_id),
     entered_at: saved.entered_at,
     may_change: access.may_change(user, saved),
   }
 }
 
-pub fn sheet_of(saved: state.Slide) -> Sheet {
+fn shown(id: Str, saved: state.Slide) -> Slide { Slide { id, sheet: sheet_of(saved) } }
+
+fn sheet_of(saved: state.Slide) -> Sheet {
   counts = saved.grains.map((plant_id, grains) => Count { plant_id, grains })
   Sheet { depth: saved.depth, counts, label: saved.label, note: saved.note }
 }
@@ -70,7 +80,7 @@ export mutation update(user: User, edit db: State, id: Text, change: Edit<Sheet>
 
 export mutation delete(user: User, edit db: State, seen: Seen<Slide>) {
   id = seen.value.id
-  seen.check_unchanged(Slide { id, sheet: sheet_of(access.slide_to_change(db, user, id)) })
+  seen.check_unchanged(shown(id, access.slide_to_change(db, user, id)))
   db.slides.remove(id)
 }
 
@@ -87,7 +97,9 @@ fn grains_by_plant(db: State, counts: [Count]) -> Map<Text, Grains> {
   for count in counts {
     if count.grains == 0 { continue }
     if not db.plants.has(count.plant_id) {
-      fail calls.invalid("You've counted a plant type that's no longer listed. Set its count to 0.")
+      fail calls.invalid(
+        "You've counted a plant type that's no longer listed. Drop that count first."
+      )
     }
 
     if grains.has(count.plant_id) { fail calls.invalid("A plant type is on this sheet twice.") }

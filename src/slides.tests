@@ -26,14 +26,14 @@ test "neither another analyst nor the head can change or delete someone's slide"
     slide = lab.count(lab.ann, 10, oak: 30)
     change = Server.slides.update(slide.id, Edit.of(slide.sheet, lab.sheet(10, oak: 1)))
     for other in [copy lab.bo, copy lab.head] {
-      expect not other.send(Server.slides.one(slide.id)).may_change
+      expect not other.send(Server.slides.list(lab.core))[0].may_change
       expect other.send(change) fails e
         and e.message == "Only the analyst who counted a slide can change it."
       expect other.send(Server.slides.delete(Seen.of(slide))) fails e and e.kind is :forbidden
     }
 
     expect anonymous().send(change) fails e and e.kind is :signed_out
-    expect anonymous().send(Server.slides.one(slide.id)) fails e and e.kind is :signed_out
+    expect anonymous().send(Server.slides.list(lab.core)) fails e and e.kind is :signed_out
     expect lab.saved_slides() == [slide]
   })
 }

@@ -9,6 +9,7 @@ import ./people_screen
 import ./plants_screen
 import ./reset_screens
 import ./sign_in { SignInForm }
+import ./slide_screens
 
 const config = site.Config {}
 

@@ -24,6 +24,9 @@ view CoreScreen(id: Text) at "/cores/{id}" in Shell {
         <h1>{@core.details.name}</h1>
         <p>"{cm(@core.details.length)} of mud. {@core.details.site}"</p>
       </hgroup>
+      <a class="button primary" href="/cores/{id}/count">
+        <Icon name={icons.plus}/>"Count a slide"
+      </a>
       if @is_head { <CoreMenu core={@core}/> }
     </header>
     <DiagramTab diagram={@diagram}/>

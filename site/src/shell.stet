@@ -1,5 +1,6 @@
 // The frame around the screens that need an account.
 import avatar { Avatar }
+import drafts
 import icons { Icon }
 import router
 import widgets/dialog
@@ -20,7 +21,7 @@ pub view Shell(children: view()) in Layout {
     <header>
       <a class="brand" href="/"><Icon name={icons.microscope}/>"Pollen Down the Core"</a>
       <nav>
-        <a href="/" aria-current={if @section is "" | "cores" | "slides" { "page" }}>
+        <a href="/" aria-current={if @section is "" | "cores" { "page" }}>
           <Icon name={icons.layers}/>"Cores"
         </a>
         <a href="/plants" aria-current={if @section == "plants" { "page" }}>
@@ -47,6 +48,7 @@ pub view Shell(children: view()) in Layout {
         </button>
       </div>
     </header>
+    <drafts.UnsavedDrafts/>
     children()
   </div>
   <dialog.ConfirmDialog/>

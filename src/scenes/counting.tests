@@ -1,0 +1,107 @@
+// An analyst at the microscope.
+import test_tabs { BrowserTab, css }
+import server/scenarios { wait }
+import ../../share/records { Sheet }
+import ../lab { Lab }
+import ../main { play }
+
+with scenarios
+
+pub fn begin_slide(lab: Lab, depth: Str) -> BrowserTab {
+  tab = lab.ann.open_tab("/cores/{lab.core}")
+  tab.click("Count a slide")
+  tab.type("Depth in cm", depth)
+  tab.press_in("Depth in cm", "enter")
+  tab
+}
+
+pub fn tally(tab: BrowserTab, keys: Str) {
+  for key in keys.words() { tab.press(key) }
+}
+
+pub fn sheets(lab: Lab) -> List<Sheet> { lab.saved_slides().map(slide => slide.sheet) }
+
+test "an analyst counts by keys, taps and typing, and takes back slips" with test_tabs {
+  play(() => {
+    lab = Lab()
+    tab = begin_slide(lab, "12.5")
+    expect sheets(lab).is_empty()
+    tally(tab, "o o g x o g backspace backspace")
+    tab.click("One more Oak")
+    tab.click("One more Fern")
+    tab.type("Fern", "40")
+    tab.click("Take back")
+    expect tab.value("Oak") == "2" and tab.is_visible("3 in the total")
+
+    tab.click("Save slide")
+    expect tab.address() == "/cores/{lab.core}"
+    expect sheets(lab) == [lab.sheet(12.5, oak: 2, grass: 1, fern: 40)]
+  })
+}
+
+test "a key that's held down is one grain, and one that's typed in a field is none" with test_tabs {
+  play(() => {
+    lab = Lab()
+    tab = lab.ann.open_tab("/cores/{lab.core}/count?depth=5")
+    tab.key_down("o")
+    tab.key_repeat("o")
+    tab.key_up("o")
+    tab.press_in("Note", "o")
+    expect tab.value("Oak") == "1"
+  })
+}
+
+test "the way to the minimum counts other slides from that depth, and this one once"
+    with test_tabs {
+  play(() => {
+    lab = Lab()
+    lab.count(lab.bo, 20, oak: 100, grass: 50, fern: 70)
+    lab.count(lab.bo, 21, oak: 1000)
+    slide = lab.count(lab.ann, 20, oak: 149, fern: 5)
+    tab = lab.ann.open_tab("/cores/{lab.core}/slides/{slide.id}")
+    expect tab.texts(css(".progress small"))
+      == ["Other slides from this depth add 150. It takes 1 more to shape the zones."]
+    tally(tab, "g")
+    expect tab.has_text(css(".progress"), "That's enough")
+    tab.click("Save slide")
+    expect sheets(lab)[2].counts.map(count => Int(count.grains)) == [149, 5, 1]
+  })
+}
+
+test "a mistake is explained, and the tally stays" with test_tabs {
+  play(() => {
+    lab = Lab()
+    tab = begin_slide(lab, "120")
+    tally(tab, "o o")
+    tab.click("Save slide")
+    expect tab.is_visible("This core ends at 100 cm.") and tab.value("Oak") == "2"
+
+    tab.type("Depth in cm", "12")
+    tab.type("Grass", each("-3", "2.5", "many"))
+    tab.click("Save slide")
+    expect tab.count(css(".tiles .field-error")) == 1 and sheets(lab).is_empty()
+  })
+}
+
+test "a tally outlasts a reload, until it's discarded" with test_tabs {
+  play(() => {
+    tab = begin_slide(Lab(), "12")
+    tally(tab, "o o g")
+    wait(2s)
+    tab.reload()
+    expect tab.value("Depth in cm") == "12" and tab.value("Oak") == "2"
+
+    tab.click("Cancel")
+    tab.click("Discard it")
+    tab.click("Count a slide")
+    expect tab.value("Oak") == ""
+  })
+}
+
+test "someone else's slide doesn't open for correcting" with test_tabs {
+  play(() => {
+    lab = Lab()
+    tab = lab.bo.open_tab("/cores/{lab.core}/slides/{lab.count(lab.ann, 20).id}")
+    expect tab.is_visible("Only the analyst who counted a slide can change it.")
+  })
+}
