@@ -1,13 +1,9 @@
-.pair { display: grid; grid-template-columns: 1fr 1fr; gap: 1rem; align-items: start }
-#pad { outline: none }
+form { max-width: none }
 
-.keys-off { display: none; color: var(--notice) }
-
-@media (hover: hover) {
-  form:has(:global(input:focus)) .keys-on { display: none }
-  form:has(:global(input:focus)) .keys-off { display: block }
-}
+.slide-fields { display: grid; grid-template-columns: 1fr 1fr; gap: 1rem; align-items: start }
+.slide-fields > :global(:last-child) { grid-column: span 2 }
 
 @media (min-width: 60rem) {
-  .details { position: sticky; top: 4.5rem; order: 1 }
+  .slide-fields { grid-template-columns: repeat(4, 1fr) }
+  .finish { position: sticky; top: 4.5rem }
 }

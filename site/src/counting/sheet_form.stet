@@ -1,19 +1,17 @@
 // The count sheet, for a new slide or for correcting one.
 import drafts
 import editing { Draft }
-import icons { Icon }
 import router
 import widgets/dialog
 import widgets/toasts
 import ../../../share/depths { Depth }
 import ../../../share/records { Count, Grains, Sheet }
-import ../../../src/plants { PlantType }
 import ../../../src/slides { Bench, Slide }
 import ../layout { Field }
 import ../sums
+import ./pad { Pad }
 import ./progress { Progress }
 import ./tally { tally_counter }
-import ./tiles { Tiles }
 
 // The grains in the total that a depth has from slides other than this one.
 fn pooled_at(bench: Bench, depth: Depth?, this_one: Slide?) -> Int {
@@ -62,109 +60,61 @@ pub view SheetForm(title: Str, bench: Bench, saved: Slide? = none, suggested_dep
         router.push("/cores/{bench.core.id}")
       }
     >
-      <div class="card stack details">
-        <div class="pair" on.keydown.enter={start_tallying(event)}>
-          <Field
-            label="Depth in cm"
-            inputmode="decimal"
-            value={edit @draft.depth}
-            required
-            autocomplete="off"
-            autofocus={saved is none and suggested_depth is none}
-          />
-          <Field label="Slide label" value={edit @draft.label} autocomplete="off"/>
-        </div>
-        <label>"Note" <textarea value={edit @draft.note}></textarea></label>
+      <div class="stack">
+        <SlideFields sheet={edit @draft} needs_depth={saved is none and suggested_depth is none}/>
+        <Pad
+          plant_types={bench.plant_types}
+          counts={@counts}
+          counter={@counter}
+          on.type={set_count(value)}
+        />
+      </div>
+      <div class="card stack finish">
         <Progress
           on_this_slide={sums.in_total(@counts, bench.plant_types)}
           on_others={pooled_at(bench, @draft.depth.value(), saved)}
           minimum={bench.minimum}
         />
         <drafts.Autosave name="sheet"/>
-        <button class="primary">"Save slide"</button>
-        <button
-          type="button"
-          class="ghost"
-          on.click={
-            if await dialog.confirm(
-              "Discard what you haven't saved?",
-              accept: "Discard it",
-              decline: "Keep counting",
-              is_destructive: true,
-            ) {
+        <div class="row">
+          <button class="primary">"Save slide"</button>
+          <button
+            type="button"
+            class="ghost"
+            on.click={
+              if not await confirm_discard() { return }
               form.reset()
               router.push("/cores/{bench.core.id}")
             }
-          }
-        >
-          "Cancel"
-        </button>
+          >
+            "Cancel"
+          </button>
+        </div>
       </div>
-      <Pad
-        plant_types={bench.plant_types}
-        counts={@counts}
-        counter={@counter}
-        on.type={set_count(value)}
-      />
     </form>
   </main>
 }
 
-view Pad(
-  plant_types: List<PlantType>,
-  counts: List<Count>,
-  counter: tally_counter,
-  on.type: Count,
-) {
-  <div id="pad" class="stack" tabindex="-1" on.keydown.enter={start_tallying(event)}>
-    <div class="row">
-      <p class="muted keys-on">
-        "Press a plant's key or tap its name for each grain, or type in its count."
-      </p>
-      <p class="keys-off">"The tally keys are off while you type. Press Enter to tally."</p>
-      <button
-        type="button"
-        class="end"
-        disabled={counter.latest is none}
-        data-tip="Take back the last grain"
-        data-tip-keys="Backspace"
-        on.click={counter.take_back()}
-      >
-        <Icon name={icons.undo_2}/>"Take back"
-      </button>
-    </div>
-    if plant_types.is_empty() {
-      <p class="empty">"The lab head hasn't listed any plant types yet."</p>
-    }
-    for count in counts
-        if count.grains > 0 and not plant_types.any(plant => plant.id == count.plant_id) {
-      <div class="alert warning row">
-        <p>"The lab head has removed a plant type of which you've counted {count.grains}."</p>
-        <button type="button" on.click={on.type(Count { ..count, grains: 0 })}>
-          "Drop that count"
-        </button>
-      </div>
-    }
-    <Tiles
-      title="In the total"
-      plant_types={plant_types.filter(plant => plant.is_in_total)}
-      counts={counts}
-      counter={counter}
-      on.type={on.type(value)}
+view SlideFields(edit sheet: Draft<Sheet?>, needs_depth: Bool) {
+  <div class="slide-fields" on.keydown.enter={pad.start_tallying(event)}>
+    <Field
+      label="Depth in cm"
+      inputmode="decimal"
+      value={edit @sheet.depth}
+      required
+      autocomplete="off"
+      autofocus={needs_depth}
     />
-    <Tiles
-      title="Outside the total"
-      plant_types={plant_types.filter(plant => not plant.is_in_total)}
-      counts={counts}
-      counter={counter}
-      on.type={on.type(value)}
-    />
+    <Field label="Slide label" value={edit @sheet.label} autocomplete="off"/>
+    <Field label="Note" value={edit @sheet.note} autocomplete="off"/>
   </div>
 }
 
-// Enter in a field would otherwise save a slide that has only just been begun.
-fn start_tallying(event: KeyEvent) {
-  if not event.in_text_field { return }
-  event.prevent_default()
-  Window.focus("pad")
+fn confirm_discard() -> Bool {
+  await dialog.confirm(
+    "Discard what you haven't saved?",
+    accept: "Discard it",
+    decline: "Keep counting",
+    is_destructive: true,
+  )
 }

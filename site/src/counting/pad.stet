@@ -1,0 +1,65 @@
+// The part of the count sheet where grains are entered.
+import icons { Icon }
+import ../../../share/records { Count }
+import ../../../src/plants { PlantType }
+import ./tally { tally_counter }
+import ./tiles { Tiles }
+
+pub view Pad(
+  plant_types: List<PlantType>,
+  counts: List<Count>,
+  counter: tally_counter,
+  on.type: Count,
+) {
+  <div id="pad" class="stack" tabindex="-1" on.keydown.enter={start_tallying(event)}>
+    <div class="row">
+      <p class="muted keys-on">
+        "Press a plant's key or tap its name for each grain, or type in its count."
+      </p>
+      <p class="keys-off">"The tally keys are off while you type. Press Enter to tally."</p>
+      <button
+        type="button"
+        class="end"
+        disabled={counter.latest is none}
+        data-tip="Take back the last grain"
+        data-tip-keys="Backspace"
+        on.click={counter.take_back()}
+      >
+        <Icon name={icons.undo_2}/>"Take back"
+      </button>
+    </div>
+    if plant_types.is_empty() {
+      <p class="empty">"The lab head hasn't listed any plant types yet."</p>
+    }
+    for count in counts
+        if count.grains > 0 and not plant_types.any(plant => plant.id == count.plant_id) {
+      <div class="alert warning row">
+        <p>"The lab head has removed a plant type of which you've counted {count.grains}."</p>
+        <button type="button" on.click={on.type(Count { ..count, grains: 0 })}>
+          "Drop that count"
+        </button>
+      </div>
+    }
+    <Tiles
+      title="In the total"
+      plant_types={plant_types.filter(plant => plant.is_in_total)}
+      counts={counts}
+      counter={counter}
+      on.type={on.type(value)}
+    />
+    <Tiles
+      title="Outside the total"
+      plant_types={plant_types.filter(plant => not plant.is_in_total)}
+      counts={counts}
+      counter={counter}
+      on.type={on.type(value)}
+    />
+  </div>
+}
+
+// Enter in a field would otherwise save a slide that has only just been begun.
+pub fn start_tallying(event: KeyEvent) {
+  if not event.in_text_field { return }
+  event.prevent_default()
+  Window.focus("pad")
+}
