@@ -33,3 +33,5 @@ The counts:
 - If two pairs of depths are equally alike, or equally unlike, the shallower pair is taken.
 - The suggested depth is halfway, rounded toward the top. None is suggested between depths that are 0.1 cm apart, or while no two depths differ. If it already has slides below the minimum, the app asks for the grains that it lacks.
 - A lab head can load a sample core while the lab has no plant types or cores. Its slides are in that head's name.
+- Zones are numbered from the oldest. A plant's share of a zone is the average of its shares at that zone's depths.
+- A depth below the minimum is drawn as rings, which the curves don't pass through.

@@ -12,9 +12,9 @@ import ./core_forms { CoreEditor }
 import ./diagram_tab { DiagramTab }
 import ./shell { Shell }
 
-view CoreScreen(id: Text) at "/cores/{id}" in Shell {
+view CoreScreen(id: Text, edit zones: Int? = none) at "/cores/{id}" in Shell {
   live core = await Server.lake_cores.one(id)
-  live diagram = await Server.diagrams.of_core(id, none)
+  live diagram = await Server.diagrams.of_core(id, @zones)
   live is_head = await Server.account.is_head()
 
   <title>{@core.details.name}</title>
@@ -29,7 +29,7 @@ view CoreScreen(id: Text) at "/cores/{id}" in Shell {
       </a>
       if @is_head { <CoreMenu core={@core}/> }
     </header>
-    <DiagramTab diagram={@diagram}/>
+    <DiagramTab core_id={id} diagram={@diagram} zone_count={edit @zones}/>
   </main>
 }
 

@@ -1,12 +1,82 @@
 // A core's diagram, and what can be read from it.
+import icons { Icon }
+import ../../share/depths { cm }
 import ../../src/diagrams { Diagram }
+import ../../src/sampling { Gap }
 import ./diagram/figure { PollenDiagram }
+import ./history
+import ./zone_list { ZoneCount, ZoneList }
 
-pub view DiagramTab(diagram: Diagram) {
+pub view DiagramTab(core_id: Str, diagram: Diagram, edit zone_count: Int?) {
   if diagram.levels.is_empty() {
     <p class="empty">"The diagram begins with the first slide that's counted."</p>
     return
   }
 
-  <PollenDiagram diagram={diagram}/>
+  if diagram.sharpest_change is some(gap) {
+    <Suggestion core_id={core_id} diagram={diagram} gap={gap}/>
+  } else {
+    <p class="alert">
+      "Once two depths reach {diagram.minimum} grains in the total and differ, this will suggest where to sample next."
+    </p>
+  }
+  <PollenDiagram diagram={diagram}>
+    <ZoneCount zoning={diagram.zoning} wanted={edit @zone_count}/>
+  </PollenDiagram>
+  <div class="with-aside">
+    <ZoneList diagram={diagram}/>
+    <ThinDepths core_id={core_id} diagram={diagram}/>
+  </div>
+}
+
+view Suggestion(core_id: Str, diagram: Diagram, gap: Gap) {
+  <div class="suggestion">
+    <Icon name={icons.crosshair} class="wide-only"/>
+    <div>
+      <h2>"It changed most between {depths.number(gap.upper)} and {cm(gap.lower)}"</h2>
+      <p>{history.change(diagram, older: [gap.lower], newer: [gap.upper])}</p>
+    </div>
+    if gap.middle is some(depth) {
+      <a class="button" href="/cores/{core_id}/count?depth={depth}">
+        if diagram.levels.first_where(level => level.depth == depth) is some(begun) {
+          "Count {diagram.minimum - begun.total} more at {cm(depth)}"
+        } else {
+          "Sample at {cm(depth)} next"
+        }
+      </a>
+    } else {
+      <p class="muted">"There's no room for another sample between them."</p>
+    }
+  </div>
+}
+
+view ThinDepths(core_id: Str, diagram: Diagram) {
+  live thin = diagram.levels.filter(level => not level.reaches(diagram.minimum))
+
+  <div class="stack">
+    <h2>"Below the minimum"</h2>
+    <p class="muted">
+      if @thin.is_empty() {
+        "Every depth has at least {diagram.minimum} grains in the total."
+      } else {
+        "These don't shape the zones until they have {diagram.minimum} grains in the total."
+      }
+    </p>
+    <ul class="list thin-depths">
+      for level in @thin key level.depth {
+        <li>
+          <div>
+            <b>{cm(level.depth)}</b><small>"Needs {diagram.minimum - level.total} more"</small>
+          </div>
+          <a
+            class="button small"
+            href="/cores/{core_id}/count?depth={level.depth}"
+            aria-label="Add a slide at {cm(level.depth)}"
+          >
+            "Add a slide"
+          </a>
+        </li>
+      }
+    </ul>
+  </div>
 }

@@ -8,12 +8,13 @@ import ./columns { DepthLabels, GroupStack, Heading, Mud, PlantCurve, Ruler, Tot
 import ./scales { Scales }
 import ./shapes
 
-pub view PollenDiagram(diagram: Diagram) {
+pub view PollenDiagram(diagram: Diagram, children: view()) {
   live at = Scales(diagram.levels, diagram.plant_types.size, diagram.minimum)
   live longest_name = diagram.plant_types.map(plant => plant.details.name.char_count()).max() else 0
   live headroom = F64(max(92, 20 + 5 * @longest_name))
 
   <figure class="card">
+    children()
     <div class="scroller" tabindex="0" role="group" aria-label="Pollen diagram">
       <svg
         viewBox="0 {-@headroom} {@at.width()} {@headroom + @at.axis.bottom() + 32.0}"

@@ -1,0 +1,69 @@
+// What the page says about the zones and where to sample.
+import test_tabs { css }
+import server/scenarios
+import ../diagrams { cleared_wood }
+import ../lab { Lab }
+import ../main { play }
+
+with scenarios
+
+test "each zone is told with its depths, its commonest plants and what changed" with test_tabs {
+  play(() => {
+    lab = cleared_wood()
+    tab = lab.ann.open_tab("/cores/{lab.core}")
+    expect tab.texts(css(".zone-number")) == ["Zone 2", "Zone 1"]
+    expect tab.texts(css(".extent > *")) == ["0–20 cm", "2 depths", "60–80 cm", "2 depths"]
+    expect tab.texts(css(".common")) == ["Grass 85.0%", "Oak 15.0%", "Oak 85.0%", "Grass 15.0%"]
+    expect tab.texts(css(".story p")) == [
+      "Grass rose from 15.0% to 85.0%. Oak fell from 85.0% to 15.0%.",
+      "The record begins here.",
+    ]
+    expect tab.texts(css(".thin-depths div > *")) == ["30 cm", "Needs 200 more"]
+  })
+}
+
+test "someone tries more zones, which the address keeps and nobody else sees" with test_tabs {
+  play(() => {
+    lab = cleared_wood()
+    tab = lab.ann.open_tab("/cores/{lab.core}")
+    tab.click("More zones")
+    tab.reload()
+    expect tab.texts(css(".extent b")) == ["0–20 cm", "60 cm", "80 cm"]
+    expect lab.bo.open_tab("/cores/{lab.core}").is_visible("2 zones")
+    tab.click("More zones")
+    expect tab.is_disabled("More zones")
+    tab.click("Back to the 2 that the counts support")
+    tab.click("Fewer zones")
+    expect tab.texts(css(".extent b")) == ["0–80 cm"] and tab.is_disabled("Fewer zones")
+  })
+}
+
+test "the suggestion leads to a count sheet, and stands until that depth has enough"
+    with test_tabs {
+  play(() => {
+    lab = cleared_wood()
+    tab = lab.ann.open_tab("/cores/{lab.core}")
+    expect tab.is_visible("It changed most between 20 and 60 cm")
+    expect tab.is_visible("Grass rose from 10.0% to 80.0%. Oak fell from 90.0% to 20.0%.")
+
+    tab.click("Sample at 40 cm next")
+    tab.type("Grass", "250")
+    tab.click("Save slide")
+    tab.click("Count 50 more at 40 cm")
+    tab.type("Oak", "50")
+    tab.click("Save slide")
+    expect tab.is_visible("Sample at 50 cm next")
+  })
+}
+
+test "the page says why there's nothing to suggest" with test_tabs {
+  play(() => {
+    lab = Lab()
+    lab.count(lab.ann, 5, oak: 300)
+    tab = lab.ann.open_tab("/cores/{lab.core}")
+    expect tab.has_text(css("main"), "Once two depths reach 300 grains")
+    lab.count(lab.ann, 5.1, grass: 300)
+    tab.reload()
+    expect tab.is_visible("There's no room for another sample between them.")
+  })
+}
