@@ -20,6 +20,10 @@ pub fn Level.percent(self, grains: Int) -> Percent? {
   Percent.units((grains * 2000 + @total) / (2 * @total))
 }
 
+pub fn Level.percent_text(self, grains: Int) -> Text {
+  if @percent(grains) is some(share) { "{share}" } else { "" }
+}
+
 // The share of the plant type that has this place in the lab's list.
 pub fn Level.share(self, plant: Int) -> Percent? { @percent(@grains[plant]) }
 

@@ -32,6 +32,10 @@ h2 { font-family: var(--font-heading); font-size: 1.35rem }
   .with-aside { grid-template-columns: minmax(0, 1fr) 24rem }
 }
 
+@media screen {
+  .long-table { max-height: 68vh }
+}
+
 /* Signing in */
 .doorstep { padding-top: 12vh }
 .sign-in { width: 100%; max-width: 26rem; margin-inline: auto }

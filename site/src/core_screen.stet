@@ -4,15 +4,26 @@ import icons { Icon }
 import router
 import widgets/dialog
 import widgets/menus
+import widgets/tabs
 import ../../share/depths { cm }
 import ../../src/account
 import ../../src/diagrams
 import ../../src/lake_cores { Core }
 import ./core_forms { CoreEditor }
+import ./counts_tab { CountsTab }
 import ./diagram_tab { DiagramTab }
 import ./shell { Shell }
 
-view CoreScreen(id: Text, edit zones: Int? = none) at "/cores/{id}" in Shell {
+table Tab | label: Str {
+  diagram | "Diagram"
+  counts  | "Counts"
+}
+
+view CoreScreen(
+  id: Text,
+  edit tab: Tab = :diagram,
+  edit zones: Int? = none,
+) at "/cores/{id}" in Shell {
   live core = await Server.lake_cores.one(id)
   live diagram = await Server.diagrams.of_core(id, @zones)
   live is_head = await Server.account.is_head()
@@ -29,7 +40,21 @@ view CoreScreen(id: Text, edit zones: Int? = none) at "/cores/{id}" in Shell {
       </a>
       if @is_head { <CoreMenu core={@core}/> }
     </header>
-    <DiagramTab core_id={id} diagram={@diagram} zone_count={edit @zones}/>
+    <tabs.Tabs
+      id="core"
+      aria-label="Views of the core"
+      items={Tab.all}
+      selected={@tab}
+      on.select={@tab = value}
+    >
+      view label(choice) { {choice.label} }
+    </tabs.Tabs>
+    <tabs.Panel id="core" class="stack">
+      match @tab {
+        :diagram => <DiagramTab core_id={id} diagram={@diagram} zone_count={edit @zones}/>
+        :counts => <CountsTab core_name={@core.details.name} diagram={@diagram}/>
+      }
+    </tabs.Panel>
   </main>
 }
 

@@ -13,3 +13,5 @@
 .suggestion > :global(svg) { width: 1.75rem; height: 1.75rem; color: var(--notice) }
 .suggestion h2 { font-size: 1.2rem }
 .suggestion .button { border: 1px solid var(--notice); background: var(--card); color: var(--notice) }
+
+.with-aside { margin-top: 1rem }

@@ -50,3 +50,9 @@ pub fn change(diagram: Diagram, older: [Depth], newer: [Depth]) -> Text {
 }
 
 data Shift { name: Text, from: Percent, to: Percent }
+
+// Zones are numbered from the oldest, which is at the bottom.
+pub fn zone_number(diagram: Diagram, depth: Depth) -> Int? {
+  zones = diagram.zoning.zones
+  zones.size - (try zones.find_where(zone => zone.depths.has(depth)))
+}

@@ -1,0 +1,114 @@
+// The figures behind the diagram, with a row for each depth.
+import browser
+import csv
+import fields
+import icons { Icon }
+import extra/data_table
+import ../../share/depths { Depth, cm }
+import ../../share/levels { Level }
+import ../../src/diagrams { Diagram }
+import ./history
+
+table Unit    | label: Str {
+  percentages | "Percentages"
+  grains      | "Grains"
+}
+
+data DepthRow { depth: Depth, zone: Int?, slide_count: Int, total: Int, figures: List<Text> }
+
+DepthRow is fields.Fields
+
+pub view CountsTab(core_name: Str, diagram: Diagram) {
+  var unit = Unit.percentages
+  live rows = diagram.levels.map(level => DepthRow(diagram, level, @unit))
+  live table = data_table.table(
+    @rows,
+    row => "{row.depth}",
+    columns(diagram),
+    default_sort: "depth",
+    is_paged: false,
+  )
+
+  <div class="row">
+    <div class="segmented" role="group" aria-label="Show">
+      for choice in Unit.all key choice {
+        <button aria-pressed={choice == @unit} on.click={@unit = choice}>{choice.label}</button>
+      }
+    </div>
+    <span class="muted">
+      "Each row adds up the slides from its depth. A * marks a type outside the total."
+    </span>
+    <button
+      class="end"
+      on.click={Files.download(File([as_csv(diagram, @rows)], "{core_name} {@unit.name}.csv"))}
+    >
+      <Icon name={icons.download}/>"Download CSV"
+    </button>
+  </div>
+  <data_table.Table
+    table={@table}
+    label="Counts by depth"
+    empty="Nothing has been counted yet."
+    cards={false}
+    class="pin-first long-table"
+  >
+    view cell(row, field) {
+      match field {
+        "depth" => "{cm(row.depth)}"
+        "zone" if row.zone is none => <span class="badge warning">"Too few grains"</span>
+        else => if field.to_int() is some(plant) {
+          {row.figures.get(plant) else ""}
+        } else {
+          {@table.cell_text(row, field)}
+        }
+      }
+    }
+  </data_table.Table>
+}
+
+fn DepthRow.new(diagram: Diagram, level: Level, unit: Unit) -> DepthRow {
+  DepthRow {
+    depth: level.depth,
+    zone: history.zone_number(diagram, level.depth),
+    slide_count: level.slide_count,
+    total: level.total,
+    figures: level.grains.map(grains => match unit {
+      :percentages => level.percent_text(grains)
+      :grains => "{grains}"
+    }),
+  }
+}
+
+// A plant's column is named by its place in the lab's list.
+fn columns(diagram: Diagram) -> List<data_table.Column> {
+  var all: List<data_table.Column> = [
+    data_table.column("depth", "Depth"),
+    data_table.column("zone", "Zone"),
+    data_table.column("slide_count", "Slides"),
+    data_table.column("total", "Total"),
+  ]
+  for i, heading in plant_headings(diagram) {
+    all.push(data_table.column("{i}", heading, numeric: true, has_data: false))
+  }
+
+  all
+}
+
+fn plant_headings(diagram: Diagram) -> List<Text> {
+  diagram.plant_types.map(plant => "{plant.details.name}{if plant.is_in_total { "" } else { "*" }}")
+}
+
+fn as_csv(diagram: Diagram, rows: [DepthRow]) -> Text {
+  var sheet = csv.Writer.for_people(',')
+  for heading in ["Depth (cm)", "Zone", "Slides", "Grains in total"] { sheet.write_cell(heading) }
+  for heading in plant_headings(diagram) { sheet.write_cell(heading) }
+  sheet.end_row()
+  for row in rows {
+    zone: Text = row.zone.map(number => "{number}") else ""
+    sheet.write_row(
+      [depths.number(row.depth), zone, "{row.slide_count}", "{row.total}"] + row.figures
+    )
+  }
+
+  "\u{feff}{sheet.take_text()}"  // Excel needs this mark to read accents.
+}

@@ -1,0 +1,43 @@
+// The tables of a core's screen.
+import csv
+import test_tabs { BrowserTab, css }
+import server/scenarios
+import ../diagrams { cleared_wood }
+import ../main { play }
+
+with scenarios
+
+fn rows(tab: BrowserTab, within: Str = "main") -> List<Text> {
+  cells = tab.texts(css("{within} tbody tr > *"))
+  width = tab.count(css("{within} thead th"))
+  List.filled_by(cells.size / width, row => cells[row * width..(row + 1) * width].join("|"))
+}
+
+test "the counts are pooled by depth, as percentages or as grains" with test_tabs {
+  play(() => {
+    lab = cleared_wood()
+    lab.count(lab.bo, 100, fern: 3)
+    tab = lab.ann.open_tab("/cores/{lab.core}")
+    tab.click("Counts")
+    expect rows(tab) == [
+      "0 cm|2|1|300|10.0|90.0|0.0",
+      "20 cm|2|2|400|20.0|80.0|2.0",
+      "30 cm|Too few grains|1|100|100.0|0.0|250.0",
+      "60 cm|1|1|300|90.0|10.0|10.0",
+      "80 cm|1|1|500|80.0|20.0|20.0",
+      "100 cm|Too few grains|1|0|||",
+    ]
+    tab.click("Grains")
+    expect rows(tab)[1] == "20 cm|2|2|400|80|320|8"
+
+    tab.click("Download CSV")
+    [file] = tab.downloads() else panic("one was asked for")
+    expect file.name == "Tarn grains.csv" and file.body.starts_with("\u{feff}")
+    expect file.text().replace("\"", "").lines()[..4] == [
+      "Depth (cm),Zone,Slides,Grains in total,Oak,Grass,Fern*",
+      "0,2,1,300,30,270,0",
+      "20,2,2,400,80,320,8",
+      "30,,1,100,100,0,250",
+    ]
+  })
+}
