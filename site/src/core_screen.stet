@@ -9,14 +9,17 @@ import ../../share/depths { cm }
 import ../../src/account
 import ../../src/diagrams
 import ../../src/lake_cores { Core }
+import ../../src/slides
 import ./core_forms { CoreEditor }
 import ./counts_tab { CountsTab }
 import ./diagram_tab { DiagramTab }
 import ./shell { Shell }
+import ./slides_tab { SlidesTab }
 
 table Tab | label: Str {
   diagram | "Diagram"
   counts  | "Counts"
+  slides  | "Slides"
 }
 
 view CoreScreen(
@@ -26,6 +29,7 @@ view CoreScreen(
 ) at "/cores/{id}" in Shell {
   live core = await Server.lake_cores.one(id)
   live diagram = await Server.diagrams.of_core(id, @zones)
+  live all_slides = await Server.slides.list(id)
   live is_head = await Server.account.is_head()
 
   <title>{@core.details.name}</title>
@@ -53,6 +57,11 @@ view CoreScreen(
       match @tab {
         :diagram => <DiagramTab core_id={id} diagram={@diagram} zone_count={edit @zones}/>
         :counts => <CountsTab core_name={@core.details.name} diagram={@diagram}/>
+        :slides => <SlidesTab
+          core_id={id}
+          all_slides={@all_slides}
+          plant_types={@diagram.plant_types}
+        />
       }
     </tabs.Panel>
   </main>

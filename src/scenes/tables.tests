@@ -41,3 +41,27 @@ test "the counts are pooled by depth, as percentages or as grains" with test_tab
     ]
   })
 }
+
+test "the slides are listed by depth, and each person can change just their own" with test_tabs {
+  play(() => {
+    lab = cleared_wood()
+    tab = lab.bo.open_tab("/cores/{lab.core}?tab=slides")
+    expect rows(tab).map(row => row.split('|').list()[..5].join("|")) == [
+      "0 cm||ann|300|0",
+      "20 cm||ann|150|8",
+      "20 cm||bo|250|0",
+      "30 cm||bo|100|250",
+      "60 cm||bo|300|30",
+      "80 cm||ann|500|100",
+    ]
+    expect not tab.is_visible("ann's slide from 20 cm")
+
+    tab.click("bo's slide from 30 cm")
+    tab.click("Delete")
+    tab.click("Delete it")
+    expect lab.saved_slides().map(slide => slide.sheet.depth.units) == [800, 0, 200, 200, 600]
+    tab.click("bo's slide from 20 cm")
+    tab.click("Correct")
+    expect tab.value("Grass") == "230"
+  })
+}
