@@ -5,13 +5,14 @@ import router
 import widgets/dialog
 import widgets/menus
 import widgets/tabs
-import ../../share/depths { cm }
+import ../../share/depths { Depth, cm }
 import ../../src/account
 import ../../src/diagrams
 import ../../src/lake_cores { Core }
 import ../../src/slides
 import ./core_forms { CoreEditor }
 import ./counts_tab { CountsTab }
+import ./depth_drawer { DepthDrawer }
 import ./diagram_tab { DiagramTab }
 import ./shell { Shell }
 import ./slides_tab { SlidesTab }
@@ -26,6 +27,7 @@ view CoreScreen(
   id: Text,
   edit tab: Tab = :diagram,
   edit zones: Int? = none,
+  edit depth: Depth? = none,
 ) at "/cores/{id}" in Shell {
   live core = await Server.lake_cores.one(id)
   live diagram = await Server.diagrams.of_core(id, @zones)
@@ -55,15 +57,34 @@ view CoreScreen(
     </tabs.Tabs>
     <tabs.Panel id="core" class="stack">
       match @tab {
-        :diagram => <DiagramTab core_id={id} diagram={@diagram} zone_count={edit @zones}/>
-        :counts => <CountsTab core_name={@core.details.name} diagram={@diagram}/>
+        :diagram => <DiagramTab
+          core_id={id}
+          diagram={@diagram}
+          zone_count={edit @zones}
+          on.pick={@depth = value}
+        />
+        :counts => <CountsTab
+          core_name={@core.details.name}
+          diagram={@diagram}
+          on.pick={@depth = value}
+        />
         :slides => <SlidesTab
           core_id={id}
           all_slides={@all_slides}
           plant_types={@diagram.plant_types}
+          on.pick={@depth = value}
         />
       }
     </tabs.Panel>
+    if @depth is some(picked) {
+      <DepthDrawer
+        core_id={id}
+        depth={picked}
+        diagram={@diagram}
+        all_slides={@all_slides}
+        on.close={@depth = none}
+      />
+    }
   </main>
 }
 

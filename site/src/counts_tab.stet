@@ -8,6 +8,7 @@ import ../../share/depths { Depth, cm }
 import ../../share/levels { Level }
 import ../../src/diagrams { Diagram }
 import ./history
+import ./plant_name { starred_name }
 
 table Unit    | label: Str {
   percentages | "Percentages"
@@ -18,7 +19,7 @@ data DepthRow { depth: Depth, zone: Int?, slide_count: Int, total: Int, figures:
 
 DepthRow is fields.Fields
 
-pub view CountsTab(core_name: Str, diagram: Diagram) {
+pub view CountsTab(core_name: Str, diagram: Diagram, on.pick: Depth) {
   var unit = Unit.percentages
   live rows = diagram.levels.map(level => DepthRow(diagram, level, @unit))
   live table = data_table.table(
@@ -54,7 +55,7 @@ pub view CountsTab(core_name: Str, diagram: Diagram) {
   >
     view cell(row, field) {
       match field {
-        "depth" => "{cm(row.depth)}"
+        "depth" => <button class="link" on.click={on.pick(row.depth)}>{cm(row.depth)}</button>
         "zone" if row.zone is none => <span class="badge warning">"Too few grains"</span>
         else => if field.to_int() is some(plant) {
           {row.figures.get(plant) else ""}
@@ -87,21 +88,17 @@ fn columns(diagram: Diagram) -> List<data_table.Column> {
     data_table.column("slide_count", "Slides"),
     data_table.column("total", "Total"),
   ]
-  for i, heading in plant_headings(diagram) {
+  for i, heading in diagram.plant_types.map(starred_name) {
     all.push(data_table.column("{i}", heading, numeric: true, has_data: false))
   }
 
   all
 }
 
-fn plant_headings(diagram: Diagram) -> List<Text> {
-  diagram.plant_types.map(plant => "{plant.details.name}{if plant.is_in_total { "" } else { "*" }}")
-}
-
 fn as_csv(diagram: Diagram, rows: [DepthRow]) -> Text {
   var sheet = csv.Writer.for_people(',')
   for heading in ["Depth (cm)", "Zone", "Slides", "Grains in total"] { sheet.write_cell(heading) }
-  for heading in plant_headings(diagram) { sheet.write_cell(heading) }
+  for heading in diagram.plant_types.map(starred_name) { sheet.write_cell(heading) }
   sheet.end_row()
   for row in rows {
     zone: Text = row.zone.map(number => "{number}") else ""

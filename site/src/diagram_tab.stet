@@ -1,13 +1,13 @@
 // A core's diagram, and what can be read from it.
 import icons { Icon }
-import ../../share/depths { cm }
+import ../../share/depths { Depth, cm }
 import ../../src/diagrams { Diagram }
 import ../../src/sampling { Gap }
 import ./diagram/figure { PollenDiagram }
 import ./history
 import ./zone_list { ZoneCount, ZoneList }
 
-pub view DiagramTab(core_id: Str, diagram: Diagram, edit zone_count: Int?) {
+pub view DiagramTab(core_id: Str, diagram: Diagram, edit zone_count: Int?, on.pick: Depth) {
   if diagram.levels.is_empty() {
     <p class="empty">"The diagram begins with the first slide that's counted."</p>
     return
@@ -20,7 +20,7 @@ pub view DiagramTab(core_id: Str, diagram: Diagram, edit zone_count: Int?) {
       "Once two depths reach {diagram.minimum} grains in the total and differ, this will suggest where to sample next."
     </p>
   }
-  <PollenDiagram diagram={diagram}>
+  <PollenDiagram diagram={diagram} on.pick={on.pick(value)}>
     <ZoneCount zoning={diagram.zoning} wanted={edit @zone_count}/>
   </PollenDiagram>
   <div class="with-aside">

@@ -35,7 +35,12 @@ fn SlideRow.new(listed: ListedSlide, plant_types: [PlantType]) -> SlideRow {
   }
 }
 
-pub view SlidesTab(core_id: Str, all_slides: List<ListedSlide>, plant_types: List<PlantType>) {
+pub view SlidesTab(
+  core_id: Str,
+  all_slides: List<ListedSlide>,
+  plant_types: List<PlantType>,
+  on.pick: Depth,
+) {
   live rows = all_slides.map(listed => SlideRow(listed, plant_types))
   live columns = [
     data_table.column("depth", "Depth", width: 110),
@@ -52,7 +57,7 @@ pub view SlidesTab(core_id: Str, all_slides: List<ListedSlide>, plant_types: Lis
   <DataTable table={@table} label="Slides" empty="Nothing has been counted yet.">
     view cell(row, field) {
       match field {
-        "depth" => "{cm(row.depth)}"
+        "depth" => <button class="link" on.click={on.pick(row.depth)}>{cm(row.depth)}</button>
         "actions" => if all_slides.first_where(listed => listed.slide.id == row.id)
             is some(listed) {
           <SlideMenu core_id={core_id} listed={listed}/>

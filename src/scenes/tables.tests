@@ -65,3 +65,18 @@ test "the slides are listed by depth, and each person can change just their own"
     expect tab.value("Grass") == "230"
   })
 }
+
+test "pointing at a depth reads out its shares, and picking it shows how they add up"
+    with test_tabs {
+  play(() => {
+    lab = cleared_wood()
+    (tab, second_depth) = (lab.ann.open_tab("/cores/{lab.core}"), css(".strip:nth-child(2)"))
+    tab.hover(second_depth)
+    expect tab.texts(css(".readout text")) == ["20 cm", "20.0", "80.0", "2.0", "400"]
+
+    tab.click(second_depth)
+    expect tab.is_visible("Slide 1 by ann") and tab.is_visible("Slide 2 by bo")
+    expect tab.texts(css("dialog .badge")) == ["Zone 2"] and tab.is_visible("% of 400")
+    expect rows(tab, "dialog") == ["Oak|60|20|80|20.0", "Grass|90|230|320|80.0", "Fern*|8|0|8|2.0"]
+  })
+}

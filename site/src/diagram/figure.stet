@@ -1,14 +1,16 @@
 // The pollen diagram, drawn as analysts know it: depth runs down the page, each plant has a column,
 // and the zones cross them all.
 import ../../../share/botany { Group }
+import ../../../share/depths { Depth }
 import ../../../src/diagrams { Diagram }
 import ../../../src/sampling { Gap }
 import ../../../src/zoning { Zone }
 import ./columns { DepthLabels, GroupStack, Heading, Mud, PlantCurve, Ruler, Totals }
+import ./readout { Readout }
 import ./scales { Scales }
 import ./shapes
 
-pub view PollenDiagram(diagram: Diagram, children: view()) {
+pub view PollenDiagram(diagram: Diagram, on.pick: Depth, children: view()) {
   live at = Scales(diagram.levels, diagram.plant_types.size, diagram.minimum)
   live longest_name = diagram.plant_types.map(plant => plant.details.name.char_count()).max() else 0
   live headroom = F64(max(92, 20 + 5 * @longest_name))
@@ -25,6 +27,7 @@ pub view PollenDiagram(diagram: Diagram, children: view()) {
         if diagram.sharpest_change is some(gap) { <ChangeBand at={@at} gap={gap}/> }
         <Columns at={@at} diagram={diagram}/>
         <Zones at={@at} zones={diagram.zoning.zones}/>
+        <Readout at={@at} levels={diagram.levels} on.pick={on.pick(value)}/>
       </svg>
     </div>
     <Legend diagram={diagram}/>

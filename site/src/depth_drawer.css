@@ -1,0 +1,2 @@
+.drawer { width: min(36rem, 100vw); max-width: none }
+.stack { grid-template-columns: minmax(0, 1fr) }

@@ -1,0 +1,47 @@
+// Shows the figures of the depth that's under the pointer, and lets it be picked.
+import ../../../share/depths { Depth }
+import ../../../share/levels { Level }
+import ./scales { Scales }
+
+pub view Readout(at: Scales, levels: List<Level>, on.pick: Depth) {
+  var pointed_at: Depth? = none
+
+  <g on.pointerleave={@pointed_at = none}>
+    for i, level in levels key level.depth {
+      above = if i > 0 { levels[i - 1].depth } else { none }
+      band = at.axis.band(above, [level.depth], levels.get(i + 1)?.depth)
+      <rect
+        class="strip"
+        x="0"
+        y={band.top}
+        width={at.zones.right()}
+        height={band.bottom - band.top}
+        on.pointerenter={@pointed_at = level.depth}
+        on.click={on.pick(level.depth)}
+      />
+    }
+    if levels.first_where(level => level.depth == @pointed_at) is some(level) {
+      <Figures at={at} level={level}/>
+    }
+  </g>
+}
+
+view Figures(at: Scales, level: Level) {
+  y = at.axis.y(level.depth)
+
+  <g class="readout">
+    <line x1={scales.core_x - 20.0} x2={at.zones.left} y1={y} y2={y}/>
+    <Tag x={0.0} y={y} text={depths.cm(level.depth)}/>
+    for i, column in at.plants key i {
+      if level.share(i) is some(share) { <Tag x={column.left} y={y} text="{share}"/> }
+    }
+    <Tag x={at.totals.left} y={y} text="{level.total}"/>
+  </g>
+}
+
+view Tag(x: F64, y: F64, text: Str) {
+  width = 6.0 + 6.3 * F64(text.size)
+
+  <rect x={x} y={y - 8.5} width={width} height="17" rx="4"/>
+  <text x={x + width / 2.0} y={y}>{text}</text>
+}
