@@ -35,3 +35,4 @@ The counts:
 - A lab head can load a sample core while the lab has no plant types or cores. Its slides are in that head's name.
 - Zones are numbered from the oldest. A plant's share of a zone is the average of its shares at that zone's depths.
 - A depth below the minimum is drawn as rings, which the curves don't pass through.
+- A slide that's set aside stays so when its analyst corrects it.

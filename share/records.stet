@@ -18,3 +18,6 @@ pub data Count { key plant_id: Text, grains: Grains }
 
 // An analyst's count sheet for one slide. A plant type that they didn't see needn't have a row.
 pub data Sheet { depth: Depth, counts: List<Count>, label: SlideLabel = "", note: Note = "" }
+
+pub type Reason = Text
+  where not it.is_blank() and it.char_count() <= 200, "Say why, in up to 200 characters."

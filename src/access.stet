@@ -39,6 +39,10 @@ pub fn slides(db: State, user: User, core_id: Str) -> List<(Text, Slide)> {
   db.slides.all_with_key(it => it.core, core_id).to_list()
 }
 
+pub fn pooled_slides(db: State, user: User, core_id: Str) -> List<(Text, Slide)> {
+  slides(db, user, core_id).filter(((id, _)) => not db.set_aside.has(id))
+}
+
 pub fn slide(db: State, _: User, id: Str) -> Slide {
   db.slides.get(id) else fail calls.not_found("There's no such slide. It may have been deleted.")
 }

@@ -18,7 +18,7 @@ pub data Diagram {
 
 export query of_core(user: User, db: State, core_id: Text, zone_count: Int?) -> Diagram {
   plant_types = plants.list(user, db)
-  slides = access.slides(db, user, core_id).map(((_, slide)) => slide)
+  slides = access.pooled_slides(db, user, core_id).map(((_, slide)) => slide)
   levels = pooling.pool(slides, plant_types)
   Diagram {
     zoning: zoning.divide(levels, plant_types, db.minimum, zone_count),

@@ -44,6 +44,6 @@ export mutation update(
 export mutation remove(head: Staff, edit db: State, edit tx: Tx, seen: Seen<Core>) {
   id = seen.value.id
   seen.check_unchanged(shown(id, access.core(db, User.of_staff(head), id)))
-  for slide_id in access.slides_to_remove(db, tx.user_id, id) { db.slides.remove(slide_id) }
+  for slide_id in access.slides_to_remove(db, tx.user_id, id) { db.remove_slide(slide_id) }
   db.cores.remove(id)
 }

@@ -8,6 +8,7 @@ import ./lake_cores
 import ./people
 import ./plants
 import ./reset
+import ./review
 import ./sample
 import ./slides
 import ./state { database }
@@ -27,6 +28,7 @@ pub fn add(edit router: backend.Router) {
   people.add_routes(edit router)
   plants.add_routes(edit router)
   reset.add_routes(edit router)
+  review.add_routes(edit router)
   sample.add_routes(edit router)
   slides.add_routes(edit router)
   backend.add_sign_out(edit router, database)

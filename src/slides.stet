@@ -12,7 +12,14 @@ import ./state { State }
 // A slide as someone saw it when they chose to delete it.
 pub data Slide { key id: Text, sheet: Sheet }
 
-pub data ListedSlide { slide: Slide, analyst: Text, entered_at: Moment, may_change: Bool }
+pub data ListedSlide {
+  slide: Slide,
+  analyst: Text,
+  entered_at: Moment,
+  why_set_aside: Text?,
+  may_change: Bool,
+  may_set_aside: Bool,
+}
 
 export query list(user: User, db: State, core_id: Text) -> List<ListedSlide> {
   access.slides(db, user, core_id).map(((id, saved)) => listed(db, user, id, saved))
@@ -31,7 +38,7 @@ export query bench(user: User, db: State, core_id: Text) -> Bench {
     core: lake_cores.one(user, db, core_id),
     plant_types: plants.list(user, db),
     minimum: db.minimum,
-    slides: access.slides(db, user, core_id).map(((id, saved)) => shown(id, saved)),
+    slides: access.pooled_slides(db, user, core_id).map(((id, saved)) => shown(id, saved)),
   }
 }
 
@@ -40,11 +47,13 @@ fn listed(db: State, user: User, id: Str, saved: state.Slide) -> ListedSlide {
     slide: shown(id, saved),
     analyst: account.name_of(db, saved.analyst_id),
     entered_at: saved.entered_at,
+    why_set_aside: db.set_aside.get(id),
     may_change: access.may_change(user, saved),
+    may_set_aside: access.is_head(user),
   }
 }
 
-fn shown(id: Str, saved: state.Slide) -> Slide { Slide { id, sheet: sheet_of(saved) } }
+pub fn shown(id: Str, saved: state.Slide) -> Slide { Slide { id, sheet: sheet_of(saved) } }
 
 fn sheet_of(saved: state.Slide) -> Sheet {
   counts = saved.grains.map((plant_id, grains) => Count { plant_id, grains })
@@ -81,7 +90,7 @@ export mutation update(user: User, edit db: State, id: Text, change: Edit<Sheet>
 export mutation delete(user: User, edit db: State, seen: Seen<Slide>) {
   id = seen.value.id
   seen.check_unchanged(shown(id, access.slide_to_change(db, user, id)))
-  db.slides.remove(id)
+  db.remove_slide(id)
 }
 
 fn check_depth(db: State, user: User, core_id: Str, sheet: Sheet) {

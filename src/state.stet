@@ -6,7 +6,7 @@ import server/saved_state
 import server/store
 import ../share/botany { PlantDetails }
 import ../share/depths { Depth }
-import ../share/records { CoreDetails, Grains, Note, SlideLabel }
+import ../share/records { CoreDetails, Grains, Note, Reason, SlideLabel }
 import ./roles { Role }
 
 // A form shows the message that follows each `where`.
@@ -55,6 +55,7 @@ pub type State {
   pub minimum: Minimum = 300,
   pub cores: store.Table<Text, Core> = store.Table(),
   pub slides: store.Table<Text, Slide, store.InMemory, SlideIndexes> = store.Table(),
+  pub set_aside: store.Table<Text, Reason> = store.Table(),  // By slide id.
 }
 
 pub State is store.Tables
@@ -79,7 +80,7 @@ pub State is saved_state.Stored {
   // This runs after every change, whichever mutation, job or sign-up made it. If a rule is broken,
   // nothing is saved.
   fn rules(before: State, after: State, edit tx: saved_state.Tx) {
-    State { names, plants, minimum, cores, slides } = after
+    State { names, plants, minimum, cores, slides, set_aside } = after
     is_head = tx.role >= Role.head.rank
 
     only_own_name = names.all_changes(before.names, (member_id, _, _) => member_id == tx.user_id)
@@ -102,6 +103,15 @@ pub State is saved_state.Stored {
     kept_slides =
       tx.keeps_rule("only its analyst enters, changes or deletes a slide", only_own_slides)
     proved require kept_slides
+
+    // The mark goes with its slide, when the analyst deletes that.
+    same_marks = set_aside.all_changes(
+      before.set_aside,
+      (id, _, reason) => reason is none and not slides.has(id),
+    )
+    kept_marks =
+      tx.keeps_rule("only a lab head sets a slide aside or puts it back", is_head or same_marks)
+    proved require kept_marks
   }
 
   // These hold of all the rows. They're tested after every change, and when a new release starts.
@@ -137,6 +147,11 @@ pub State is saved_state.Stored {
 
 pub fn State.slides_in(self, core_id: Str) -> List<Slide> {
   @slides.all_with_key(it => it.core, core_id).values()
+}
+
+pub fn State.remove_slide(edit self, id: Str) {
+  @slides.remove(id)
+  @set_aside.remove(id)
 }
 
 fn State.core_reaches(self, core_id: Str, depth: Depth) -> Bool {

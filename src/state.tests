@@ -16,6 +16,8 @@ fn small_lab() -> State {
   lab.plants.insert("oak", oak)
   lab.cores.insert("tarn", tarn(100))
   lab.slides.insert("anns", slide_by("ann"))
+  lab.slides.insert("cracked", slide_by("ann"))
+  lab.set_aside.insert("cracked", "It's cracked.")
   lab
 }
 
@@ -57,6 +59,12 @@ test "only its analyst enters, changes or deletes a slide" {
   expect is_allowed(user, lab => lab.slides.put("anns", slide_by(user))) == is_ann
   expect is_allowed(user, lab => lab.slides.remove("anns")) == is_ann
   expect not is_allowed(user, lab => lab.slides.put("anns", slide_by("cy")))
+}
+
+test "only a lab head sets a slide aside or puts it back" {
+  expect is_only_for_heads(lab => lab.set_aside.put("anns", "It's odd."))
+  expect is_only_for_heads(lab => lab.set_aside.remove("cracked"))
+  expect is_allowed("ann", lab => lab.remove_slide("cracked"))
 }
 
 test "every slide lies within a core" {

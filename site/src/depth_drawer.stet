@@ -55,6 +55,9 @@ view SlideLine(core_id: Str, number: Int, listed: ListedSlide) {
     <div>
       <span><b>"Slide {number}"</b>" by {listed.analyst}"</span>
       if not sheet.note.is_blank() { <small>{sheet.note}</small> }
+      if listed.why_set_aside is some(reason) {
+        <small class="danger">"Set aside: {reason}"</small>
+      }
     </div>
     <span class="muted">{sheet.label}</span>
     <SlideMenu core_id={core_id} listed={listed}/>
@@ -94,6 +97,7 @@ view Addition(diagram: Diagram, level: Level, here: List<ListedSlide>) {
 fn columns(level: Level, here: [ListedSlide]) -> List<data_table.Column> {
   var all: List<data_table.Column> = [data_table.column("plant", "Plant type")]
   for i, listed in here {
+    if listed.why_set_aside is not none { continue }
     all.push(data_table.column(listed.slide.id, "Slide {i + 1}", numeric: true, has_data: false))
   }
 

@@ -16,6 +16,7 @@ data SlideRow {
   outside: Int,
   entered_at: Moment,
   note: Text,
+  why_set_aside: Text?,
 }
 
 SlideRow is fields.Fields
@@ -32,6 +33,7 @@ fn SlideRow.new(listed: ListedSlide, plant_types: [PlantType]) -> SlideRow {
     outside: sheet.counts.sum(count => count.grains) - in_total,
     entered_at: listed.entered_at,
     note: sheet.note,
+    why_set_aside: listed.why_set_aside,
   }
 }
 
@@ -58,6 +60,10 @@ pub view SlidesTab(
     view cell(row, field) {
       match field {
         "depth" => <button class="link" on.click={on.pick(row.depth)}>{cm(row.depth)}</button>
+        "note" => <div>
+          {row.note}
+          if row.why_set_aside is some(reason) { <p class="danger">"Set aside: {reason}"</p> }
+        </div>
         "actions" => if all_slides.first_where(listed => listed.slide.id == row.id)
             is some(listed) {
           <SlideMenu core_id={core_id} listed={listed}/>
