@@ -5,6 +5,7 @@
 
 :root {
   --font-heading: "Iowan Old Style", "Palatino Linotype", Georgia, "Liberation Serif", serif;
+  --mud: #6b5238;
   --notice: light-dark(#c2410c, #fb923c);  /* It marks where more counting would help. */
 }
 

@@ -16,8 +16,8 @@ pub fn plant_to_change(db: State, _: Staff, id: Str) -> Plant {
   db.plants.get(id) else fail calls.not_found("That plant type has been removed.")
 }
 
-// The lab's cores with their ids, newest first.
-pub fn cores(db: State, _: User) -> List<(Text, Core)> { db.cores.all().reversed().to_list() }
+// The newest comes first.
+pub fn core_ids(db: State, _: User) -> List<Text> { db.cores.all().reversed().keys() }
 
 pub fn core(db: State, _: User, id: Str) -> Core {
   db.cores.get(id) else fail calls.not_found("There's no such core. It may have been removed.")

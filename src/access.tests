@@ -32,8 +32,8 @@ test "only a lab head can tell what an analyst's email address is" with scenario
 // This lists what an analyst may use, so that a route that's added later has to refuse them.
 const only_for_heads = """
   /_calls/* except /_calls/account/* /_calls/reset/* /_calls/session /_calls/sign_out
-  /_calls/plants/list /_calls/plants/minimum /_calls/lake_cores/list /_calls/lake_cores/one
-  /_calls/slides/* /_calls/diagrams/of_core
+  /_calls/plants/list /_calls/plants/minimum /_calls/lake_cores/one
+  /_calls/slides/* /_calls/diagrams/*
   """
 
 // This is called for each of two users, on one server.

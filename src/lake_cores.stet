@@ -8,10 +8,6 @@ import ./state { State }
 
 pub data Core { key id: Text, details: CoreDetails }
 
-export query list(user: User, db: State) -> List<Core> {
-  access.cores(db, user).map(((id, saved)) => shown(id, saved))
-}
-
 export query one(user: User, db: State, id: Text) -> Core { shown(id, access.core(db, user, id)) }
 
 fn shown(id: Str, saved: state.Core) -> Core { Core { id, details: saved.details } }

@@ -3,14 +3,16 @@ import icons { Icon }
 import router
 import ../../share/depths { cm }
 import ../../src/account
-import ../../src/lake_cores { Core }
+import ../../src/diagrams { Summary }
 import ../../src/plants
 import ../../src/sample
 import ./core_forms { NewCoreDialog }
+import ./diagram/columns { GroupStack }
+import ./diagram/scales { Column, DepthAxis }
 import ./shell { Shell }
 
 view CoresScreen() at "/" in Shell {
-  live cores = await Server.lake_cores.list()
+  live cores = await Server.diagrams.summaries()
   live is_head = await Server.account.is_head()
   var is_adding = false
 
@@ -35,17 +37,50 @@ view CoresScreen() at "/" in Shell {
       }
     }
     <ul class="cores">
-      for core in @cores { <CoreCard core={core}/> }
+      for summary in @cores key summary.core.id { <CoreCard summary={summary}/> }
     </ul>
     if @is_adding { <NewCoreDialog on.close={@is_adding = false}/> }
   </main>
 }
 
-view CoreCard(core: Core) {
+view CoreCard(summary: Summary) {
+  details = summary.core.details
+
   <li class="card">
-    <h2><a href="/cores/{core.id}">{core.details.name}</a></h2>
-    <p class="muted">{cm(core.details.length)}</p>
+    <Thumbnail summary={summary}/>
+    <div class="stack">
+      <hgroup>
+        <h2><a href="/cores/{summary.core.id}">{details.name}</a></h2>
+        <p>"{cm(details.length)} of mud. {details.site}"</p>
+      </hgroup>
+      <dl>
+        <div><dt>"Slides pooled"</dt><dd>{summary.slide_count}</dd></div>
+        <div><dt>"Depths"</dt><dd>{summary.depth_count}</dd></div>
+        <div><dt>"Zones"</dt><dd>{summary.zone_count}</dd></div>
+      </dl>
+      if summary.sharpest_change?.middle is some(depth) {
+        <p class="row next"><Icon name={icons.crosshair}/>"Sample at {cm(depth)} next"</p>
+      }
+    </div>
   </li>
+}
+
+// The whole length of the core, which is bare mud wherever it hasn't been counted.
+view Thumbnail(summary: Summary) {
+  axis = DepthAxis {
+    first: 0,
+    last: max(1, summary.core.details.length.units),
+    step: 1,
+    height: 100.0,
+  }
+
+  <svg class="thumbnail" viewBox="0 0 100 100" preserveAspectRatio="none" aria-hidden="true">
+    <GroupStack
+      axis={axis}
+      column={Column { left: 0.0, width: 100.0, most: 100 }}
+      by_group={summary.by_group}
+    />
+  </svg>
 }
 
 view FirstSteps() {

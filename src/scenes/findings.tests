@@ -67,3 +67,11 @@ test "the page says why there's nothing to suggest" with test_tabs {
     expect tab.is_visible("There's no room for another sample between them.")
   })
 }
+
+test "the first screen sums up each core" with test_tabs {
+  play(() => {
+    tab = cleared_wood().bo.open_tab("/")
+    expect tab.texts(css("dt")) == ["Slides pooled", "Depths", "Zones"]
+    expect tab.texts(css("dd")) == ["6", "5", "2"] and tab.is_visible("Sample at 40 cm next")
+  })
+}

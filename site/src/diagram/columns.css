@@ -4,7 +4,7 @@ text { fill: var(--muted-foreground); font-size: 11px }
 .depth-labels > text:not(.heading) { text-anchor: end; dominant-baseline: central; font-size: 12px }
 .rule { stroke: var(--muted-foreground); stroke-width: 0.7 }
 
-.mud { fill: #6b5238 }
+.mud { fill: var(--mud) }
 .sample { fill: #f5ecd7; stroke: #f5ecd7 }
 .sample.short { fill: none }
 

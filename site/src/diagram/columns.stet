@@ -42,23 +42,13 @@ pub view Mud(axis: DepthAxis, levels: List<Level>, minimum: Int) {
 }
 
 // The groups' shares of the total, side by side. The widest is drawn first, under the rest.
-pub view GroupStack(
-  axis: DepthAxis,
-  column: Column,
-  levels: List<Level>,
-  plant_types: List<PlantType>,
-) {
-  for group in groups_in_total(plant_types).reversed() key group {
-    points =
-      shapes.curve(levels, axis, column, level => shapes.stacked_grains(level, plant_types, group))
+pub view GroupStack(axis: DepthAxis, column: Column, by_group: List<Level>) {
+  for group in Group.all.reversed()
+      if by_group.any(level => level.grains[Int(group)] > 0)
+      key group {
+    points = shapes.curve(by_group, axis, column, level => level.grains[..Int(group) + 1].sum())
     <polygon class="stacked group-{group.name}" points={shapes.silhouette(column, points)}/>
   }
-}
-
-fn groups_in_total(plant_types: [PlantType]) -> List<Group> {
-  Group.all.filter(
-    group => plant_types.any(plant => plant.is_in_total and plant.details.group == group)
-  )
 }
 
 // One plant's share down the core. A depth below the minimum gets a ring, and doesn't bend the

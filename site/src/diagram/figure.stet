@@ -41,12 +41,7 @@ view Columns(at: Scales, diagram: Diagram) {
   <DepthLabels axis={at.axis}/>
   <Mud axis={at.axis} levels={diagram.levels} minimum={diagram.minimum}/>
   <g class="summary">
-    <GroupStack
-      axis={at.axis}
-      column={at.summary}
-      levels={@remaining}
-      plant_types={diagram.plant_types}
-    />
+    <GroupStack axis={at.axis} column={at.summary} by_group={diagram.by_group}/>
     <Heading x={at.summary.left + 20.0}>"By group"</Heading>
     <Ruler axis={at.axis} column={at.summary} unit="%"/>
   </g>

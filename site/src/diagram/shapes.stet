@@ -1,8 +1,6 @@
 // The outlines that the pollen diagram is drawn from.
-import ../../../share/botany { Group }
 import ../../../share/levels { Level }
 import ../../../src/merging { Merge }
-import ../../../src/plants { PlantType }
 import ./scales { Column, DepthAxis }
 
 pub data Point { x: F64, y: F64 }
@@ -33,16 +31,6 @@ pub fn silhouette(column: Column, points: [Point]) -> Text {
 // A path with a line from a column's edge out to each point.
 pub fn bars(column: Column, points: [Point]) -> Text {
   points.map(point => "M{point.text()}H{column.left.to_fixed(2)}").join(" ")
-}
-
-// A depth's grains in the total that are from this group, or from one that's stacked before it.
-pub fn stacked_grains(level: Level, plant_types: [PlantType], group: Group) -> Int {
-  var grains = 0
-  for i, plant in plant_types {
-    if plant.is_in_total and Int(plant.details.group) <= Int(group) { grains += level.grains[i] }
-  }
-
-  grains
 }
 
 // The path of the tree of merges. Each fork stands at the spread that has built up by then.
