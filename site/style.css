@@ -22,6 +22,8 @@ h2 { font-family: var(--font-heading); font-size: 1.35rem }
 .field-pair { display: grid; grid-template-columns: 2fr 1fr; gap: 1rem; align-items: start }
 .account-link { color: inherit; text-decoration: none }
 
+main > hgroup { margin-bottom: 1rem }
+
 /* A main column, with a narrow one beside it if there's room. */
 .with-aside { display: grid; grid-template-columns: minmax(0, 1fr); gap: 2rem; align-items: start }
 

@@ -83,13 +83,14 @@ fn DepthRow.new(diagram: Diagram, level: Level, unit: Unit) -> DepthRow {
 // A plant's column is named by its place in the lab's list.
 fn columns(diagram: Diagram) -> List<data_table.Column> {
   var all: List<data_table.Column> = [
-    data_table.column("depth", "Depth"),
-    data_table.column("zone", "Zone"),
-    data_table.column("slide_count", "Slides"),
-    data_table.column("total", "Total"),
+    data_table.column("depth", "Depth", width: 88),
+    data_table.column("zone", "Zone", width: 124),
+    data_table.column("slide_count", "Slides", width: 80),
+    data_table.column("total", "Total", width: 80),
   ]
   for i, heading in diagram.plant_types.map(starred_name) {
-    all.push(data_table.column("{i}", heading, numeric: true, has_data: false))
+    width = (28 + 7 * heading.char_count()).clamp(64, 250)
+    all.push(data_table.column("{i}", heading, width: width, numeric: true, has_data: false))
   }
 
   all

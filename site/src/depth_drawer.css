@@ -1,2 +1,2 @@
-.drawer { width: min(36rem, 100vw); max-width: none }
+.drawer { width: min(32rem, 100vw); max-width: none }
 .stack { grid-template-columns: minmax(0, 1fr) }

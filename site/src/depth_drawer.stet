@@ -93,15 +93,19 @@ view Addition(diagram: Diagram, level: Level, here: List<ListedSlide>) {
   </data_table.Table>
 }
 
-// A slide's column is named by its id.
+// A slide's column is named by its id. The sums come first, so that they show on a phone.
 fn columns(level: Level, here: [ListedSlide]) -> List<data_table.Column> {
-  var all: List<data_table.Column> = [data_table.column("plant", "Plant type")]
+  var all: List<data_table.Column> = [
+    data_table.column("plant", "Plant type", width: 112, cell_class: "wrap"),
+    data_table.column("share", "% of {level.total}", sortable: false, width: 92, numeric: true),
+    data_table.column("added", "Grains", width: 80),
+  ]
   for i, listed in here {
     if listed.why_set_aside is not none { continue }
-    all.push(data_table.column(listed.slide.id, "Slide {i + 1}", numeric: true, has_data: false))
+    all.push(
+      data_table.column(listed.slide.id, "Slide {i + 1}", width: 72, numeric: true, has_data: false)
+    )
   }
 
-  all.push(data_table.column("added", "Added"))
-  all.push(data_table.column("share", "% of {level.total}", sortable: false, numeric: true))
   all
 }

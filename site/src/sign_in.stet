@@ -8,6 +8,7 @@ pub view SignInForm() {
   var is_joining = false
 
   <div class="card stack sign-in">
+    <img src="/welcome.svg" alt="" width="368" height="132"/>
     <hgroup>
       <h1>"Pollen Down the Core"</h1>
       <p>"Pool the lab's counts, and read the history of the plants around a lake."</p>

@@ -29,9 +29,7 @@ pub view ZoneCount(zoning: Zoning, edit wanted: Int?) {
       <Icon name={icons.plus}/>
     </button>
     if count == zoning.supported_count {
-      <span class="muted">
-        "By the broken-stick test, the next split explains no more than chance would."
-      </span>
+      <span class="muted">"That's what the counts support, by the broken-stick test."</span>
     } else {
       <button class="link" on.click={@wanted = none}>
         "Back to the {zoning.supported_count} that the counts support"

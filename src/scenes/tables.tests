@@ -77,6 +77,6 @@ test "pointing at a depth reads out its shares, and picking it shows how they ad
     tab.click(second_depth)
     expect tab.is_visible("Slide 1 by ann") and tab.is_visible("Slide 2 by bo")
     expect tab.texts(css("dialog .badge")) == ["Zone 2"] and tab.is_visible("% of 400")
-    expect rows(tab, "dialog") == ["Oak|60|20|80|20.0", "Grass|90|230|320|80.0", "Fern*|8|0|8|2.0"]
+    expect rows(tab, "dialog") == ["Oak|20.0|80|60|20", "Grass|80.0|320|90|230", "Fern*|2.0|8|8|0"]
   })
 }
