@@ -105,3 +105,13 @@ test "someone else's slide doesn't open for correcting" with test_tabs {
     expect tab.is_visible("Only the analyst who counted a slide can change it.")
   })
 }
+
+test "the keys go on counting once the sounds are switched on" with test_tabs {
+  play(() => {
+    tab = begin_slide(Lab(), "12")
+    tab.type("Oak", "299")
+    tab.click("Tick at each grain, and chime at the minimum")
+    tally(tab, "g g backspace")
+    expect tab.is_visible("300 in the total")
+  })
+}

@@ -1,6 +1,14 @@
+import ./sounds
+
 // How near a depth is to the minimum, with this slide's grains and those that are already in.
 pub view Progress(on_this_slide: Int, on_others: Int, minimum: Int) {
   live pooled = on_this_slide + on_others
+
+  task chime {
+    run while @pooled >= minimum and on_others < minimum
+
+    sounds.play(:enough)
+  }
 
   <div class="progress">
     <p><strong>{on_this_slide.with_commas()}</strong>" in the total"</p>

@@ -11,6 +11,7 @@ import ../layout { Field }
 import ../sums
 import ./pad { Pad }
 import ./progress { Progress }
+import ./sounds { SoundSwitch }
 import ./tally { tally_counter }
 
 // The grains in the total that a depth has from slides other than this one.
@@ -75,6 +76,7 @@ pub view SheetForm(title: Str, bench: Bench, saved: Slide? = none, suggested_dep
           on_others={pooled_at(bench, @draft.depth.value(), saved)}
           minimum={bench.minimum}
         />
+        <SoundSwitch/>
         <drafts.Autosave name="sheet"/>
         <div class="row">
           <button class="primary">"Save slide"</button>

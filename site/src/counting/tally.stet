@@ -1,6 +1,7 @@
 // A tally counter, on which an analyst presses a key or taps a tile for each grain as they see it.
 import widgets/shortcuts { Command }
 import ../../../src/plants { PlantType }
+import ./sounds
 
 type Stroke = grain(plant_id: Text) | take_back
 
@@ -13,10 +14,13 @@ pub helper tally_counter(plant_types: List<PlantType>, on.change: (Text, Int)) {
   pub fn add_grain(plant_id: Text) {
     @tallied.push(plant_id)
     on.change((plant_id, 1))
+    sounds.play(:grain)
   }
 
   pub fn take_back() {
-    if @tallied.pop() is some(plant_id) { on.change((plant_id, -1)) }
+    plant_id = @tallied.pop() else return
+    on.change((plant_id, -1))
+    sounds.play(:taken_back)
   }
 
   // Once a number has been typed over a tally, there's nothing of that tally to take back.
