@@ -35,7 +35,10 @@ pub view DepthDrawer(
       </div>
       <ul class="list">
         for i, listed in @here key listed.slide.id {
-          <SlideLine core_id={core_id} number={i + 1} listed={listed}/>
+          <li>
+            <SlideFacts number={i + 1} listed={listed}/>
+            <SlideMenu core_id={core_id} listed={listed}/>
+          </li>
         }
       </ul>
       if diagram.levels.first_where(level => level.depth == depth) is some(level) {
@@ -48,20 +51,15 @@ pub view DepthDrawer(
   </dialog.Sheet>
 }
 
-view SlideLine(core_id: Str, number: Int, listed: ListedSlide) {
+view SlideFacts(number: Int, listed: ListedSlide) {
   sheet = listed.slide.sheet
 
-  <li>
-    <div>
-      <span><b>"Slide {number}"</b>" by {listed.analyst}"</span>
-      if not sheet.note.is_blank() { <small>{sheet.note}</small> }
-      if listed.why_set_aside is some(reason) {
-        <small class="danger">"Set aside: {reason}"</small>
-      }
-    </div>
-    <span class="muted">{sheet.label}</span>
-    <SlideMenu core_id={core_id} listed={listed}/>
-  </li>
+  <div>
+    <span><b>"Slide {number}"</b>" by {listed.analyst}"</span>
+    if not sheet.note.is_blank() { <small>{sheet.note}</small> }
+    if listed.why_set_aside is some(reason) { <small class="danger">"Set aside: {reason}"</small> }
+  </div>
+  <span class="muted">{sheet.label}</span>
 }
 
 data PlantRow { id: Text, plant: Text, added: Int, share: Text }

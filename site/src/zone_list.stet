@@ -48,7 +48,12 @@ pub view ZoneList(diagram: Diagram) {
     }
     <ol class="zones">
       for i, zone in zones key i {
-        <ZoneRow diagram={diagram} number={zones.size - i} zone={zone} older={zones.get(i + 1)}/>
+        <ZoneRow
+          diagram={diagram}
+          number={zones.size - i}
+          zone={zone}
+          older={copy zones.get(i + 1)}
+        />
       }
     </ol>
   </div>

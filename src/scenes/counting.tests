@@ -83,6 +83,17 @@ test "a mistake is explained, and the tally stays" with test_tabs {
   })
 }
 
+test "a count that's typed key by key isn't rewritten on the way" with test_tabs {
+  play(() => {
+    tab = begin_slide(Lab(), "12")
+    tab.focus("Oak")
+    tally(tab, "2 . 5")
+    expect tab.value("Oak") == "2.5"
+    tally(tab, "backspace backspace enter o")
+    expect tab.value("Oak") == "3"
+  })
+}
+
 test "a tally outlasts a reload, until it's discarded" with test_tabs {
   play(() => {
     tab = begin_slide(Lab(), "12")

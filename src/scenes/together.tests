@@ -66,7 +66,7 @@ test "a correction doesn't undo one from another device until the analyst says s
     phone.type("Oak", "55")
     laptop.click("Save slide")
     phone.click("Save slide")
-    expect sheets(lab)[0].counts[0].grains == 50
+    expect sheets(lab)[0].counts[0].grains == 50 and phone.is_visible("was 50")
 
     phone.click("Keep mine")
     phone.click("Save slide")

@@ -8,6 +8,7 @@ import ./tiles { Tiles }
 pub view Pad(
   plant_types: List<PlantType>,
   counts: List<Count>,
+  saved_counts: List<Count>?,
   counter: tally_counter,
   on.type: Count,
 ) {
@@ -44,6 +45,7 @@ pub view Pad(
       title="In the total"
       plant_types={plant_types.filter(plant => plant.is_in_total)}
       counts={counts}
+      saved_counts={saved_counts}
       counter={counter}
       on.type={on.type(value)}
     />
@@ -51,6 +53,7 @@ pub view Pad(
       title="Outside the total"
       plant_types={plant_types.filter(plant => not plant.is_in_total)}
       counts={counts}
+      saved_counts={saved_counts}
       counter={counter}
       on.type={on.type(value)}
     />

@@ -1,5 +1,8 @@
 form { max-width: none }
 
+/* A refusal goes at the top, since the form's end may be far below the Save button. */
+form > :global(:is(.form-error, .field-error)) { grid-column: 1 / -1; order: -1; max-width: none }
+
 .slide-fields { display: grid; grid-template-columns: 1fr 1fr; gap: 1rem; align-items: start }
 .slide-fields > :global(:last-child) { grid-column: span 2 }
 

@@ -22,7 +22,8 @@ fn pooled_at(bench: Bench, depth: Depth?, this_one: Slide?) -> Int {
 }
 
 pub view SheetForm(title: Str, bench: Bench, saved: Slide? = none, suggested_depth: Depth? = none) {
-  var draft = Draft.of(saved?.sheet).preset((edit sheet) => {
+  live saved_sheet = saved?.sheet
+  var draft = Draft.of(@saved_sheet).preset((edit sheet) => {
     if suggested_depth is some(depth) { sheet.depth.set(depth) }
   })
 
@@ -66,6 +67,7 @@ pub view SheetForm(title: Str, bench: Bench, saved: Slide? = none, suggested_dep
         <Pad
           plant_types={bench.plant_types}
           counts={@counts}
+          saved_counts={@saved_sheet?.counts}
           counter={@counter}
           on.type={set_count(value)}
         />

@@ -31,3 +31,4 @@ button {
 }
 
 input { width: 100%; font-size: 1.25rem; font-variant-numeric: tabular-nums; text-align: end }
+.badge { flex: none; margin-inline-start: auto }

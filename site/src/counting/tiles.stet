@@ -9,6 +9,7 @@ pub view Tiles(
   title: Str,
   plant_types: List<PlantType>,
   counts: List<Count>,
+  saved_counts: List<Count>?,
   counter: tally_counter,
   on.type: Count,
 ) {
@@ -20,6 +21,7 @@ pub view Tiles(
       <Tile
         plant={plant}
         grains={sums.of_plant(counts, plant.id)}
+        saved={saved_counts.map(rows => sums.of_plant(rows, plant.id))}
         class.latest={counter.latest == plant.id}
         on.tap={counter.add_grain(plant.id)}
         on.type={
@@ -31,7 +33,7 @@ pub view Tiles(
   </ul>
 }
 
-view Tile(plant: PlantType, grains: Grains, on.tap, on.type: Grains, ...li) {
+view Tile(plant: PlantType, grains: Grains, saved: Grains?, on.tap, on.type: Grains, ...li) {
   live shown: Grains? = if grains > 0 { grains } else { none }
 
   <li ...>
@@ -44,6 +46,9 @@ view Tile(plant: PlantType, grains: Grains, on.tap, on.type: Grains, ...li) {
       on.click={on.tap()}
     >
       <PlantName details={plant.details}/>
+      if saved is some(number) and number != grains {
+        <small class="badge warning">"was {number}"</small>
+      }
       if plant.details.tally_key is some(tally_key) { <kbd class="wide-only">{tally_key}</kbd> }
     </button>
     <input
@@ -52,7 +57,7 @@ view Tile(plant: PlantType, grains: Grains, on.tap, on.type: Grains, ...li) {
       placeholder="0"
       autocomplete="off"
       value={@shown}
-      on.input={on.type(value else 0)}
+      on.change={on.type(value else 0)}
     />
   </li>
 }

@@ -1,4 +1,5 @@
-// Shows the figures of the depth that's under the pointer, and lets it be picked.
+// Shows the figures of the depth that's under the pointer, and lets it be picked. With a keyboard,
+// a depth is picked from the Counts tab.
 import ../../../share/depths { Depth }
 import ../../../share/levels { Level }
 import ./scales { Scales }
@@ -12,6 +13,7 @@ pub view Readout(at: Scales, levels: List<Level>, on.pick: Depth) {
       band = at.axis.band(above, [level.depth], levels.get(i + 1)?.depth)
       <rect
         class="strip"
+        role="presentation"
         x="0"
         y={band.top}
         width={at.zones.right()}
