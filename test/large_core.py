@@ -1,0 +1,58 @@
+#!/usr/bin/env python3
+"""Enters a core that's larger than nearly any real one, and checks its diagram from the built server."""
+import json
+import os
+import random
+import subprocess
+import time
+import urllib.request
+import uuid
+
+DEPTHS, PLANT_TYPES = 1000, 120
+ZONE_TOPS = [0, 150, 400, 820]
+HEAD = {"email": "head@example.com", "password": "a-long-password"}
+
+browser = urllib.request.build_opener(urllib.request.ProxyHandler({}), urllib.request.HTTPCookieProcessor())
+
+
+def call(export, **arguments):
+    headers = {"content-type": "application/json", "idempotency-key": str(uuid.uuid4())}
+    address = f"{os.environ['URL']}/_calls/{export}"
+    with browser.open(urllib.request.Request(address, json.dumps(arguments).encode(), headers), timeout=60) as reply:
+        return json.load(reply)
+
+
+def enter_core():
+    """Gives each zone common plants of its own, and each depth two slides that are too small alone."""
+    plants = [
+        call("plants/add", details={"name": f"Type {i}"}, is_in_total=True) for i in range(PLANT_TYPES)
+    ]
+    core = call("lake_cores/add", details={"name": "Deep Lake", "length": DEPTHS})
+    generator = random.Random(1)
+    for depth in list(range(DEPTHS)) * 2:
+        zone = sum(top <= depth for top in ZONE_TOPS)
+        grains = generator.choices(plants, [30 if i % 10 == zone else 1 for i in range(PLANT_TYPES)], k=250)
+        counts = [{"plant_id": plant, "grains": grains.count(plant)} for plant in plants]
+        call("slides/add", core_id=core, sheet={"depth": depth, "counts": counts})
+    return core
+
+
+def check_diagram(core):
+    start = time.monotonic()
+    diagram = call("diagrams/of_core", core_id=core, zone_count=None)
+    print(f"The diagram took {time.monotonic() - start:.2f} s.")
+    assert [level["total"] for level in diagram["levels"]] == [500] * DEPTHS
+    assert [zone["depths"][0] for zone in diagram["zoning"]["zones"]] == ZONE_TOPS
+    assert diagram["sharpest_change"]["middle"] + 0.5 in ZONE_TOPS
+
+
+settings = {"ADMIN_EMAIL": HEAD["email"], "ADMIN_PASSWORD": HEAD["password"]}
+with open("server.log", "w") as log, subprocess.Popen(
+    [os.environ["PROGRAM"]], env=os.environ | settings, stdout=subprocess.PIPE, stderr=log
+) as server:
+    try:
+        assert server.stdout.readline().startswith(b"ready")
+        call("account/sign_in", **HEAD)
+        check_diagram(enter_core())
+    finally:
+        server.terminate()
