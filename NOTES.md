@@ -36,3 +36,4 @@ The counts:
 - Zones are numbered from the oldest. A plant's share of a zone is the average of its shares at that zone's depths.
 - A depth below the minimum is drawn as rings, which the curves don't pass through.
 - A slide that's set aside stays so when its analyst corrects it.
+- A plant type that hasn't been found in a core has no column in its diagram, but is in its tables.

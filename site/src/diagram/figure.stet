@@ -47,9 +47,10 @@ view Columns(at: Scales, diagram: Diagram) {
   </g>
   <g>
     for i, plant in diagram.plant_types {
+      column = at.plants.get(i) else continue
       <PlantCurve
         axis={at.axis}
-        column={at.plants[i]}
+        column={column}
         plant={plant}
         index={i}
         remaining={@remaining}

@@ -61,7 +61,7 @@ pub fn Column.x(self, amount: F64) -> F64 { @left + @width * min(1.0, amount / F
 pub data Scales {
   axis: DepthAxis,
   summary: Column,
-  plants: List<Column>,
+  plants: Map<Int, Column>,  // By place in the lab's list, for those that were found in this core.
   totals: Column,
   zones: Column,
   tree: Column,
@@ -81,18 +81,23 @@ pub fn Scales.width(self) -> F64 { @tree.right() + 2.0 * gutter }
 
 // A percent is as wide in every column, so that plants can be compared by eye. Only one that passes
 // 100% is squeezed. This also returns where the next column can start.
-fn plant_columns(levels: [Level], plant_count: Int, start: F64) -> (List<Column>, F64) {
-  ends = List.filled_by(plant_count, plant => axis_end(levels, plant))
-  room = room_for_plants - gutter * F64(plant_count)
-  scale = max(least_width_of_a_percent, room / F64(max(100, ends.sum(most => min(most, 100)))))
-  var columns = List<Column>(), left = start
-  for most in ends {
+fn plant_columns(levels: [Level], plant_count: Int, start: F64) -> (Map<Int, Column>, F64) {
+  var ends = Map<Int, Int>()
+  for plant in 0..plant_count {
+    if levels.any(level => level.grains[plant] > 0) { ends[plant] = axis_end(levels, plant) }
+  }
+
+  room = room_for_plants - gutter * F64(ends.size)
+  percents = max(100, ends.values().sum(most => min(most, 100)))
+  scale = max(least_width_of_a_percent, room / F64(percents))
+  var columns = Map<Int, Column>(), left = start
+  for plant, most in ends {
     width = F64(min(most, 100)) * scale
-    columns.push(Column { left, width, most })
+    columns[plant] = Column { left, width, most }
     left += max(width, narrowest_column) + gutter
   }
 
-  (columns, left)
+  (columns, max(left, start + room_for_plants))
 }
 
 // A plant's highest share, rounded up to the next ten percent.
