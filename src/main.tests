@@ -1,6 +1,6 @@
 // Scenes run the real main on a simulated network, disk and clock.
 import server/scenarios
-import ./account { joined, signed_in }  // This and the next are for `stet eval`.
+import ./account { joined, signed_in }  // These are for `stet eval`.
 
 // Starts the server and runs a scene.
 pub fn play(scene: fn()) {

@@ -1,5 +1,5 @@
 import test_tabs { css }
-import server/scenarios { TestClient, anonymous }
+import server/scenarios { TestClient, anonymous, wait }
 import ./account { joined, signed_in }
 import ./lab { Lab }
 import ./main { play }
@@ -121,5 +121,19 @@ test "an analyst reads the list and the head's minimum, and has nothing to chang
     expect tab.texts(css("main .badge")) == ["In the total", "Outside it"]
     expect tab.is_visible("A depth needs 250 grains in the total to shape the zones.")
     expect tab.count(css("main input, main button")) == 0
+  })
+}
+
+test "a head moves a plant type down the list" with scenarios, test_tabs {
+  play(() => {
+    lab = Lab()
+    tab = lab.head.open_tab("/plants")
+    tab.set_network(:late_request(2s))
+    tab.press_in("Move Oak", "space")
+    tab.press("down")
+    tab.press("space")
+    expect tab.texts(css("main .name")) == ["Grass", "Oak", "Fern"]
+    wait(5s)
+    expect names(lab.ann) == ["Grass", "Oak", "Fern"]
   })
 }

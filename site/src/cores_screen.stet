@@ -105,7 +105,7 @@ view FirstSteps() {
         >
           "Load a sample core"
         </button>
-        <span class="muted">"It comes with plant types, and you can remove it all later."</span>
+        <span class="muted">"It comes with its own plant types and slides."</span>
       </div>
     }
   </div>

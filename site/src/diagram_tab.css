@@ -15,3 +15,4 @@
 .suggestion .button { border: 1px solid var(--notice); background: var(--card); color: var(--notice) }
 
 .with-aside { margin-top: 1rem }
+.alert { max-width: none }

@@ -91,13 +91,15 @@ test "a core with no slides, or with only a barren one, still has a screen" with
   })
 }
 
-test "a plant type that isn't in this core has no column" with test_tabs {
+test "a plant type that isn't in this core has no column, and a rare one is magnified"
+    with test_tabs {
   play(() => {
     lab = Lab()
     lab.count(lab.ann, 0, grass: 300, fern: 30)
-    lab.count(lab.ann, 80, grass: 300, fern: 90)
+    lab.count(lab.ann, 80, grass: 300, fern: 3)
     tab = lab.ann.open_tab("/cores/{lab.core}")
     expect tab.texts(css(".plant .heading")) == ["Grass", "Fern"]
-    expect curve(tab, ".plant.outside") == "0:10 80:30"
+    expect curve(tab, ".plant.outside") == "0:10 80:1"
+    expect curve(tab, ".plant.outside", ".magnified") == "0:10 80:5"
   })
 }

@@ -3,7 +3,7 @@ figure { margin-inline: 0; min-width: 0 }
 svg { display: block; width: 100%; max-width: none }
 
 .tree { fill: none; stroke: var(--muted-foreground); stroke-width: 0.9 }
-.change { fill: var(--notice); opacity: 0.2 }
+.change { fill: var(--notice); fill-opacity: 0.1; stroke: var(--notice); stroke-opacity: 0.55 }
 .zone rect { fill: var(--primary); opacity: 0.1 }
 .zone.shaded rect { opacity: 0.24 }
 .zone text { fill: var(--foreground); font-size: 13px; font-weight: 600; text-anchor: middle; dominant-baseline: central }

@@ -23,6 +23,15 @@ pub fn curve(
 // The points of a polygon that fills from a column's edge out to a curve.
 pub fn silhouette(column: Column, points: [Point]) -> Text {
   if points.is_empty() { return "" }
+
+  // A lone depth would have no height, so it's drawn as a bar.
+  if points is [only] {
+    return silhouette(column, [
+      Point { ..only, y: only.y - 6.0 },
+      Point { ..only, y: only.y + 6.0 },
+    ])
+  }
+
   start = Point { x: column.left, y: points[0].y }
   end = Point { x: column.left, y: points[points.size - 1].y }
   "{start.text()} {points.map(point => point.text()).join(" ")} {end.text()}"
