@@ -12,6 +12,11 @@ test "a depth below the minimum is stepped over, however odd it looks" {
   expect sharpest(levels) == Gap { upper: 20, lower: 30, middle: 25 }
 }
 
+// The squared chord distances are 0.103 and 0.066.
+test "a plant's arrival counts for more than a larger step once it's common" {
+  expect sharpest([level(1, 0, 100), level(2, 10, 90), level(3, 30, 70)])?.middle == some(1.5)
+}
+
 test "a tie goes to the shallower pair" {
   expect sharpest([level(1, 100, 0), level(2, 0, 100), level(3, 300, 0)])?.middle == some(1.5)
 }

@@ -49,6 +49,11 @@ test "each plant's curve is its share of the pooled total" with test_tabs {
     expect curve(tab, ".plant.outside") == "0:0 20:2 60:10 80:20"
     expect curve(tab, ".summary", ".group-trees") == "0:10 20:20 60:90 80:80"
     expect curve(tab, ".summary", ".group-herbs") == "0:100 20:100 60:100 80:100"
+    expect tab.count(css(".summary .group-spores")) == 0
+
+    bars = tab.attribute(css(".plant.group-trees .bars"), "d") else ""
+    tips = points(bars.replace("M", "").replace("H", " "))
+    expect tips.map(((x, _)) => amount_at(tab, ".plant.group-trees", x)) == ["10", "20", "90", "80"]
   })
 }
 

@@ -1,9 +1,12 @@
 // What the page says about the zones and where to sample.
+import calls { Seen }
 import test_tabs { css }
 import server/scenarios
 import ../diagrams { cleared_wood }
 import ../lab { Lab }
 import ../main { play }
+import ../plants
+import ../slides
 
 with scenarios
 
@@ -19,6 +22,17 @@ test "each zone is told with its depths, its commonest plants and what changed" 
       "The record begins here.",
     ]
     expect tab.texts(css(".thin-depths div > *")) == ["30 cm", "Needs 200 more"]
+  })
+}
+
+// The total is then 300 and 408 in the upper zone, where Fern has 0% and 2%.
+test "a type that's put in the total can be among a zone's commonest" with test_tabs {
+  play(() => {
+    lab = cleared_wood()
+    lab.bo.send(Server.slides.delete(Seen.of(lab.saved_slides()[4])))
+    lab.head.send(Server.plants.set_in_total(lab.fern, true))
+    tab = lab.ann.open_tab("/cores/{lab.core}")
+    expect tab.texts(css(".common"))[..3] == ["Grass 84.2%", "Oak 14.8%", "Fern 1.0%"]
   })
 }
 
