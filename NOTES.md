@@ -22,7 +22,7 @@ The counts:
 - A depth below the lab's minimum never shapes the zones, or decides which two depths are least alike.
 - Every zone is an unbroken run of the remaining depths, and each of those is in exactly one zone.
 - A suggested depth lies strictly between the two neighbors that are least alike.
-- Every slide lies within a core that exists, and counts only plant types that are listed. So nobody's counts are lost by removing a plant type, or by removing or shortening a core.
+- Every slide lies within a core that exists, and counts only plant types that are listed. So a lab head can't lose anyone else's counts by removing a plant type, or by removing or shortening a core.
 
 ## Other rules
 - The minimum starts at 300 grains. It and the plant types are the same for every core.
@@ -37,3 +37,5 @@ The counts:
 - A depth below the minimum is drawn as rings, which the curves don't pass through.
 - A slide that's set aside stays so when its analyst corrects it.
 - A plant type that hasn't been found in a core has no column in its diagram, but is in its tables.
+- A tally isn't pooled until it's saved. Until then it's kept on that device, and comes back after a reload. Enter in a field goes back to tallying, and doesn't save.
+- Everyone can change their own name. The first lab head starts as "Lab head".
