@@ -28,3 +28,8 @@ pub fn distance(a: [F64], b: [F64]) -> F64 {
 pub fn billionths(amount: F64) -> Int {
   (amount * 1e9).round().to_int() else panic("distances are small and finite")
 }
+
+// How unlike two depths are. The code works out each profile only once, so this is for claims.
+pub fn unlikeness(a: Level, b: Level, plant_types: [PlantType]) -> Int {
+  billionths(distance(profile(a, plant_types), profile(b, plant_types)))
+}

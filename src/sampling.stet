@@ -14,13 +14,18 @@ pub fn sharpest_change(levels: [Level], plant_types: [PlantType], minimum: Minim
   spec enough = levels.filter(level => level.total >= minimum)
   claim if result is some(gap) {
     any i in 0..enough.size - 1 {
-      enough[i].depth == gap.upper and enough[i + 1].depth == gap.lower
+      enough[i].depth == gap.upper
+        and enough[i + 1].depth == gap.lower
+        and is_least_alike(enough, i, plant_types)
     }
   }
 
+  claim (result is none)
+    == every i in 0..enough.size - 1 { change_below(enough, i, plant_types) <= 0 }
+
   claim if result is some(gap) {
     if gap.middle is some(depth) {
-      gap.upper < depth < gap.lower
+      gap.upper < depth < gap.lower and 0 <= (gap.lower - depth) - (depth - gap.upper) <= 0.1
     } else {
       gap.lower - gap.upper <= 0.1
     }
@@ -32,8 +37,41 @@ pub fn sharpest_change(levels: [Level], plant_types: [PlantType], minimum: Minim
   Gap { upper, lower, middle: halfway(upper, lower) }
 }
 
+// No two neighbors differ more than this depth and the next, and every shallower pair differs less.
+spec fn is_least_alike(levels: [Level], at: Int, plant_types: [PlantType]) -> Bool {
+  require 0 <= at < levels.size - 1
+
+  change = change_below(levels, at, plant_types)
+  (every i in 0..levels.size - 1 { change_below(levels, i, plant_types) <= change })
+    and (every i in 0..at { change_below(levels, i, plant_types) < change })
+}
+
+spec fn change_below(levels: [Level], at: Int, plant_types: [PlantType]) -> Int {
+  require 0 <= at < levels.size - 1
+
+  likeness.unlikeness(levels[at], levels[at + 1], plant_types)
+}
+
+// Two cores that differ only at depths below the minimum get the same suggestion. This is here to
+// be proved, and nothing calls it.
+pub fn thin_depths_never_decide(
+  one: [Level],
+  other: [Level],
+  plant_types: [PlantType],
+  minimum: Minimum,
+) -> Bool {
+  require one.filter(level => level.total >= minimum)
+    == other.filter(level => level.total >= minimum)
+  claim result
+
+  sharpest_change(one, plant_types, minimum) == sharpest_change(other, plant_types, minimum)
+}
+
 // How much each depth but the last differs from the next.
 fn changes(levels: [Level], plant_types: [PlantType]) -> List<Int> {
+  claim result.size == max(levels.size - 1, 0)
+  claim every i, change in result { change == change_below(levels, i, plant_types) }
+
   profiles = levels.map(level => likeness.profile(level, plant_types))
   List.filled_by(max(profiles.size - 1, 0), i => {
     likeness.billionths(likeness.distance(profiles[i], profiles[i + 1]))
@@ -42,7 +80,7 @@ fn changes(levels: [Level], plant_types: [PlantType]) -> List<Int> {
 
 fn first_largest(amounts: [Int]) -> Size? {
   largest = try amounts.max()
-  if largest == 0 { none } else { amounts.find(largest) }
+  if largest <= 0 { none } else { amounts.find(largest) }
 }
 
 fn halfway(upper: Depth, lower: Depth) -> Depth? {
