@@ -10,12 +10,33 @@ type Run { start: Int, end: Int, mean: Profile }
 
 // The merges, in the order that they're made.
 pub fn merge_neighbors(profiles: [Profile]) -> List<Merge> {
+  claim is_tree(result, profiles.size)
+
   var runs = List.filled_by(profiles.size, i => Run { start: i, end: i + 1, mean: profiles[i] })
 
   // Each run but the last has a candidate, which would join it to the next.
   var candidates = List.filled_by(max(runs.size - 1, 0), i => Merge(runs[i], runs[i + 1]))
   var merges = List<Merge>()
   loop {
+    invariant merges.size + runs.size == profiles.size
+    invariant candidates.size == max(runs.size - 1, 0) and (runs.size > 0 or profiles.is_empty())
+    invariant every run in runs {
+      0 <= run.start and run.end <= profiles.size and is_group(merges, run.start, run.end)
+    }
+
+    invariant every j in 0..runs.size {
+      every i in 0..j { runs[i].end <= runs[j].start }
+    }
+
+    invariant every i, candidate in candidates {
+      candidate.start == runs[i].start
+        and runs[i].end == candidate.seam
+        and candidate.seam == runs[i + 1].start
+        and candidate.end == runs[i + 1].end
+    }
+
+    invariant every i, merge in merges { joins_neighbors(merges[..i], merge, profiles.size) }
+
     at = cheapest(candidates) else return merges
     merges.push(candidates.remove(at))
     lower = runs.remove(at + 1)
@@ -25,8 +46,40 @@ pub fn merge_neighbors(profiles: [Profile]) -> List<Merge> {
   }
 }
 
+// Each merge joins two whole groups that were side by side, and the last leaves one group.
+pub spec fn is_tree(merges: [Merge], depth_count: Int) -> Bool {
+  merges.size == max(depth_count - 1, 0)
+    and every i, merge in merges { joins_neighbors(merges[..i], merge, depth_count) }
+}
+
+spec fn joins_neighbors(made: [Merge], merge: Merge, depth_count: Int) -> Bool {
+  0 <= merge.start
+    and merge.end <= depth_count
+    and is_group(made, merge.start, merge.seam)
+    and is_group(made, merge.seam, merge.end)
+}
+
+// Once these merges are made, the depths at `start..end` are joined to each other and to no more.
+pub spec fn is_group(made: [Merge], start: Int, end: Int) -> Bool {
+  start < end
+    and not is_closed(made, start)
+    and not is_closed(made, end)
+    and every seam in start + 1..end { is_closed(made, seam) }
+}
+
+pub spec fn is_closed(made: [Merge], seam: Int) -> Bool {
+  any merge in made { merge.seam == seam }
+}
+
 // In a tie, the shallowest wins.
 fn cheapest(candidates: [Merge]) -> Int? {
+  claim (result is none) == candidates.is_empty()
+  claim if result is some(at) {
+    0 <= at < candidates.size
+      and (every other in candidates { candidates[at].cost <= other.cost })
+      and (every i in 0..at { candidates[at].cost < candidates[i].cost })
+  }
+
   least = try candidates.map(merge => merge.cost).min()
   try candidates.find_where(merge => merge.cost == least)
 }
@@ -48,6 +101,10 @@ fn Run.absorb(edit self, lower: Run) {
 // The broken-stick test (Bennett, 1996). Merges are undone from the last, for as long as each
 // explains more of the variation than the matching piece of a stick that's broken at random would.
 pub fn supported_zone_count(merges: [Merge]) -> Int {
+  claim 1 <= result <= merges.size + 1
+  claim every rank in 1..result { beats_the_stick(merges, rank) }
+  claim result > merges.size or not beats_the_stick(merges, result)
+
   variation = F64(merges.sum(merge => merge.cost))
   var zone_count = 1
   for merge in reverse merges {
@@ -56,6 +113,14 @@ pub fn supported_zone_count(merges: [Merge]) -> Int {
   }
 
   zone_count
+}
+
+// The first split undoes the last merge, and has rank 1.
+spec fn beats_the_stick(merges: [Merge], rank: Int) -> Bool {
+  require 1 <= rank <= merges.size
+
+  variation = F64(merges.sum(merge => merge.cost))
+  not (F64(merges[merges.size - rank].cost) <= variation * expected_piece(rank, merges.size))
 }
 
 // The expected length of a stick's longest piece if `rank` is 1, its second longest if 2, and so
