@@ -130,3 +130,38 @@ fn expected_piece(rank: Int, piece_count: Int) -> F64 {
   for i in rank..=piece_count { sum += 1.0 / F64(i) }
   sum / F64(piece_count)
 }
+
+// A tree closes each seam once. So the seams of its last merges are those that the rest leave open.
+pub proof fn seams_left_open(merges: [Merge], depth_count: Int, made_count: Int) {
+  require is_tree(merges, depth_count) and 0 <= made_count <= merges.size
+
+  spec open = merges[made_count..].map(merge => merge.seam)
+  claim every seam in 0..=depth_count {
+    is_closed(merges[..made_count], seam) == (0 < seam < depth_count and not open.has(seam))
+  }
+
+  claim range_list(1, depth_count).count(seam => open.has(seam)) == open.size
+
+  seams = merges.map(merge => merge.seam)
+  prove every seam in seams { 0 < seam < depth_count }
+  prove every j in 0..seams.size {
+    every i in 0..j { seams[i] != seams[j] }
+  }
+
+  pigeonhole_in_range(seams, seam => seam, 1, max(depth_count, 1))
+  prove every seam in 1..depth_count { seams.has(seam) }
+  each_seam_counts_once(open, depth_count)
+}
+
+proof fn each_seam_counts_once(seams: [Int], depth_count: Int) {
+  require seams.all_distinct(seam => seam), every seam in seams { 0 < seam < depth_count }
+  claim range_list(1, depth_count).count(seam => seams.has(seam)) == seams.size
+
+  found = range_list(1, depth_count).filter(seam => seams.has(seam))
+  pigeonhole(found, seam => seam, seams)
+  prove every seam in seams {
+    range_list(1, depth_count)[seam - 1] == seam and found.has(seam)
+  }
+
+  pigeonhole(seams, seam => seam, found)
+}

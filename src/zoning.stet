@@ -22,8 +22,31 @@ pub fn divide(
   claim result.zones.flat_map(zone => zone.depths)
     == levels.filter(level => level.total >= minimum).map(level => level.depth)
   claim every zone in result.zones { zone.depths.size > 0 }
+  claim follows_its_merges(result, levels.count(level => level.total >= minimum), wanted_count)
+  claim result.supported_count == merging.supported_zone_count(result.merges)
 
   divide_all(remaining(levels, minimum), plant_types, wanted_count)
+}
+
+// There are as many zones as were wanted, and each is a group that the merging has made by the
+// time that so many are left.
+spec fn follows_its_merges(zoning: Zoning, depth_count: Int, wanted_count: Int?) -> Bool {
+  Zoning { zones, merges, supported_count } = zoning
+  merging.is_tree(merges, depth_count)
+    and zones.size == min(max(wanted_count else supported_count, 1), depth_count)
+    and every i, zone in zones {
+      merging.is_group(
+        merges[..depth_count - zones.size],
+        start_of(zones, i),
+        start_of(zones, i) + zone.depths.size,
+      )
+    }
+}
+
+spec fn start_of(zones: [Zone], at: Int) -> Int {
+  require 0 <= at <= zones.size
+
+  zones[..at].sum(zone => zone.depths.size)
 }
 
 // Two cores that differ only at depths below the minimum are divided in just the same way. This
@@ -50,6 +73,8 @@ pub fn remaining(levels: [Level], minimum: Minimum) -> List<Level> {
 fn divide_all(levels: [Level], plant_types: [PlantType], wanted_count: Int?) -> Zoning {
   claim result.zones.flat_map(zone => zone.depths) == levels.map(level => level.depth)
   claim every zone in result.zones { zone.depths.size > 0 }
+  claim follows_its_merges(result, levels.size, wanted_count)
+  claim result.supported_count == merging.supported_zone_count(result.merges)
 
   merges = merging.merge_neighbors(levels.map(level => likeness.profile(level, plant_types)))
   supported_count = merging.supported_zone_count(merges)
@@ -57,17 +82,46 @@ fn divide_all(levels: [Level], plant_types: [PlantType], wanted_count: Int?) -> 
   // To stop at some number of zones is to leave the last few merges unmade.
   zone_count = (wanted_count else supported_count).clamp(1, merges.size + 1)
   open_seams = merges[merges.size + 1 - zone_count..].map(merge => merge.seam)
+  proof merging.seams_left_open(merges, levels.size, merges.size + 1 - zone_count)
   Zoning { zones: cut(levels.map(level => level.depth), open_seams), merges, supported_count }
 }
 
 fn cut(depths: [Depth], seams: [Int]) -> List<Zone> {
   claim result.flat_map(zone => zone.depths) == depths
   claim every zone in result { zone.depths.size > 0 }
+  claim if depths.size > 0 {
+    result.size == 1 + range_list(1, depths.size).count(seam => seams.has(seam))
+  }
+
+  claim every i, zone in result {
+    is_between_seams(
+      start_of(result, i),
+      start_of(result, i) + zone.depths.size,
+      seams,
+      depths.size,
+    )
+  }
 
   var zones = List<Zone>(), start = 0
   for end in 1..=depths.size {
     invariant 0 <= start < end and zones.flat_map(zone => zone.depths) == depths[..start]
     invariant end <= depths.size or start == depths.size
+    invariant start == start_of(zones, zones.size)
+    invariant start == 0 or start == depths.size or seams.has(start)
+    invariant if end <= depths.size {
+      zones.size == range_list(1, end).count(seam => seams.has(seam))
+    } else if depths.size > 0 {
+      zones.size == 1 + range_list(1, depths.size).count(seam => seams.has(seam))
+    }
+
+    invariant every i, zone in zones {
+      is_between_seams(
+        start_of(zones, i),
+        start_of(zones, i) + zone.depths.size,
+        seams,
+        depths.size,
+      )
+    }
 
     if end == depths.size or seams.has(end) {
       zones.push(Zone { depths: depths[start..end] })
@@ -76,4 +130,11 @@ fn cut(depths: [Depth], seams: [Int]) -> List<Zone> {
   }
 
   zones
+}
+
+spec fn is_between_seams(start: Int, end: Int, seams: [Int], depth_count: Int) -> Bool {
+  0 <= start < end <= depth_count
+    and (start == 0 or seams.has(start))
+    and (end == depth_count or seams.has(end))
+    and every seam in start + 1..end { not seams.has(seam) }
 }

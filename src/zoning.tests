@@ -1,3 +1,4 @@
+import random
 import ./pooling { level, three_types }
 
 fn outline(levels: [Level], minimum: Int = 100, wanted_count: Int? = none) -> Text {
@@ -37,4 +38,97 @@ test "neither the size of a count nor a plant outside the total moves an edge" {
 test "there are no zones until a depth reaches the minimum" {
   expect outline([]) == "" and outline([level(1, 0, 0)], minimum: 1) == ""
   expect outline([level(1, 100, 0)]) == "1"
+}
+
+// ## Against a slow model
+// It's written from NOTES.md, and shares no code with the zoning.
+
+type Small = Int where 0 <= it <= 5
+
+// Some depths with much the same plants. Counts that were wholly random would seldom support a
+// second zone.
+data Stage { oak: Small, grass: Small, fern: Small, extra_depths: Small, noise: Small }
+
+type Stages = List<Stage> where it.size <= 6
+
+fn core_of(stages: [Stage], is_fern_in_total: Bool, seed: u8) -> List<Level> {
+  var levels = List<Level>(), generator = random.new(seed)
+  for stage in stages {
+    for _ in 0..=stage.extra_depths {
+      grains: List<Int> = [stage.oak, stage.grass, stage.fern].map(
+        amount => amount * 40 + generator.below(stage.noise * 8 + 1)
+      )
+      total = grains[0] + grains[1] + if is_fern_in_total { grains[2] } else { 0 }
+      levels.push(Level { depth: Depth.units(levels.size * 25), slide_count: 1, grains, total })
+    }
+  }
+
+  levels
+}
+
+// The sum of squares about the mean, of the roots of the first few plant types' shares.
+fn spread(group: [Level], plant_count: Int) -> F64 {
+  var squares = 0.0
+  for plant in 0..plant_count {
+    roots = group.map(it => (F64(it.grains[plant]) / F64(it.total)).sqrt())
+    var mean = 0.0
+    for root in roots { mean += root / F64(roots.size) }
+    for root in roots { squares += (root - mean) * (root - mean) }
+  }
+
+  squares
+}
+
+// `cost` is what the next merge adds to the spread, in billionths.
+data Division { groups: List<List<Level>>, cost: Int }
+
+// Each division that the merging passes through, from one group to one for each depth.
+fn divisions(levels: [Level], plant_count: Int) -> List<Division> {
+  var groups = levels.map(it => List.filled(1, it)), passed = List<Division>()
+  while groups.size > 1 {
+    costs = List.filled_by(groups.size - 1, i => {
+      apart = spread(groups[i], plant_count) + spread(groups[i + 1], plant_count)
+      added = spread(groups[i] + groups[i + 1], plant_count) - apart
+      (added * 1e9).round().to_int() else panic("it's small")
+    })
+
+    at = costs.find_where(cost => costs.all(other => cost <= other)) else panic("one is least")
+    passed.push(Division { groups, cost: costs[at] })
+    lower = groups.remove(at + 1)
+    groups[at] += lower
+  }
+
+  passed.push(Division { groups, cost: 0 })
+  passed.reversed()
+}
+
+fn count_by_broken_stick(all: [Division]) -> Int {
+  (piece_count, variation) = (all.size - 1, all.sum(division => division.cost))
+  for split in 1..=piece_count {
+    var piece = 0.0
+    for i in split..=piece_count { piece += 1.0 / F64(i * piece_count) }
+    if F64(all[split].cost) <= piece * F64(variation) { return split }
+  }
+
+  all.size
+}
+
+test "the zones are the model's, however many are asked for" (
+  stages: Stages,
+  is_fern_in_total: Bool,
+  seed: u8,
+) {
+  var plant_types = copy three_types
+  plant_types[2].is_in_total = is_fern_in_total
+  levels = core_of(stages, is_fern_in_total, seed)
+  all = divisions(levels.filter(it => it.total >= 120), if is_fern_in_total { 3 } else { 2 })
+  expected =
+    all.map(division => division.groups.map(group => Zone { depths: group.map(it => it.depth) }))
+
+  supported_count = count_by_broken_stick(all)
+  expect divide(levels, plant_types, 120, none).zones == expected[supported_count - 1]
+  for i, zones in expected {
+    found = divide(levels, plant_types, 120, i + 1)
+    expect found.zones == zones and found.supported_count == supported_count
+  }
 }
