@@ -7,7 +7,9 @@ The brief leaves these open. Each says what the app does today.
 2. **What is the share of a plant type that's outside the total?** Its grains divided by that same total, so it can pass 100%.
 3. **May the lab head change an analyst's slide?** No. But someone who has left can't mend a bad slide, so the head may set one aside, with a reason that everyone sees. It stays as it was entered, and isn't pooled until the head puts it back.
 4. **What is "most similar"?** What pollen analysts know as CONISS. Depths are compared by the square roots of their shares, over the plant types in the total. Each step merges the two neighboring groups whose merger adds least to the spread within groups.
-5. **When does the merging stop?** At the number of zones that the broken-stick test supports. Anyone can look at another number, which changes nothing for the others.
+5. **When does the merging stop?** At the number of zones that the broken-stick test supports. The merges are undone from the last, and **the test stops at the first split that fails it,** even if a later one would pass. Anyone can look at another number, which changes nothing for the others.
+   - So a short episode can be missed. 20 depths of 95% oak, then 4 of 95% grass, then 20 of 95% oak come out as one zone: the first split explains 8% of the variation and needs 10%, so the second, which explains the rest, is never tried. Asking for three zones shows the episode, and the suggestion points at its top.
+   - Should the test look past a failed split? It would need a limit. Going on to the last split that passes can make a zone of every depth in a core that has nothing but counting noise.
 6. **Which are "the two least alike"?** The two neighboring depths that differ most, among those that reach the minimum. They're often at a zone's edge, but needn't be.
 
 ## Rules that always hold

@@ -1,5 +1,6 @@
 import random
 import ./pooling { level, three_types }
+import ./sampling
 
 fn outline(levels: [Level], minimum: Int = 100, wanted_count: Int? = none) -> Text {
   zones = divide(levels, three_types, minimum, wanted_count).zones
@@ -38,6 +39,18 @@ test "neither the size of a count nor a plant outside the total moves an edge" {
 test "there are no zones until a depth reaches the minimum" {
   expect outline([]) == "" and outline([level(1, 0, 0)], minimum: 1) == ""
   expect outline([level(1, 100, 0)]) == "1"
+}
+
+// This is open question 5 in NOTES.md.
+test "the broken-stick test stops at the first split that fails, and so misses a short episode" {
+  levels = List.filled_by(44, i => {
+    oak = if 20 <= i < 24 { 5 } else { 95 }
+    level(Depth.units(i * 10), oak, 100 - oak)
+  })
+
+  expect divide(levels, three_types, 100, none).zones.size == 1
+  expect divide(levels, three_types, 100, 3).zones.map(zone => zone.depths.size) == [20, 4, 20]
+  expect sampling.sharpest_change(levels, three_types, 100)?.middle == some(19.5)
 }
 
 // ## Against a slow model
