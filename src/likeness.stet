@@ -17,11 +17,31 @@ pub fn profile(level: Level, plant_types: [PlantType]) -> Profile {
   roots
 }
 
+pub fn profiles(levels: [Level], plant_types: [PlantType]) -> List<Profile> {
+  claim result.size == levels.size
+  claim every i, level in levels { identical(result[i], profile(level, plant_types)) }
+
+  levels.map(level => profile(level, plant_types))
+}
+
 // The squared chord distance, from 0 for the same shares to 2 for no plant in common.
 pub fn distance(a: [F64], b: [F64]) -> F64 {
+  claim identical(result, sum_of_squares(a, b, a.size))
+
   var sum = 0.0
-  for i, root in a { sum += (root - b[i]) * (root - b[i]) }
+  for i, root in a {
+    invariant identical(sum, sum_of_squares(a, b, i))
+
+    sum += (root - b[i]) * (root - b[i])
+  }
+
   sum
+}
+
+// The first `count` differences, squared and added up.
+pub spec fn sum_of_squares(a: [F64], b: [F64], count: Int) -> F64 {
+  if not (0 < count <= min(a.size, b.size)) { return 0.0 }
+  sum_of_squares(a, b, count - 1) + (a[count - 1] - b[count - 1]) * (a[count - 1] - b[count - 1])
 }
 
 // Distances are compared as whole billionths, so that rounding error doesn't decide a tie.

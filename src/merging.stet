@@ -1,6 +1,9 @@
 // Merges the most similar neighboring depths, again and again, until one group is left. This is
 // CONISS (Grimm, 1987), or Ward's method with only neighbors allowed to merge.
 import ./likeness { Profile }
+import ./merging_spec {
+  cost_of, is_cheapest, is_closed, is_group, is_tree, joins_neighbors, mean_of, moved_toward,
+}
 
 // Joins the depths at the positions `start..seam` to those at `seam..end`. `cost` is how much that
 // adds to the sum of squares within groups, in billionths.
@@ -11,6 +14,7 @@ type Run { start: Int, end: Int, mean: Profile }
 // The merges, in the order that they're made.
 pub fn merge_neighbors(profiles: [Profile]) -> List<Merge> {
   claim is_tree(result, profiles.size)
+  claim every i, merge in result { is_cheapest(profiles, result[..i], merge) }
 
   var runs = List.filled_by(profiles.size, i => Run { start: i, end: i + 1, mean: profiles[i] })
 
@@ -18,26 +22,23 @@ pub fn merge_neighbors(profiles: [Profile]) -> List<Merge> {
   var candidates = List.filled_by(max(runs.size - 1, 0), i => Merge(runs[i], runs[i + 1]))
   var merges = List<Merge>()
   loop {
-    invariant merges.size + runs.size == profiles.size
-    invariant candidates.size == max(runs.size - 1, 0) and (runs.size > 0 or profiles.is_empty())
-    invariant every run in runs {
-      0 <= run.start and run.end <= profiles.size and is_group(merges, run.start, run.end)
-    }
-
-    invariant every j in 0..runs.size {
-      every i in 0..j { runs[i].end <= runs[j].start }
-    }
-
-    invariant every i, candidate in candidates {
-      candidate.start == runs[i].start
-        and runs[i].end == candidate.seam
-        and candidate.seam == runs[i + 1].start
-        and candidate.end == runs[i + 1].end
-    }
-
+    invariant are_the_groups(runs, merges, profiles) and pair_up(candidates, runs)
+    invariant every pair in candidates { pair.cost == cost_of(profiles, merges, pair) }
     invariant every i, merge in merges { joins_neighbors(merges[..i], merge, profiles.size) }
+    invariant every i, merge in merges { is_cheapest(profiles, merges[..i], merge) }
 
     at = cheapest(candidates) else return merges
+
+    // Every merge that could be made next is among the candidates.
+    prove every other: Merge {
+      if joins_neighbors(merges, other, profiles.size) {
+        any pair in candidates {
+          pair.start == other.start and pair.seam == other.seam and pair.end == other.end
+        }
+      }
+    }
+
+    prove is_cheapest(profiles, merges, candidates[at])
     merges.push(candidates.remove(at))
     lower = runs.remove(at + 1)
     runs[at].absorb(lower)
@@ -46,29 +47,28 @@ pub fn merge_neighbors(profiles: [Profile]) -> List<Merge> {
   }
 }
 
-// Each merge joins two whole groups that were side by side, and the last leaves one group.
-pub spec fn is_tree(merges: [Merge], depth_count: Int) -> Bool {
-  merges.size == max(depth_count - 1, 0)
-    and every i, merge in merges { joins_neighbors(merges[..i], merge, depth_count) }
+// The runs are all of the groups that these merges have made, in order, each with its mean.
+spec fn are_the_groups(runs: [Run], made: [Merge], profiles: [Profile]) -> Bool {
+  made.size + runs.size == profiles.size
+    and (runs.size > 0 or profiles.is_empty())
+    and (every run in runs { 0 <= run.start and run.end <= profiles.size })
+    and (every run in runs { is_group(made, run.start, run.end) })
+    and (every run in runs { identical(run.mean[..], mean_of(profiles, made, run.start)) })
+    and (every j in 0..runs.size {
+      every i in 0..j { runs[i].end <= runs[j].start }
+    })
+    and (every at in 0..profiles.size {
+      is_closed(made, at) or any run in runs { run.start == at }
+    })
 }
 
-spec fn joins_neighbors(made: [Merge], merge: Merge, depth_count: Int) -> Bool {
-  0 <= merge.start
-    and merge.end <= depth_count
-    and is_group(made, merge.start, merge.seam)
-    and is_group(made, merge.seam, merge.end)
-}
-
-// Once these merges are made, the depths at `start..end` are joined to each other and to no more.
-pub spec fn is_group(made: [Merge], start: Int, end: Int) -> Bool {
-  start < end
-    and not is_closed(made, start)
-    and not is_closed(made, end)
-    and every seam in start + 1..end { is_closed(made, seam) }
-}
-
-pub spec fn is_closed(made: [Merge], seam: Int) -> Bool {
-  any merge in made { merge.seam == seam }
+spec fn pair_up(candidates: [Merge], runs: [Run]) -> Bool {
+  candidates.size == max(runs.size - 1, 0) and every i, pair in candidates {
+    pair.start == runs[i].start
+      and pair.seam == runs[i].end
+      and pair.seam == runs[i + 1].start
+      and pair.end == runs[i + 1].end
+  }
 }
 
 // In a tie, the shallowest wins.
@@ -93,6 +93,13 @@ fn Merge.new(upper: Run, lower: Run) -> Merge {
 fn Run.weight(self) -> F64 { F64(@end - @start) }
 
 fn Run.absorb(edit self, lower: Run) {
+  proved require 0 <= @start <= @end and 0 <= lower.start <= lower.end
+  claim @start == old @start and @end == lower.end
+  claim identical(
+    @mean[..],
+    moved_toward(old @mean, lower.mean, lower.weight() / (old @weight() + lower.weight())),
+  )
+
   pull = lower.weight() / (@weight() + lower.weight())
   for i, root in lower.mean { @mean[i] += (root - @mean[i]) * pull }
   @end = lower.end
@@ -129,39 +136,4 @@ fn expected_piece(rank: Int, piece_count: Int) -> F64 {
   var sum = 0.0
   for i in rank..=piece_count { sum += 1.0 / F64(i) }
   sum / F64(piece_count)
-}
-
-// A tree closes each seam once. So the seams of its last merges are those that the rest leave open.
-pub proof fn seams_left_open(merges: [Merge], depth_count: Int, made_count: Int) {
-  require is_tree(merges, depth_count) and 0 <= made_count <= merges.size
-
-  spec open = merges[made_count..].map(merge => merge.seam)
-  claim every seam in 0..=depth_count {
-    is_closed(merges[..made_count], seam) == (0 < seam < depth_count and not open.has(seam))
-  }
-
-  claim range_list(1, depth_count).count(seam => open.has(seam)) == open.size
-
-  seams = merges.map(merge => merge.seam)
-  prove every seam in seams { 0 < seam < depth_count }
-  prove every j in 0..seams.size {
-    every i in 0..j { seams[i] != seams[j] }
-  }
-
-  pigeonhole_in_range(seams, seam => seam, 1, max(depth_count, 1))
-  prove every seam in 1..depth_count { seams.has(seam) }
-  each_seam_counts_once(open, depth_count)
-}
-
-proof fn each_seam_counts_once(seams: [Int], depth_count: Int) {
-  require seams.all_distinct(seam => seam), every seam in seams { 0 < seam < depth_count }
-  claim range_list(1, depth_count).count(seam => seams.has(seam)) == seams.size
-
-  found = range_list(1, depth_count).filter(seam => seams.has(seam))
-  pigeonhole(found, seam => seam, seams)
-  prove every seam in seams {
-    range_list(1, depth_count)[seam - 1] == seam and found.has(seam)
-  }
-
-  pigeonhole(seams, seam => seam, found)
 }

@@ -72,7 +72,7 @@ fn changes(levels: [Level], plant_types: [PlantType]) -> List<Int> {
   claim result.size == max(levels.size - 1, 0)
   claim every i, change in result { change == change_below(levels, i, plant_types) }
 
-  profiles = levels.map(level => likeness.profile(level, plant_types))
+  profiles = likeness.profiles(levels, plant_types)
   List.filled_by(max(profiles.size - 1, 0), i => {
     likeness.billionths(likeness.distance(profiles[i], profiles[i + 1]))
   })

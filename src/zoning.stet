@@ -3,6 +3,7 @@ import ../share/depths { Depth }
 import ../share/levels { Level }
 import ./likeness
 import ./merging { Merge }
+import ./merging_spec { is_group, is_tree, seams_left_open }
 import ./plants { Minimum, PlantType }
 
 pub data Zone { depths: List<Depth> }
@@ -18,11 +19,15 @@ pub fn divide(
   minimum: Minimum,
   wanted_count: Int?,
 ) -> Zoning {
+  spec enough = levels.filter(level => level.total >= minimum)
+
   // Laid end to end, the zones are exactly the depths that reach the minimum, in their order.
-  claim result.zones.flat_map(zone => zone.depths)
-    == levels.filter(level => level.total >= minimum).map(level => level.depth)
+  claim result.zones.flat_map(zone => zone.depths) == enough.map(level => level.depth)
   claim every zone in result.zones { zone.depths.size > 0 }
-  claim follows_its_merges(result, levels.count(level => level.total >= minimum), wanted_count)
+
+  // They're cut from the merging of just those depths.
+  claim result.merges == merging.merge_neighbors(likeness.profiles(enough, plant_types))
+  claim follows_its_merges(result, enough.size, wanted_count)
   claim result.supported_count == merging.supported_zone_count(result.merges)
 
   divide_all(remaining(levels, minimum), plant_types, wanted_count)
@@ -32,10 +37,10 @@ pub fn divide(
 // time that so many are left.
 spec fn follows_its_merges(zoning: Zoning, depth_count: Int, wanted_count: Int?) -> Bool {
   Zoning { zones, merges, supported_count } = zoning
-  merging.is_tree(merges, depth_count)
+  is_tree(merges, depth_count)
     and zones.size == min(max(wanted_count else supported_count, 1), depth_count)
     and every i, zone in zones {
-      merging.is_group(
+      is_group(
         merges[..depth_count - zones.size],
         start_of(zones, i),
         start_of(zones, i) + zone.depths.size,
@@ -73,16 +78,17 @@ pub fn remaining(levels: [Level], minimum: Minimum) -> List<Level> {
 fn divide_all(levels: [Level], plant_types: [PlantType], wanted_count: Int?) -> Zoning {
   claim result.zones.flat_map(zone => zone.depths) == levels.map(level => level.depth)
   claim every zone in result.zones { zone.depths.size > 0 }
+  claim result.merges == merging.merge_neighbors(likeness.profiles(levels, plant_types))
   claim follows_its_merges(result, levels.size, wanted_count)
   claim result.supported_count == merging.supported_zone_count(result.merges)
 
-  merges = merging.merge_neighbors(levels.map(level => likeness.profile(level, plant_types)))
+  merges = merging.merge_neighbors(likeness.profiles(levels, plant_types))
   supported_count = merging.supported_zone_count(merges)
 
   // To stop at some number of zones is to leave the last few merges unmade.
   zone_count = (wanted_count else supported_count).clamp(1, merges.size + 1)
   open_seams = merges[merges.size + 1 - zone_count..].map(merge => merge.seam)
-  proof merging.seams_left_open(merges, levels.size, merges.size + 1 - zone_count)
+  proof seams_left_open(merges, levels.size, merges.size + 1 - zone_count)
   Zoning { zones: cut(levels.map(level => level.depth), open_seams), merges, supported_count }
 }
 
@@ -93,14 +99,7 @@ fn cut(depths: [Depth], seams: [Int]) -> List<Zone> {
     result.size == 1 + range_list(1, depths.size).count(seam => seams.has(seam))
   }
 
-  claim every i, zone in result {
-    is_between_seams(
-      start_of(result, i),
-      start_of(result, i) + zone.depths.size,
-      seams,
-      depths.size,
-    )
-  }
+  claim are_cut_at(result, seams, depths.size)
 
   var zones = List<Zone>(), start = 0
   for end in 1..=depths.size {
@@ -114,14 +113,7 @@ fn cut(depths: [Depth], seams: [Int]) -> List<Zone> {
       zones.size == 1 + range_list(1, depths.size).count(seam => seams.has(seam))
     }
 
-    invariant every i, zone in zones {
-      is_between_seams(
-        start_of(zones, i),
-        start_of(zones, i) + zone.depths.size,
-        seams,
-        depths.size,
-      )
-    }
+    invariant are_cut_at(zones, seams, depths.size)
 
     if end == depths.size or seams.has(end) {
       zones.push(Zone { depths: depths[start..end] })
@@ -132,9 +124,14 @@ fn cut(depths: [Depth], seams: [Int]) -> List<Zone> {
   zones
 }
 
-spec fn is_between_seams(start: Int, end: Int, seams: [Int], depth_count: Int) -> Bool {
-  0 <= start < end <= depth_count
-    and (start == 0 or seams.has(start))
-    and (end == depth_count or seams.has(end))
-    and every seam in start + 1..end { not seams.has(seam) }
+// Each zone runs from one seam, or end of the core, to the next.
+spec fn are_cut_at(zones: [Zone], seams: [Int], depth_count: Int) -> Bool {
+  every i, zone in zones {
+    start = start_of(zones, i)
+    end = start + zone.depths.size
+    0 <= start < end <= depth_count
+      and (start == 0 or seams.has(start))
+      and (end == depth_count or seams.has(end))
+      and every seam in start + 1..end { not seams.has(seam) }
+  }
 }
