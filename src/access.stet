@@ -35,8 +35,21 @@ pub fn slides_to_remove(db: State, user_id: Str, core_id: Str) -> List<Text> {
 
 // A core's slides with their ids, in the order that they were entered.
 pub fn slides(db: State, user: User, core_id: Str) -> List<(Text, Slide)> {
+  claim succeeds == (db.cores.row(core_id) is not none)
+  claim if succeeds {
+    identical(result, db.slides.entries().filter(((_, slide)) => slide.core_id == core_id))
+  }
+
   _ = core(db, user, core_id)
-  db.slides.all_with_key(it => it.core, core_id).to_list()
+  found = db.slides.all_with_key(it => it.core, core_id).to_list()
+
+  // The index finds the same rows as a search of the whole table would, and both go by id.
+  spec rows = db.slides.entries().filter(((_, slide)) => slide.core_id == core_id)
+  prove every row in found { db.slides.entries().has(row) and row.1.core_id == core_id }
+  prove every row in rows { found.has(row) }
+  prove db.slides.entries().strictly_sorted((a, b) => a.0 < b.0)
+  proof same_members_sorted(found, rows, (a, b) => a.0 < b.0)
+  found
 }
 
 pub fn pooled_slides(db: State, user: User, core_id: Str) -> List<(Text, Slide)> {

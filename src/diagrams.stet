@@ -7,7 +7,7 @@ import ./lake_cores { Core }
 import ./plants { PlantType }
 import ./pooling
 import ./sampling { Gap }
-import ./state { State }
+import ./state { Slide, State }
 import ./zoning { Zoning }
 
 pub data Diagram {
@@ -20,6 +20,30 @@ pub data Diagram {
 }
 
 export query of_core(user: User, db: State, core_id: Text, zone_count: Int?) -> Diagram {
+  claim succeeds == (db.cores.row(core_id) is not none)
+  claim if succeeds {
+    result.minimum == db.minimum and plants.is_the_list(result.plant_types, db)
+  }
+
+  claim if succeeds {
+    pooling.is_pool_of(result.levels, slides_to_pool(db, core_id), result.plant_types)
+  }
+
+  claim if succeeds {
+    result.zoning == zoning.divide(result.levels, result.plant_types, db.minimum, zone_count)
+  }
+
+  claim if succeeds {
+    result.sharpest_change
+      == sampling.sharpest_change(result.levels, result.plant_types, db.minimum)
+  }
+
+  claim if succeeds {
+    result.by_group == result.levels
+      .filter(level => level.total >= db.minimum)
+      .map(level => by_group(level, result.plant_types))
+  }
+
   plant_types = plants.list(user, db)
   slides = access.pooled_slides(db, user, core_id).map(((_, slide)) => slide)
   levels = pooling.pool(slides, plant_types)
@@ -33,13 +57,44 @@ export query of_core(user: User, db: State, core_id: Text, zone_count: Int?) -> 
   }
 }
 
+// This core's slides, less those that are set aside. It's read from the rows, and not the index.
+spec fn slides_to_pool(db: State, core_id: Str) -> [Slide] {
+  db.slides.entries()
+    .filter(((_, slide)) => slide.core_id == core_id)
+    .filter(((id, _)) => db.set_aside.row(id) is none)
+    .map(((_, slide)) => slide)
+}
+
 fn by_group(level: Level, plant_types: [PlantType]) -> Level {
+  claim result == Level { ..level, grains: result.grains }
+  claim result.grains.size == Group.all.size
+  claim every group: Group {
+    result.grains[Int(group)] == grains_of(group, level, plant_types)
+  }
+
   var grains = List.filled(Group.all.size, 0)
   for i, plant in plant_types {
+    invariant every group: Group {
+      grains[Int(group)] == grains_of(group, level, plant_types[..i])
+    }
+
     if plant.is_in_total { grains[Int(plant.details.group)] += level.grains[i] }
   }
 
   Level { ..level, grains }
+}
+
+// The grains of the plant types that are both in this group and in the total.
+spec fn grains_of(group: Group, level: Level, plant_types: [PlantType]) -> Int {
+  plant = plant_types.last() else return 0
+  at = plant_types.size - 1
+  own = if plant.is_in_total and plant.details.group == group {
+    level.grains.get(at) else 0
+  } else {
+    0
+  }
+
+  grains_of(group, level, plant_types[..at]) + own
 }
 
 pub data Summary {

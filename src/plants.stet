@@ -12,7 +12,17 @@ pub type Minimum = state.Minimum
 pub data PlantType { key id: Text, details: PlantDetails, is_in_total: Bool }
 
 export query list(user: User, db: State) -> List<PlantType> {
+  claim succeeds and is_the_list(result, db)
+
   access.plants(db, user).map(((id, saved)) => shown(id, saved))
+}
+
+// Each saved plant type comes once, as it was saved, in the order that the head has given them.
+pub spec fn is_the_list(plant_types: [PlantType], db: State) -> Bool {
+  rows = db.plants.entries().sorted_by(((_, saved)) => saved.position)
+  plant_types.size == rows.size and every i, (id, saved) in rows {
+    plant_types[i] == PlantType { id, details: saved.details, is_in_total: saved.is_in_total }
+  }
 }
 
 fn shown(id: Str, saved: state.Plant) -> PlantType {

@@ -42,6 +42,14 @@ pub data SlideIndexes { core: store.Index<Text>, plant: store.Index<Text> }
 
 pub SlideIndexes is store.Indexes<Text, Slide> {
   fn add_keys(edit self, _id: Text, slide: Slide) {
+    claim every id: Text {
+      @core.has(id) == ((old @core).has(id) or id == slide.core_id)
+    }
+
+    claim every id: Text {
+      @plant.has(id) == ((old @plant).has(id) or slide.grains.has(id))
+    }
+
     @core.add(slide.core_id)
     for plant_id, _ in slide.grains { @plant.add(plant_id) }
   }
