@@ -40,6 +40,14 @@ export mutation update(
 export mutation remove(head: Staff, edit db: State, edit tx: Tx, seen: Seen<Core>) {
   id = seen.value.id
   seen.check_unchanged(shown(id, access.core(db, User.of_staff(head), id)))
-  for slide_id in access.slides_to_remove(db, tx.user_id, id) { db.remove_slide(slide_id) }
+  slide_ids = access.slides_to_remove(db, tx.user_id, id)
+  for done, slide_id in slide_ids {
+    invariant every other: Text {
+      if db.slides.row(other)?.core_id == id { slide_ids[done..].has(other) }
+    }
+
+    db.remove_slide(slide_id)
+  }
+
   db.cores.remove(id)
 }

@@ -41,7 +41,11 @@ export mutation load(_: Staff, edit db: State, edit tx: Tx) -> Text {
   }
 
   plant_ids = Taxon.all.map(_ => tx.new_id())
-  for i, taxon in Taxon.all { db.plants.insert(plant_ids[i], taxon.plant()) }
+  for i, taxon in Taxon.all {
+    invariant every done in 0..i { db.plants.row(plant_ids[done]) is not none }
+
+    db.plants.insert(plant_ids[i], taxon.plant())
+  }
 
   core_id = tx.new_id()
   db.cores.insert(core_id, Core { details: lake })
@@ -63,6 +67,8 @@ export mutation load(_: Staff, edit db: State, edit tx: Tx) -> Text {
 
 // Each slide's depth and size. A few depths have two slides, and two have too little pollen.
 fn slide_plan() -> List<(Int, Int)> {
+  claim every (depth, _) in result { depth * 10 <= lake.length.units }
+
   var plan = List<(Int, Int)>()
   for depth in 0..=480 by 12 {
     match depth {
@@ -77,6 +83,8 @@ fn slide_plan() -> List<(Int, Int)> {
 
 // Draws grains at random from what was growing at that depth.
 fn count_slide(plant_ids: [Text], depth: Int, grain_count: Int, seed: Size) -> Map<Text, Grains> {
+  claim every plant_id, _ in result { plant_ids.has(plant_id) }
+
   mud = Taxon.all.flat_map(taxon => List.filled(taxon.weight_at(depth), Int(taxon)))
   var generator = random.new(seed), grains = Map<Text, Grains>()
   for _ in 0..grain_count {

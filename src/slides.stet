@@ -102,6 +102,10 @@ fn check_depth(db: State, user: User, core_id: Str, sheet: Sheet) {
 
 // Zeros aren't saved, so a plant type that nobody has seen can still be removed.
 fn grains_by_plant(db: State, counts: [Count]) -> Map<Text, Grains> {
+  claim if succeeds {
+    every plant_id, _ in result { db.plants.row(plant_id) is not none }
+  }
+
   var grains = Map<Text, Grains>()
   for count in counts {
     if count.grains == 0 { continue }

@@ -131,11 +131,15 @@ pub State is saved_state.Stored {
       slide => (slide.core_id, slide.depth),
       ((core_id, depth)) => after.core_reaches(core_id, depth),
     )
-    old_slides_fit = cores.all_changes(before.cores, (id, _, _) => {
-      after.slides_in(id).all(slide => after.core_reaches(id, slide.depth))
+
+    // A new core has no old slides.
+    old_slides_fit = cores.all_changes(before.cores, (id, old_core, _) => {
+      old_core is none or after.slides_in(id).all(slide => after.core_reaches(id, slide.depth))
     })
 
-    checks.guard_rule("every slide lies within a core", new_slides_fit and old_slides_fit)
+    kept_within =
+      checks.keeps_rule("every slide lies within a core", new_slides_fit and old_slides_fit)
+    proved require kept_within
 
     counts_are_listed = slides.all_new_values(
       before.slides,
@@ -146,12 +150,29 @@ pub State is saved_state.Stored {
       plants.has(id) or slides.count_by(it => it.plant, id) == 0
     })
 
-    checks.guard_rule(
+    kept_listed = checks.keeps_rule(
       "slides count only listed plant types",
       counts_are_listed and counted_stay_listed,
     )
+    proved require kept_listed
+
+    // Those look only at what has changed, and this says that they miss nothing.
+    proved require if before.is_valid() and checks.have_passed() { after.is_valid() }
   }
 }
+
+// Every slide lies within a core that exists, and counts only plant types that are listed.
+pub spec fn State.is_valid(self) -> Bool {
+  every id: Text {
+    if @slides.row(id) is some(slide) {
+      @cores.row(slide.core_id) is some(core)
+        and slide.depth <= core.details.length
+        and every plant_id, _ in slide.grains { @plants.row(plant_id) is not none }
+    }
+  }
+}
+
+pub proof fn a_new_lab_is_valid() { claim State {}.is_valid() }
 
 pub fn State.slides_in(self, core_id: Str) -> List<Slide> {
   @slides.all_with_key(it => it.core, core_id).values()

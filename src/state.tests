@@ -68,13 +68,17 @@ test "only a lab head sets a slide aside or puts it back" {
 }
 
 test "every slide lies within a core" {
-  expect not is_allowed("ann", lab => lab.slides.put("new", slide_by("ann", depth: 100.1)))
+  id = each("new", "anns")
+  expect is_allowed("ann", lab => lab.slides.put(id, slide_by("ann", depth: 100)))
+  expect not is_allowed("ann", lab => lab.slides.put(id, slide_by("ann", depth: 100.1)))
+  expect not is_allowed("ann", lab => lab.slides.put(id, Slide { ..slide_by("ann"), core_id: "" }))
   expect is_allowed("head", lab => lab.cores.put("tarn", tarn(40)))
   expect not is_allowed("head", lab => lab.cores.put("tarn", tarn(39.9)))
   expect not is_allowed("head", lab => lab.cores.remove("tarn"))
 }
 
 test "slides count only listed plant types" {
-  expect not is_allowed("ann", lab => lab.slides.put("new", slide_by("ann", plant_id: "palm")))
+  id = each("new", "anns")
+  expect not is_allowed("ann", lab => lab.slides.put(id, slide_by("ann", plant_id: "palm")))
   expect not is_allowed("head", lab => lab.plants.remove("oak"))
 }
