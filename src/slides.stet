@@ -61,6 +61,14 @@ fn sheet_of(saved: state.Slide) -> Sheet {
 }
 
 export mutation add(user: User, edit db: State, edit tx: Tx, core_id: Text, sheet: Sheet) -> Text {
+  claim succeeds == (is_within(old db, core_id, sheet) and are_listed_once(old db, sheet.counts))
+  claim if succeeds {
+    db.slides.row(result) is some(slide)
+      and slide.core_id == core_id
+      and is_as_entered(slide, sheet)
+      and db.slides.differs_only_at(old db.slides, result)
+  }
+
   check_depth(db, user, core_id, sheet)
   Sheet { depth, counts, label, note } = sheet
   (id, grains) = (tx.new_id(), grains_by_plant(db, counts))
@@ -78,6 +86,14 @@ export mutation add(user: User, edit db: State, edit tx: Tx, core_id: Text, shee
 }
 
 export mutation update(user: User, edit db: State, id: Text, change: Edit<Sheet>) -> Sheet {
+  claim if succeeds {
+    (old db).slides.row(id) is some(was)
+      and db.slides.row(id) is some(slide)
+      and slide.core_id == was.core_id
+      and is_as_entered(slide, change.over(sheet_of(was)))
+      and db.slides.differs_only_at(old db.slides, id)
+  }
+
   saved = access.slide_to_change(db, user, id)
   sheet = change.over(sheet_of(saved))
   check_depth(db, user, saved.core_id, sheet)
@@ -93,6 +109,40 @@ export mutation delete(user: User, edit db: State, seen: Seen<Slide>) {
   db.remove_slide(id)
 }
 
+spec fn is_within(db: State, core_id: Str, sheet: Sheet) -> Bool {
+  db.cores.row(core_id) is some(core) and sheet.depth <= core.details.length
+}
+
+// A row with no grains is ignored.
+spec fn are_listed_once(db: State, counts: [Count]) -> Bool {
+  every i, count in counts {
+    if count.grains > 0 {
+      db.plants.row(count.plant_id) is not none and entered(counts[..i], count.plant_id) == 0
+    }
+  }
+}
+
+spec fn is_as_entered(slide: state.Slide, sheet: Sheet) -> Bool {
+  slide.depth == sheet.depth
+    and slide.label == sheet.label
+    and slide.note == sheet.note
+    and has_counts(slide.grains, sheet.counts)
+}
+
+spec fn has_counts(grains: Map<Text, Grains>, counts: [Count]) -> Bool {
+  every id: Text {
+    if entered(counts, id) > 0 {
+      grains.get(id) is some(saved) and saved == entered(counts, id)
+    } else {
+      not grains.has(id)
+    }
+  }
+}
+
+spec fn entered(counts: [Count], plant_id: Str) -> Int {
+  counts.sum(count => if count.plant_id == plant_id { count.grains } else { 0 })
+}
+
 fn check_depth(db: State, user: User, core_id: Str, sheet: Sheet) {
   length = access.core(db, user, core_id).details.length
   if sheet.depth > length {
@@ -106,8 +156,13 @@ fn grains_by_plant(db: State, counts: [Count]) -> Map<Text, Grains> {
     every plant_id, _ in result { db.plants.row(plant_id) is not none }
   }
 
+  claim succeeds == are_listed_once(db, counts)
+  claim if succeeds { has_counts(result, counts) }
+
   var grains = Map<Text, Grains>()
-  for count in counts {
+  for at, count in counts {
+    invariant are_listed_once(db, counts[..at]) and has_counts(grains, counts[..at])
+
     if count.grains == 0 { continue }
     if not db.plants.has(count.plant_id) {
       fail calls.invalid(
