@@ -1,4 +1,5 @@
 // Puts the vegetation of some depths into words.
+import ../../share/averages
 import ../../share/depths { Depth }
 import ../../share/levels { Percent }
 import ../../src/diagrams { Diagram }
@@ -8,15 +9,11 @@ pub data Share { plant: PlantType, percent: Percent }
 
 // The average share at these depths of each plant type in the total, in the lab's order.
 pub fn vegetation(diagram: Diagram, run: [Depth]) -> List<Share> {
-  levels = diagram.levels.filter(level => run.has(level.depth))
+  levels = diagram.levels.filter(level => run.has(level.depth) and level.total > 0)
   var shares = List<Share>()
   for i, plant in diagram.plant_types {
-    tenths = levels.filter_map(level => level.share(i)?.units)
-    if not plant.is_in_total or tenths.is_empty() { continue }
-    shares.push(Share {
-      plant,
-      percent: Percent.units((tenths.sum() + tenths.size / 2) / tenths.size),
-    })
+    if not plant.is_in_total or levels.is_empty() { continue }
+    shares.push(Share { plant, percent: averages.share(levels, i) })
   }
 
   shares

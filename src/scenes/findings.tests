@@ -25,6 +25,19 @@ test "each zone is told with its depths, its commonest plants and what changed" 
   })
 }
 
+// Oak's exact average is 12.44%, and its rounded shares would give 12.5%.
+test "a zone's shares are averaged before they're rounded, over just its own depths"
+    with test_tabs {
+  play(() => {
+    lab = Lab()
+    lab.count(lab.ann, 10, oak: 37, grass: 264)
+    lab.count(lab.ann, 15, oak: 299)
+    lab.count(lab.ann, 20, oak: 38, grass: 264)
+    tab = lab.ann.open_tab("/cores/{lab.core}")
+    expect tab.texts(css(".common")) == ["Grass 87.6%", "Oak 12.4%"]
+  })
+}
+
 // The total is then 300 and 408 in the upper zone, where Fern has 0% and 2%.
 test "a type that's put in the total can be among a zone's commonest" with test_tabs {
   play(() => {
