@@ -4,10 +4,13 @@ import tasks
 import test_tabs { css }
 import server/scenarios { becomes_true, kill, start, wait }
 import ../../share/botany { PlantDetails }
+import ../../share/records { CoreDetails }
+import ../account
 import ../diagrams { cleared_wood, outline }
 import ../lab { Lab }
 import ../lake_cores
 import ../main { play }
+import ../people { invited }
 import ../plants
 import ../slides
 import ./counting { begin_slide, sheets, tally }
@@ -97,6 +100,41 @@ test "if a slide is saved just as its core is removed, exactly one of the two ha
     }))
 
     expect (replies[0].status(), replies[1].status()) is (200, 404) | (403, 200)
+  })
+}
+
+test "a slide is never saved as well as a shortening or a removal that would strand it" {
+  play(() => {
+    lab = Lab()
+    details = lab.head.send(Server.lake_cores.one(lab.core)).details
+    shortening =
+      Server.lake_cores.update(lab.core, Edit.of(details, CoreDetails { ..details, length: 9.9 }))
+    removal = Server.plants.remove(Seen.of(lab.head.send(Server.plants.list())[0]))
+    (entry, is_shortened) = (Server.slides.add(lab.core, lab.sheet(10, oak: 5)), each(true, false))
+    replies = simulate(only: [], () => tasks.map_index(2, i => {
+      if i == 0 {
+        lab.ann.post_call(entry)
+      } else if is_shortened {
+        lab.head.post_call(shortening)
+      } else {
+        lab.head.post_call(removal)
+      }
+    }))
+
+    outcome = (replies[0].status(), replies[1].status(), lab.saved_slides().size)
+    expect outcome is (200, 400, 1) | (400, 200, 0)
+  })
+}
+
+test "if two heads demote each other at once, one is left" {
+  play(() => {
+    heads = [invited("ann", :head), invited("bo", :head)]
+    replies = simulate(only: [], () => tasks.map_index(2, i => {
+      heads[i].0.post_call(Server.people.set_role(heads[1 - i].1, :analyst))
+    }))
+
+    expect (replies[0].status(), replies[1].status()) is (200, 403) | (403, 200)
+    expect heads.count(((head, _)) => head.send(Server.account.is_head())) == 1
   })
 }
 
