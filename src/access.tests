@@ -1,10 +1,16 @@
+import calls { Edit, Seen }
 import server/access_test { Customer }
-import server/scenarios { anonymous }
+import server/scenarios { TestClient, anonymous }
 import server/two_worlds
+import ../share/botany { PlantDetails }
 import ./account { joined, signed_in }
+import ./diagrams
+import ./lab { Lab }
 import ./main { play }
 import ./people { invited }
+import ./plants
 import ./sample
+import ./slides
 
 // The lab shares all of its work, so this is about visitors, people who have left, and what's only
 // for a lab head. It finds each export by itself.
@@ -29,6 +35,18 @@ test "only a lab head can tell what an analyst's email address is" with scenario
   })
 }
 
+test "someone who has left can't read or change their slides, which stay pooled" with scenarios {
+  play(() => {
+    (lab, (cy, cy_id)) = (Lab(), invited("cy"))
+    slide = lab.count(cy, 10, oak: 300)
+    lab.head.send(Server.people.set_disabled(cy_id, true))
+    expect cy.send(Server.slides.own(slide.id)) fails e and e.kind is :signed_out
+    expect cy.send(Server.slides.delete(Seen.of(slide))) fails e and e.kind is :signed_out
+    expect cy.send(Server.diagrams.of_core(lab.core, none)) fails e and e.kind is :signed_out
+    expect lab.ann.send(Server.diagrams.of_core(lab.core, none)).levels[0].total == 300
+  })
+}
+
 // This lists what an analyst may use, so that a route that's added later has to refuse them.
 const only_for_heads = """
   /_calls/* except /_calls/account/* /_calls/reset/* /_calls/session /_calls/sign_out
@@ -40,6 +58,7 @@ const only_for_heads = """
 fn set_up_users(name: Str) -> Customer {
   (analyst, signed_out, head) = (joined(name), joined("old-{name}"), signed_in("head"))
   expect signed_out.post("/_calls/sign_out", "").status() == 204
+  add_a_keyed_plant(head, name)
   (leaver, leaver_id) = invited("left-{name}", :head)
   Customer {
     people: [analyst],
@@ -48,4 +67,14 @@ fn set_up_users(name: Str) -> Customer {
     refused: [(signed_out, "/_calls/account/my_name")],
     leavers: [(leaver, head.new_call(Server.people.set_disabled(leaver_id, true)))],
   }
+}
+
+// The search doesn't guess a valid tally key, so it's shown one.
+fn add_a_keyed_plant(head: TestClient, name: Str) {
+  details = PlantDetails { name, tally_key: "{head.send(Server.plants.list()).size}" }
+  id = head.send(Server.plants.add(details, true))
+  _ = head.send(Server.plants.update(id, Edit.of(details, PlantDetails {
+    ..details,
+    group: :herbs,
+  })))
 }
