@@ -32,7 +32,7 @@ The counts:
 - Depths are in centimeters, to one decimal place. Slides are from one depth only if those numbers are equal.
 - A slide has at most 99,999 grains of one type. It may have none at all, which records a barren depth.
 - A core can be removed only if all of its slides are that lab head's own, and they go with it.
-- If two pairs of depths are equally alike, or equally unlike, the shallower pair is taken. Unlikeness runs from 0 to 2, and is compared to the nearest billionth, so depths that are closer than that don't differ.
+- If two pairs of depths are equally alike, or equally unlike, the shallower pair is taken. Unlikeness runs from 0 to 2, and is compared to the nearest billionth, so two depths don't differ if theirs rounds to 0.
 - The suggested depth is halfway, rounded toward the top. None is suggested between depths that are 0.1 cm apart, or while no two depths differ. If it already has slides below the minimum, the app asks for the grains that it lacks.
 - A lab head can load a sample core while the lab has no plant types or cores. Its slides are in that head's name.
 - Zones are numbered from the oldest. A plant's share of a zone is the average of its shares at that zone's depths, each of which weighs the same. It's rounded once, after averaging, to the nearest tenth of a percent, and a half goes up, as may an average that's within a billionth of one. So it may not be the average of the rounded shares in the table.

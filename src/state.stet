@@ -156,7 +156,7 @@ pub State is saved_state.Stored {
     )
     proved require kept_listed
 
-    // Those look only at what has changed, and this says that they miss nothing.
+    // Those look only at what has changed. This is about all the rows, after any change or start.
     proved require if before.is_valid() and checks.have_passed() { after.is_valid() }
   }
 }
