@@ -66,6 +66,7 @@ export mutation add(user: User, edit db: State, edit tx: Tx, core_id: Text, shee
     db.slides.row(result) is some(slide)
       and slide.core_id == core_id
       and is_as_entered(slide, sheet)
+      and (old db).slides.row(result) is none
       and db.slides.differs_only_at(old db.slides, result)
   }
 
