@@ -5,6 +5,7 @@ import server/scenarios { wait }
 import ../lab { Lab }
 import ../lake_cores
 import ../main { play }
+import ../slides
 import ./counting { begin_slide, tally }
 
 with scenarios
@@ -29,4 +30,44 @@ test "a tally can still be read if the head removes its core" with test_tabs {
     expect tab.is_visible("There's no such core. It may have been removed.")
     expect shows_count(tab, "Oak", 3) and shows_count(tab, "Grass", 1)
   })
+}
+
+type Interruption = reload | another_depth | record_goes | away_while_record_goes
+
+test "every count can be read after any interruption, however it was entered" with test_tabs {
+  set_time_limit(2m)
+  play(() => {
+    lab = Lab()
+    corrected = if each(false, true) { some(lab.count(lab.ann, 10)) } else { none }
+    screen: Text = if corrected is some(slide) { "slides/{slide.id}" } else { "count" }
+    tab = lab.ann.open_tab("/cores/{lab.core}/{screen}?depth=10")
+    tab.type("Fern", "40")
+    tab.click("One more Grass")
+    tally(tab, "o o o")
+    wait(2s)
+
+    interruption = Interruption.all[each(0..Interruption.all.size)]
+    match interruption {
+      :reload => tab.reload()
+      :another_depth => tab.visit("/cores/{lab.core}/{screen}?depth=40")
+      :record_goes => remove_record(lab, corrected)
+      :away_while_record_goes => {
+        tab.click("Cores")
+        remove_record(lab, corrected)
+        tab.click("Open your unsaved tally")
+      }
+    }
+
+    expect shows_count(tab, "Oak", 3) and shows_count(tab, "Grass", 1)
+    expect shows_count(tab, "Fern", 40)
+  })
+}
+
+fn remove_record(lab: Lab, corrected: slides.Slide?) {
+  match corrected {
+    some(slide) => lab.ann.send(Server.slides.delete(Seen.of(slide)))
+    none => remove_core(lab)
+  }
+
+  wait(5s)
 }
