@@ -39,5 +39,6 @@ The counts:
 - A depth below the minimum is drawn as rings, which the curves don't pass through.
 - A slide that's set aside stays so when its analyst corrects it.
 - A plant type that hasn't been found in a core has no column in its diagram, but is in its tables.
-- A tally isn't pooled until it's saved. Until then it's kept on that device, and comes back after a reload. Enter in a field goes back to tallying, and doesn't save.
+- A tally isn't pooled until it's saved. Until then it's kept on that device, and comes back after a reload. The first screen links to it, and its counts can still be read if its core or its slide has been removed.
+- Enter in a field goes back to tallying, and doesn't save.
 - Everyone can change their own name. The first lab head starts as "Lab head".

@@ -1,4 +1,5 @@
 // The first screen lists the lab's cores.
+import drafts
 import icons { Icon }
 import router
 import ../../share/depths { cm }
@@ -29,6 +30,7 @@ view CoresScreen() at "/" in Shell {
         </button>
       }
     </header>
+    <UnsavedTallies/>
     if @cores.is_empty() {
       if @is_head {
         <FirstSteps/>
@@ -41,6 +43,14 @@ view CoresScreen() at "/" in Shell {
     </ul>
     if @is_adding { <NewCoreDialog on.close={@is_adding = false}/> }
   </main>
+}
+
+// Nothing else leads to a tally whose core or slide has been removed.
+view UnsavedTallies() {
+  for draft in drafts.on_other_screens() key draft.id {
+    address = safe_href(draft.path) else panic("it's one of this page's screens")
+    <p class="alert"><a href={address}>"Open your unsaved tally"</a></p>
+  }
 }
 
 view CoreCard(summary: Summary) {

@@ -32,6 +32,18 @@ test "a tally can still be read if the head removes its core" with test_tabs {
   })
 }
 
+test "the first screen stops linking to a tally once it's saved" with test_tabs {
+  play(() => {
+    tab = begin_slide(Lab(), "10")
+    tally(tab, "o")
+    tab.click("Cores")
+    tab.click("Open your unsaved tally")
+    tab.click("Save slide")
+    tab.click("Cores")
+    expect tab.texts(css("dd"))[0] == "1" and not tab.is_visible("Open your unsaved tally")
+  })
+}
+
 type Interruption = reload | another_depth | record_goes | away_while_record_goes
 
 test "every count can be read after any interruption, however it was entered" with test_tabs {

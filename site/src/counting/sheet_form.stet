@@ -6,6 +6,7 @@ import widgets/dialog
 import widgets/toasts
 import ../../../share/depths { Depth }
 import ../../../share/records { Count, Grains, Sheet }
+import ../../../src/plants { PlantType }
 import ../../../src/slides { Bench, Slide }
 import ../layout { Field }
 import ../sums
@@ -71,6 +72,7 @@ pub view SheetForm(title: Str, bench: Bench, saved: Slide? = none, suggested_dep
           counter={@counter}
           on.type={set_count(value)}
         />
+        <CountFields sheet={edit @draft} plant_types={bench.plant_types}/>
       </div>
       <div class="card stack finish">
         <Progress
@@ -112,6 +114,16 @@ view SlideFields(edit sheet: Draft<Sheet?>, needs_depth: Bool) {
     <Field label="Slide label" value={edit @sheet.label} autocomplete="off"/>
     <Field label="Note" value={edit @sheet.note} autocomplete="off"/>
   </div>
+}
+
+// A draft that isn't on its sheet is listed by its tied fields, and the tiles aren't tied to it.
+view CountFields(edit sheet: Draft<Sheet?>, plant_types: List<PlantType>) {
+  live counts: List<Count> = @sheet.counts.value() else []
+
+  for i, count in @counts {
+    name = plant_types.first_where(plant => plant.id == count.plant_id)?.details.name
+    <input hidden aria-label={name else "A removed type"} value={edit @sheet.counts[i].grains}/>
+  }
 }
 
 fn confirm_discard() -> Bool {
