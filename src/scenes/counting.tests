@@ -126,3 +126,22 @@ test "the keys go on counting once the sounds are switched on" with test_tabs {
     expect tab.is_visible("300 in the total")
   })
 }
+
+fn take_all_back(tab: BrowserTab) {
+  while not tab.is_disabled("Take back") { tab.click("Take back") }
+}
+
+test "once a correction is discarded, there's nothing of it to take back" with test_tabs {
+  play(() => {
+    lab = Lab()
+    tab = lab.ann.open_tab("/cores/{lab.core}/slides/{lab.count(lab.ann, 20, oak: 50).id}")
+    tally(tab, "o")
+    wait(2s)
+    tab.reload()
+    tally(tab, "o o")
+    tab.click("Discard")
+    tab.click("Discard them all")
+    take_all_back(tab)
+    expect tab.value("Oak") == "50"
+  })
+}
