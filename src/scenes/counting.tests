@@ -1,9 +1,11 @@
 // An analyst at the microscope.
+import calls { Edit }
 import test_tabs { BrowserTab, css }
 import server/scenarios { wait }
 import ../../share/records { Sheet }
 import ../lab { Lab }
 import ../main { play }
+import ../slides
 
 with scenarios
 
@@ -143,5 +145,43 @@ test "once a correction is discarded, there's nothing of it to take back" with t
     tab.click("Discard them all")
     take_all_back(tab)
     expect tab.value("Oak") == "50"
+  })
+}
+
+type Replacement = typed | largest | discarded | theirs
+
+test "however a count is replaced, just the grains since then can be taken back" with test_tabs {
+  set_time_limit(2m)
+  play(() => {
+    lab = Lab()
+    slide = lab.count(lab.ann, 20, oak: 50)
+    tab = lab.ann.open_tab("/cores/{lab.core}/slides/{slide.id}")
+    tally(tab, "o")
+    wait(2s)
+    tab.reload()  // A draft that has come back can be discarded without leaving the sheet.
+    tally(tab, "o o")
+    match Replacement.all[each(0..Replacement.all.size)] {
+      :typed => tab.type("Oak", "52")
+      :largest => tab.type("Oak", "99999")
+      :discarded => {
+        tab.click("Discard")
+        tab.click("Discard them all")
+      }
+      :theirs => {
+        _ = lab.ann.send(
+          Server.slides.update(slide.id, Edit.of(slide.sheet, lab.sheet(20, oak: 52)))
+        )
+        wait(3s)
+        tab.click("Save slide")
+        wait(2s)
+        tab.click("Use theirs")
+      }
+    }
+
+    tab.press_in("Oak", "enter")
+    replacement = tab.value("Oak")
+    tally(tab, each("", "o g o"))
+    take_all_back(tab)
+    expect tab.value("Oak") == replacement and tab.value("Grass") == ""
   })
 }
