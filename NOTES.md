@@ -40,5 +40,6 @@ The counts:
 - A slide that's set aside stays so when its analyst corrects it.
 - A plant type that hasn't been found in a core has no column in its diagram, but is in its tables.
 - A tally isn't pooled until it's saved. Until then it's kept on that device, and comes back after a reload. The first screen links to it, and its counts can still be read if its core or its slide has been removed.
+- Take back undoes only grains that were tallied since that plant's count was last changed in another way.
 - Enter in a field goes back to tallying, and doesn't save.
 - Everyone can change their own name. The first lab head starts as "Lab head".

@@ -5,7 +5,7 @@ import router
 import widgets/dialog
 import widgets/toasts
 import ../../../share/depths { Depth }
-import ../../../share/records { Count, Grains, Sheet }
+import ../../../share/records { Count, Sheet }
 import ../../../src/plants { PlantType }
 import ../../../src/slides { Bench, Slide }
 import ../layout { Field }
@@ -29,12 +29,7 @@ pub view SheetForm(title: Str, bench: Bench, saved: Slide? = none, suggested_dep
   })
 
   live counts: List<Count> = @draft.counts.value() else []
-  live counter = tally_counter(bench.plant_types, on.change: add_grains(value.0, value.1))
-
-  fn add_grains(plant_id: Text, change: Int) {
-    so_far = sums.of_plant(@counts, plant_id)
-    if Grains.of(so_far + change) is some(grains) { set_count(Count { plant_id, grains }) }
-  }
+  live counter = tally_counter(bench.plant_types, @counts, on.change: set_count(value))
 
   fn set_count(count: Count) {
     match @counts.find_where(row => row.plant_id == count.plant_id) {

@@ -1,30 +1,39 @@
 // A tally counter, on which an analyst presses a key or taps a tile for each grain as they see it.
 import widgets/shortcuts { Command }
+import ../../../share/records { Count, Grains }
 import ../../../src/plants { PlantType }
+import ../sums
 import ./sounds
 
 type Stroke = grain(plant_id: Text) | take_back
 
-// `on.change` is given a plant's id, and how many grains to add to it.
-pub helper tally_counter(plant_types: List<PlantType>, on.change: (Text, Int)) {
+pub helper tally_counter(plant_types: List<PlantType>, counts: List<Count>, on.change: Count) {
   var tallied: List<Text> = []  // Each grain's plant id, so that they can be taken back in turn.
+  var left_at = Map<Text, Grains>()  // Each plant's count, as this counter last set it.
   var listener = shortcuts.Listener()
-  pub live latest: Text? = @tallied.last()
+
+  // Once anything else has changed a count, there's nothing of its tally to take back.
+  live standing = @tallied.filter(id => @left_at.get(id) == sums.of_plant(counts, id))
+  pub live latest: Text? = @standing.last()
 
   pub fn add_grain(plant_id: Text) {
-    @tallied.push(plant_id)
-    on.change((plant_id, 1))
+    grains = Grains.of(sums.of_plant(counts, plant_id) + 1) else return
+    @tallied = @standing + [plant_id]
+    set_count(plant_id, grains)
     sounds.play(:grain)
   }
 
   pub fn take_back() {
+    @tallied = @standing
     plant_id = @tallied.pop() else return
-    on.change((plant_id, -1))
+    set_count(plant_id, sums.of_plant(counts, plant_id) - 1)
     sounds.play(:taken_back)
   }
 
-  // Once a number has been typed over a tally, there's nothing of that tally to take back.
-  pub fn forget(plant_id: Text) { @tallied.retain(other => other != plant_id) }
+  fn set_count(plant_id: Text, grains: Grains) {
+    @left_at[plant_id] = grains
+    on.change(Count { plant_id, grains })
+  }
 
   pub fn press(event: KeyEvent) {
     if event.repeat { return }  // A key that's held down is still one grain.

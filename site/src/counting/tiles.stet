@@ -24,10 +24,7 @@ pub view Tiles(
         saved={saved_counts.map(rows => sums.of_plant(rows, plant.id))}
         class.latest={counter.latest == plant.id}
         on.tap={counter.add_grain(plant.id)}
-        on.type={
-          counter.forget(plant.id)
-          on.type(Count { plant_id: plant.id, grains: value })
-        }
+        on.type={on.type(Count { plant_id: plant.id, grains: value })}
       />
     }
   </ul>
