@@ -185,3 +185,12 @@ test "however a count is replaced, just the grains since then can be taken back"
     expect tab.value("Oak") == replacement and tab.value("Grass") == ""
   })
 }
+
+test "Enter on the sound switch doesn't save the slide" with test_tabs {
+  play(() => {
+    lab = Lab()
+    tab = begin_slide(lab, "12")
+    tab.press_in("Tick at each grain, and chime at the minimum", "enter")
+    expect sheets(lab).is_empty()
+  })
+}
