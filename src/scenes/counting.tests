@@ -194,3 +194,23 @@ test "Enter on the sound switch doesn't save the slide" with test_tabs {
     expect sheets(lab).is_empty()
   })
 }
+
+// This finds the fields by the Tab key, so it covers any that are added later.
+test "Enter in any field goes back to tallying" with test_tabs {
+  play(() => {
+    lab = Lab()
+    tab = begin_slide(lab, "12")
+    var field_count = 0
+    for stop in 0..100 {
+      tab.focus("Depth in cm")
+      tally(tab, "tab ".repeat(stop))
+      if tab.is_focused("Cancel") { break }
+      if tab.count(css("input:focus")) == 0 { continue }
+      tally(tab, "enter o")
+      field_count += 1
+      expect sheets(lab).is_empty() and tab.value("Oak") == "{field_count}"
+    }
+
+    expect field_count == tab.count(css("input:not([hidden])"))
+  })
+}
