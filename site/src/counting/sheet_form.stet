@@ -75,7 +75,7 @@ pub view SheetForm(title: Str, bench: Bench, saved: Slide? = none, suggested_dep
           on_others={pooled_at(bench, @draft.depth.value(), saved)}
           minimum={bench.minimum}
         />
-        <SoundSwitch/>
+        <div on.keydown.enter.prevent={Window.focus("pad")}><SoundSwitch/></div>
         <drafts.Autosave name="sheet"/>
         <div class="row">
           <button class="primary">"Save slide"</button>
