@@ -50,7 +50,7 @@ test "someone who has left can't read or change their slides, which stay pooled"
 // This lists what an analyst may use, so that a route that's added later has to refuse them.
 const only_for_heads = """
   /_calls/* except /_calls/account/* /_calls/reset/* /_calls/session /_calls/sign_out
-  /_calls/plants/list /_calls/plants/minimum /_calls/lake_cores/one
+  /_calls/plants/list /_calls/plants/minimum /_calls/lake_cores/one /_calls/lake_cores/contents
   /_calls/slides/* /_calls/diagrams/*
   """
 

@@ -1,10 +1,11 @@
 // A small lab for scenes to start from.
+import calls { Seen }
 import server/scenarios { TestClient }
 import ../share/botany { PlantDetails }
 import ../share/depths { Depth }
 import ../share/records { CoreDetails, Count, Grains, Sheet }
 import ./account { joined, signed_in }
-import ./lake_cores
+import ./lake_cores { Contents }
 import ./plants
 import ./slides { Slide }
 
@@ -62,4 +63,8 @@ pub fn Lab.count(
 
 pub fn Lab.saved_slides(self) -> List<Slide> {
   @head.send(Server.slides.list(@core)).map(listed => listed.slide)
+}
+
+pub fn Lab.core_as_seen(self) -> Seen<Contents> {
+  Seen.of(@head.send(Server.lake_cores.contents(@core)))
 }

@@ -37,9 +37,29 @@ export mutation update(
   details
 }
 
-export mutation remove(head: Staff, edit db: State, edit tx: Tx, seen: Seen<Core>) {
-  id = seen.value.id
-  seen.check_unchanged(shown(id, access.core(db, User.of_staff(head), id)))
+// What would go if a core were removed. A long core's sheets wouldn't fit in a request, so the sum
+// of their grains stands for them.
+pub data Contents { core: Core, slide_ids: List<Text>, grain_count: Int }
+
+export query contents(user: User, db: State, id: Text) -> Contents {
+  slides = access.slides(db, user, id)
+  Contents {
+    core: one(user, db, id),
+    slide_ids: slides.map(((slide_id, _)) => slide_id),
+    grain_count: slides.sum(((_, slide)) => slide.grains.values().sum()),
+  }
+}
+
+export mutation remove(head: Staff, edit db: State, edit tx: Tx, seen: Seen<Contents>) {
+  // No slide goes unless it's in this core, and the head was shown it.
+  claim every other: Text {
+    if (old db).slides.row(other) is some(slide) and db.slides.row(other) is none {
+      slide.core_id == seen.value.core.id and seen.value.slide_ids.has(other)
+    }
+  }
+
+  id = seen.value.core.id
+  seen.check_unchanged(Contents { ..seen.value, core: one(User.of_staff(head), db, id) })
   slide_ids = access.slides_to_remove(db, tx.user_id, id)
   for done, slide_id in slide_ids {
     invariant every other: Text {

@@ -39,8 +39,8 @@ test "an analyst sees a core, and can't add, change or remove one" with scenario
     longer = Edit.of(details, CoreDetails { ..details, length: 200 })
     expect ann.send(Server.lake_cores.add(details)) fails e and e.kind is :forbidden
     expect ann.send(Server.lake_cores.update(id, longer)) fails e and e.kind is :forbidden
-    expect ann.send(Server.lake_cores.remove(Seen.of(Core { id, details }))) fails e
-      and e.kind is :forbidden
+    seen = Seen.of(ann.send(Server.lake_cores.contents(id)))
+    expect ann.send(Server.lake_cores.remove(seen)) fails e and e.kind is :forbidden
   })
 }
 
@@ -52,12 +52,12 @@ test "a core can't be removed or shortened from under an analyst's slide" with s
     shorter = Edit.of(core.details, CoreDetails { ..core.details, length: 79.9 })
     expect lab.head.send(Server.lake_cores.update(core.id, shorter)) fails e
       and e.message == "It can't be shorter than its deepest slide, at 80 cm."
-    expect lab.head.send(Server.lake_cores.remove(Seen.of(core))) fails e
+    expect lab.head.send(Server.lake_cores.remove(lab.core_as_seen())) fails e
       and e.message == "Other people have slides in this core, so it can't be removed."
     expect lab.saved_slides().size == 2
 
     lab.ann.send(Server.slides.delete(Seen.of(anns_slide)))
-    lab.head.send(Server.lake_cores.remove(Seen.of(core)))
+    lab.head.send(Server.lake_cores.remove(lab.core_as_seen()))
     expect lab.head.send(Server.slides.own(heads_slide.id)) fails e and e.kind is :not_found
   })
 }

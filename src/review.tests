@@ -7,6 +7,10 @@ import ./main { play }
 
 with scenarios
 
+fn as_seen(slide: Slide, why_set_aside: Text? = none) -> Seen<Standing> {
+  Seen.of(Standing { slide, why_set_aside })
+}
+
 test "a slide that's set aside stays as it was, and isn't pooled until it's put back"
     with test_tabs {
   play(() => {
@@ -35,13 +39,14 @@ test "a slide that's set aside stays as it was, and isn't pooled until it's put 
 test "an analyst can't set a slide aside or put one back, but can still delete their own" {
   play(() => {
     lab = Lab()
-    seen = Seen.of(lab.count(lab.ann, 10, oak: 5))
+    slide = lab.count(lab.ann, 10, oak: 5)
+    (seen, cracked) = (as_seen(slide), as_seen(slide, "Cracked."))
     expect lab.bo.send(Server.review.set_aside(seen, "I disagree.")) fails e
       and e.kind is :forbidden
     lab.head.send(Server.review.set_aside(seen, "Cracked."))
-    expect lab.ann.send(Server.review.put_back(seen)) fails e and e.kind is :forbidden
-    lab.ann.send(Server.slides.delete(seen))
-    expect lab.head.send(Server.review.put_back(seen)) fails e and e.kind is :not_found
+    expect lab.ann.send(Server.review.put_back(cracked)) fails e and e.kind is :forbidden
+    lab.ann.send(Server.slides.delete(Seen.of(slide)))
+    expect lab.head.send(Server.review.put_back(cracked)) fails e and e.kind is :not_found
   })
 }
 
@@ -50,7 +55,7 @@ test "a slide isn't set aside if it has been corrected since the head saw it" {
     lab = Lab()
     slide = lab.count(lab.ann, 10, oak: 5000)
     _ = lab.ann.send(Server.slides.update(slide.id, Edit.of(slide.sheet, lab.sheet(10, oak: 50))))
-    expect lab.head.send(Server.review.set_aside(Seen.of(slide), "Too many.")) fails e
+    expect lab.head.send(Server.review.set_aside(as_seen(slide), "Too many.")) fails e
       and e.code == "changed_elsewhere"
   })
 }

@@ -8,7 +8,7 @@ import widgets/tabs
 import ../../share/depths { Depth, cm }
 import ../../src/account
 import ../../src/diagrams
-import ../../src/lake_cores { Core }
+import ../../src/lake_cores { Contents }
 import ../../src/slides
 import ./core_forms { CoreEditor }
 import ./counts_tab { CountsTab }
@@ -29,7 +29,8 @@ view CoreScreen(
   edit zones: Int? = none,
   edit depth: Depth? = none,
 ) at "/cores/{id}" in Shell {
-  live core = await Server.lake_cores.one(id)
+  live contents = await Server.lake_cores.contents(id)
+  live core = @contents.core
   live diagram = await Server.diagrams.of_core(id, @zones)
   live all_slides = await Server.slides.list(id)
   live is_head = await Server.account.is_head()
@@ -44,7 +45,7 @@ view CoreScreen(
       <a class="button primary" href="/cores/{id}/count">
         <Icon name={icons.plus}/>"Count a slide"
       </a>
-      if @is_head { <CoreMenu core={@core}/> }
+      if @is_head { <CoreMenu contents={@contents}/> }
     </header>
     <tabs.Tabs
       id="core"
@@ -88,13 +89,13 @@ view CoreScreen(
   </main>
 }
 
-view CoreMenu(core: Core) {
-  live decision = calls.deciding_on(core)
+view CoreMenu(contents: Contents) {
+  live decision = calls.deciding_on(contents)
   var is_editing = false
 
   fn remove() {
     is_sure = await dialog.confirm(
-      "Remove {core.details.name}?",
+      "Remove {contents.core.details.name}?",
       detail: "Any slides of yours go with it.",
       accept: "Remove it",
       is_destructive: true,
@@ -109,5 +110,7 @@ view CoreMenu(core: Core) {
     <menus.MenuItem on.click={@is_editing = true}>"Edit"</menus.MenuItem>
     <menus.MenuItem on.click={await remove()}>"Remove"</menus.MenuItem>
   </menus.Menu>
-  if @is_editing { <CoreEditor core={core} on.close={@is_editing = false}/> }
+  if @is_editing {
+    <CoreEditor core={contents.core} on.close={@is_editing = false}/>
+  }
 }

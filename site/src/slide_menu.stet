@@ -5,13 +5,14 @@ import widgets/dialog
 import widgets/menus
 import ../../share/depths { cm }
 import ../../share/records { Reason }
-import ../../src/review
+import ../../src/review { Standing }
 import ../../src/slides { ListedSlide }
 import ./layout { Field }
 
 pub view SlideMenu(core_id: Str, listed: ListedSlide) {
   live slide = listed.slide
-  live decision = calls.deciding_on(@slide)
+  live deletion = calls.deciding_on(@slide)
+  live verdict = calls.deciding_on(Standing { slide: @slide, why_set_aside: listed.why_set_aside })
   var is_asking_why = false
 
   fn delete() {
@@ -21,7 +22,7 @@ pub view SlideMenu(core_id: Str, listed: ListedSlide) {
       accept: "Delete it",
       is_destructive: true,
     )
-    if is_sure { await Server.slides.delete(@decision.seen) }
+    if is_sure { await Server.slides.delete(@deletion.seen) }
   }
 
   if not listed.may_change and not listed.may_set_aside { return }
@@ -38,7 +39,7 @@ pub view SlideMenu(core_id: Str, listed: ListedSlide) {
     if listed.may_set_aside and listed.why_set_aside is none {
       <menus.MenuItem on.click={@is_asking_why = true}>"Set aside"</menus.MenuItem>
     } else if listed.may_set_aside {
-      <menus.MenuItem on.click={await Server.review.put_back(@decision.seen)}>
+      <menus.MenuItem on.click={await Server.review.put_back(@verdict.seen)}>
         "Put back"
       </menus.MenuItem>
     }
@@ -46,7 +47,7 @@ pub view SlideMenu(core_id: Str, listed: ListedSlide) {
   if @is_asking_why {
     <ReasonDialog
       on.answer={
-        await Server.review.set_aside(@decision.seen, value)
+        await Server.review.set_aside(@verdict.seen, value)
         @is_asking_why = false
       }
       on.close={@is_asking_why = false}

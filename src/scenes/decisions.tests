@@ -1,5 +1,4 @@
 // A lab head decides by what's on their screen, which may be out of date.
-import calls { Seen }
 import test_tabs { BrowserTab }
 import server/scenarios { TestClient, wait }
 import ../lab { Lab }

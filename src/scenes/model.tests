@@ -10,7 +10,7 @@ import ../lab { Lab }
 import ../lake_cores
 import ../main { play }
 import ../plants
-import ../review
+import ../review { Standing }
 import ../sampling
 import ../slides { Slide }
 import ../zoning
@@ -99,7 +99,9 @@ fn Model.play(edit self, step: Step) {
     }
     :review(person, which, is_aside) => {
       at = @pick(which) else return
-      (client, seen) = (@client(person), Seen.of(@rows[at].slide))
+      why_set_aside: Text? = if @rows[at].is_aside { "Odd." } else { none }
+      (client, seen) =
+        (@client(person), Seen.of(Standing { slide: @rows[at].slide, why_set_aside }))
       reply = if is_aside {
         client.post_call(Server.review.set_aside(seen, "Odd."))
       } else {

@@ -93,7 +93,7 @@ test "three people save slides from one depth at once, and all are pooled" {
 test "if a slide is saved just as its core is removed, exactly one of the two happens" {
   play(() => {
     lab = Lab()
-    removal = Server.lake_cores.remove(Seen.of(lab.head.send(Server.lake_cores.one(lab.core))))
+    removal = Server.lake_cores.remove(lab.core_as_seen())
     entry = Server.slides.add(lab.core, lab.sheet(10, oak: 5))
     replies = simulate(only: [], () => tasks.map_index(2, i => {
       if i == 0 { lab.head.post_call(removal) } else { lab.ann.post_call(entry) }

@@ -10,9 +10,7 @@ import ./counting { begin_slide, tally }
 
 with scenarios
 
-fn remove_core(lab: Lab) {
-  lab.head.send(Server.lake_cores.remove(Seen.of(lab.head.send(Server.lake_cores.one(lab.core)))))
-}
+fn remove_core(lab: Lab) { lab.head.send(Server.lake_cores.remove(lab.core_as_seen())) }
 
 // It's either on its tile, or listed under its name.
 fn shows_count(tab: BrowserTab, plant: Str, grains: Int) -> Bool {
