@@ -31,7 +31,8 @@ The counts:
 - No two plant types share a name, whatever its capitals, or a tally key.
 - Depths are in centimeters, to one decimal place. Slides are from one depth only if those numbers are equal.
 - A slide has at most 99,999 grains of one type. It may have none at all, which records a barren depth.
-- A core can be removed only if all of its slides are that lab head's own, and they go with it.
+- A core can be removed only if all of its slides are that lab head's own, and they go with it. The head has to press again if a slide has come or gone since they looked, or the number of grains has changed.
+- So does a head who sets a slide aside or puts it back, if it has just been corrected, or another head has decided on it.
 - If two pairs of depths are equally alike, or equally unlike, the shallower pair is taken. Unlikeness runs from 0 to 2, and is compared to the nearest billionth, so two depths don't differ if theirs rounds to 0.
 - The suggested depth is halfway, rounded toward the top. None is suggested between depths that are 0.1 cm apart, or while no two depths differ. If it already has slides below the minimum, the app asks for the grains that it lacks.
 - A lab head can load a sample core while the lab has no plant types or cores. Its slides are in that head's name.

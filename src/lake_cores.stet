@@ -51,6 +51,8 @@ export query contents(user: User, db: State, id: Text) -> Contents {
 }
 
 export mutation remove(head: Staff, edit db: State, edit tx: Tx, seen: Seen<Contents>) {
+  claim if succeeds { db.cores.row(seen.value.core.id) is none }
+
   // No slide goes unless it's in this core, and the head was shown it.
   claim every other: Text {
     if (old db).slides.row(other) is some(slide) and db.slides.row(other) is none {
@@ -59,8 +61,8 @@ export mutation remove(head: Staff, edit db: State, edit tx: Tx, seen: Seen<Cont
   }
 
   id = seen.value.core.id
-  seen.check_unchanged(Contents { ..seen.value, core: one(User.of_staff(head), db, id) })
   slide_ids = access.slides_to_remove(db, tx.user_id, id)
+  seen.check_unchanged(contents(User.of_staff(head), db, id))
   for done, slide_id in slide_ids {
     invariant every other: Text {
       if db.slides.row(other)?.core_id == id { slide_ids[done..].has(other) }

@@ -61,3 +61,12 @@ test "a core can't be removed or shortened from under an analyst's slide" with s
     expect lab.head.send(Server.slides.own(heads_slide.id)) fails e and e.kind is :not_found
   })
 }
+
+test "a core isn't removed if a slide has gained grains since the head saw it" with scenarios {
+  play(() => {
+    lab = Lab()
+    (slide, seen) = (lab.count(lab.head, 10, oak: 1), lab.core_as_seen())
+    _ = lab.head.send(Server.slides.update(slide.id, Edit.of(slide.sheet, lab.sheet(10, oak: 300))))
+    expect lab.head.send(Server.lake_cores.remove(seen)) fails e and e.code == "changed_elsewhere"
+  })
+}

@@ -28,10 +28,10 @@ spec fn replaces_only_what_was_seen(before: State, after: State, seen: Standing)
     and after.set_aside.differs_only_at(before.set_aside, seen.slide.id)
 }
 
-// The analyst may have corrected the slide since the head looked at it.
+// Since the head looked, the analyst may have corrected the slide, or another head decided on it.
 fn id_if_unchanged(db: State, head: Staff, seen: Seen<Standing>) -> Text {
   id = seen.value.slide.id
   slide = slides.shown(id, access.slide(db, User.of_staff(head), id))
-  seen.check_unchanged(Standing { ..seen.value, slide })
+  seen.check_unchanged(Standing { slide, why_set_aside: db.set_aside.get(id) })
   id
 }

@@ -17,6 +17,10 @@ test "removing a core doesn't take a slide that the head hasn't been shown" with
     slide = lab.count(lab.head, 5, oak: 300)
     office.click("Remove it")
     expect lab.saved_slides() == [slide]
+
+    wait(2s)
+    for label in ["Change the core", "Remove", "Remove it"] { office.click(label) }
+    expect office.address() == "/" and not office.is_visible("Tarn")
   })
 }
 
