@@ -90,3 +90,10 @@ test "the first lab head can put in their own name" with scenarios, test_tabs {
     expect head.send(Server.account.my_name()) == "Ingrid Holm"
   })
 }
+
+test "an analyst can't take a colleague's name" with scenarios {
+  play(() => {
+    (_, bo) = (joined("ann"), joined("bo"))
+    expect bo.send(Server.account.rename(Edit.of("bo", "ann"))) fails e and e.kind is :invalid
+  })
+}
