@@ -1,5 +1,5 @@
 import test_tabs { open_tab }
-import server/scenarios { TestClient, anonymous, checkpoint }
+import server/scenarios { TestClient, anonymous, checkpoint, start }
 import ./account { mailed_code, signed_in }
 import ./main { play }
 import ./people
@@ -56,5 +56,25 @@ test "a head can disable another, even the first, but not themselves" with scena
     ann.send(Server.people.set_disabled(id_of(ann, "head"), true))
     expect first.send(Server.people.list()) fails e and e.kind is :signed_out
     expect ann.send(Server.people.set_disabled(ann_id, true)) fails e and e.kind is :forbidden
+  })
+}
+
+test "an invitation can't take another's name, but can be sent again" with scenarios {
+  play(() => {
+    head = signed_in("head")
+    for _ in 0..2 {
+      head.send(Server.people.invite("Ann", "ann@example.com", :analyst))
+    }
+
+    expect head.send(Server.people.invite("ANN", "bo@example.com", :analyst)) fails e
+      and e.kind is :invalid
+    expect head.send(Server.people.list()).size == 2
+  })
+}
+
+test "a new ADMIN_EMAIL adds a head who has a name of their own" with scenarios {
+  play(() => {
+    start(["ADMIN_EMAIL=second@example.com"])
+    expect signed_in("second").send(Server.account.my_name()) == "Lab head 2"
   })
 }

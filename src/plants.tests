@@ -39,6 +39,8 @@ test "no two plant types have the same name or the same key" with scenarios {
     (head, oak) = (signed_in("head"), PlantDetails { name: "Oak", tally_key: "o" })
     oak_id = head.send(Server.plants.add(oak, true))
     expect add_plant(head, " OAK") fails e and e.message == "Oak is already listed."
+    _ = add_plant(head, "Scots pine")
+    expect add_plant(head, "Scots  pine") fails e and e.message == "Scots pine is already listed."
 
     olive = PlantDetails { name: "Olive" }
     same_key = Edit.of(olive, PlantDetails { ..olive, tally_key: "o" })

@@ -7,6 +7,7 @@ import server/store
 import ../share/botany { PlantDetails }
 import ../share/depths { Depth }
 import ../share/records { CoreDetails, Grains, Note, Reason, SlideLabel }
+import ./naming
 import ./roles { Role }
 
 // A form shows the message that follows each `where`.
@@ -94,6 +95,13 @@ pub State is saved_state.Stored {
     only_own_name = names.all_changes(before.names, (member_id, _, _) => member_id == tx.user_id)
     tx.guard_rule("only a lab head can set someone else's name", only_own_name or is_head)
 
+    // An earlier release may have saved namesakes, so this isn't an invariant.
+    new_names_are_free = names.all_changes(before.names, (member_id, _, new_name) => {
+      not (new_name is some(name) and after.is_anothers_name(member_id, name))
+    })
+
+    tx.guard_rule("nobody is given a name that someone else has", new_names_are_free)
+
     same_method =
       plants.all_changes(before.plants, (_, _, _) => false) and minimum == before.minimum
     kept_method = tx.keeps_rule(
@@ -173,6 +181,10 @@ pub spec fn State.is_valid(self) -> Bool {
 }
 
 pub proof fn a_new_lab_is_valid() { claim State {}.is_valid() }
+
+pub fn State.is_anothers_name(self, member_id: Str, name: Str) -> Bool {
+  @names.all().to_list().any(((id, other)) => id != member_id and naming.are_same(name, other))
+}
 
 pub fn State.slides_in(self, core_id: Str) -> List<Slide> {
   @slides.all_with_key(it => it.core, core_id).values()

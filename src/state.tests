@@ -40,6 +40,13 @@ test "only a lab head can set someone else's name" {
   expect is_only_for_heads(lab => lab.names.put("bo", "Bo"))
 }
 
+test "nobody is given a name that someone else has" {
+  expect not is_allowed("head", lab => {
+    lab.names.put("ann", "Ann")
+    lab.names.put("bo", "ann ")
+  })
+}
+
 test "only a lab head changes the plant types or the minimum" {
   elm = Plant { ..oak, details: PlantDetails { name: "Elm" } }
   expect is_only_for_heads(lab => lab.plants.put("elm", elm))
