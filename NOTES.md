@@ -17,6 +17,7 @@ Who may see and do what:
 - A visitor sees nothing of the lab's work. People get in only by a lab head's invitation.
 - Everyone in the lab sees every core, slide and diagram, and who counted each slide. Only a lab head sees email addresses.
 - Nobody changes or deletes a slide that isn't theirs, or enters one in another's name. That goes for a lab head too, who may count slides like anyone else.
+- Nobody is given a name that someone else has, even someone who has left.
 - Only a lab head changes the plant types, the minimum or the cores, or sets a slide aside.
 
 The counts:
@@ -28,7 +29,7 @@ The counts:
 
 ## Other rules
 - The minimum starts at 300 grains. It and the plant types are the same for every core.
-- No two plant types share a name, whatever its capitals, or a tally key.
+- No two plant types share a name or a tally key. For plants and for people, names are the same if they differ only in capitals, spacing or invisible characters.
 - Depths are in centimeters, to one decimal place. Slides are from one depth only if those numbers are equal.
 - A slide has at most 99,999 grains of one type. It may have none at all, which records a barren depth.
 - A core can be removed only if all of its slides are that lab head's own, and they go with it. The head has to press again if a slide has come or gone since they looked, or the number of grains has changed.
@@ -43,4 +44,4 @@ The counts:
 - A tally isn't pooled until it's saved. Until then it's kept on that device, and comes back after a reload. The first screen links to it, and its counts can still be read if its core or its slide has been removed.
 - Take back undoes only grains that were tallied since that plant's count was last changed in another way.
 - Enter in a field goes back to tallying, and doesn't save.
-- Everyone can change their own name. The first lab head starts as "Lab head".
+- Everyone can change their own name. The first lab head starts as "Lab head", and one that a later ADMIN_EMAIL adds gets a number if that name is taken.

@@ -1,5 +1,6 @@
 // Joining, signing in, and a user's own account.
 import calls { Edit }
+import error
 import server/backend { Password, Session, User }
 import ../share/joining { anyone_may_join }
 import ./access
@@ -10,12 +11,19 @@ pub type UserName = state.UserName
 
 pub fn name_of(db: State, user_id: Str) -> Text { db.names.get(user_id) else "" }
 
+pub fn check_name_is_free(db: State, user_id: Str, name: Str) {
+  if db.is_anothers_name(user_id, name) {
+    fail error.bad_request("Someone else has that name. Add an initial to tell them apart.")
+  }
+}
+
 export query my_name(user: User, db: State) -> UserName {
   db.names.get(user.id) else fail calls.not_found()
 }
 
 export mutation rename(user: User, edit db: State, name: Edit<UserName>) -> UserName {
   new_name = name.over(db.names.get(user.id) else fail calls.not_found())
+  check_name_is_free(db, user.id, new_name)
   db.names.put(user.id, new_name)
   new_name
 }
@@ -38,6 +46,7 @@ export mutation join(
   if not anyone_may_join { fail calls.forbidden("You need an invitation to join.") }
   account_mail.check_can_send()
   backend.sign_up_with_code(edit session, email, password, code, database, (draft, user) => {
+    check_name_is_free(draft.state, user.id, name)
     draft.state.names.insert(user.id, name)
   })
 }

@@ -94,6 +94,8 @@ test "the first lab head can put in their own name" with scenarios, test_tabs {
 test "an analyst can't take a colleague's name" with scenarios {
   play(() => {
     (_, bo) = (joined("ann"), joined("bo"))
-    expect bo.send(Server.account.rename(Edit.of("bo", "ann"))) fails e and e.kind is :invalid
+    expect bo.send(Server.account.rename(Edit.of("bo", "ann"))) fails e
+      and e.kind is :invalid
+      and e.message.starts_with("Someone else has that name.")
   })
 }

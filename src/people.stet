@@ -21,8 +21,20 @@ pub fn add_first_head() {
     "ADMIN_PASSWORD",
     database,
     Role.head.rank,
-    (draft, head) => { draft.state.names.insert(head.id, "Lab head") },
+    (draft, head) => {
+      draft.state.names.insert(head.id, starting_name(draft.state, head.id))
+    },
   )
+}
+
+fn starting_name(db: State, head_id: Str) -> UserName {
+  var name = "Lab head", number = 1
+  while db.is_anothers_name(head_id, name) {
+    number += 1
+    name = "Lab head {number}"
+  }
+
+  name
 }
 
 pub data Person {
@@ -61,6 +73,7 @@ Invitation is backend.Change {
   fn save(self, staff: Staff, edit db: State, edit tx: Tx) {
     member = password_reset.invite(edit tx, @email, members.as_staff(staff), database)
     members.set_role(edit tx, member.id, @role.rank, members.as_staff(staff), database)
+    account.check_name_is_free(db, member.id, @name)
     db.names.put(member.id, @name)
   }
 }

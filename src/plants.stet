@@ -1,10 +1,10 @@
 // The lab's method: its list of plant types, which of them are in the percentage total, and the
 // fewest grains that a depth needs. The mutations take `Staff`, so only a lab head can call them.
 import calls { Edit, Seen }
-import unicode
 import server/backend { Staff, Tx, User }
 import ../share/botany { PlantDetails }
 import ./access
+import ./naming
 import ./state { State }
 
 pub type Minimum = state.Minimum
@@ -57,9 +57,10 @@ export mutation update(
 }
 
 fn check_distinct(db: State, id: Str, details: PlantDetails) {
-  namesake = db.plants.find(it => it.name, unicode.name_key(details.name))
-  if namesake is some((other_id, other)) and other_id != id {
-    fail calls.invalid("{other.details.name} is already listed.", field: "name")
+  for (other_id, other) in db.plants.all().to_list() {
+    if other_id != id and naming.are_same(other.details.name, details.name) {
+      fail calls.invalid("{other.details.name} is already listed.", field: "name")
+    }
   }
 
   tally_key = details.tally_key else return
