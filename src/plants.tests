@@ -34,6 +34,15 @@ test "a head adds, moves and removes plant types, and analysts see that order" w
   })
 }
 
+test "a plant type stays put if the one that it was dropped on has been removed" with scenarios {
+  play(() => {
+    lab = Lab()
+    lab.head.send(Server.plants.remove(Seen.of(lab.head.send(Server.plants.list())[0])))
+    _ = lab.head.post_call(Server.plants.move(lab.grass, lab.oak))
+    expect names(lab.ann) == ["Grass", "Fern"]
+  })
+}
+
 test "no two plant types have the same name or the same key" with scenarios {
   play(() => {
     (head, oak) = (signed_in("head"), PlantDetails { name: "Oak", tally_key: "o" })
