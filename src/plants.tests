@@ -43,6 +43,23 @@ test "a plant type stays put if the one that it was dropped on has been removed"
   })
 }
 
+test "a move puts a plant type just where it was asked for, or changes nothing" with scenarios {
+  play(() => {
+    lab = Lab()
+    was = [copy lab.oak, copy lab.grass, copy lab.fern]
+    id = was[each(0..3)]
+    before: Text? = each(none, some("removed"), some(was[0]), some(was[1]), some(was[2]))
+    status = lab.head.post_call(Server.plants.move(id, before)).status()
+    order = lab.ann.send(Server.plants.list()).map(plant => plant.id)
+    if before == id or before == "removed" {
+      expect status == 404 and order == was
+    } else {
+      expect order.find(id) is some(at) and order.get(at + 1) == before
+      expect order.filter(other => other != id) == was.filter(other => other != id)
+    }
+  })
+}
+
 test "no two plant types have the same name or the same key" with scenarios {
   play(() => {
     (head, oak) = (signed_in("head"), PlantDetails { name: "Oak", tally_key: "o" })
