@@ -77,7 +77,13 @@ export mutation set_in_total(head: Staff, edit db: State, id: Text, is_in_total:
 export mutation move(head: Staff, edit db: State, id: Text, before: Text?) {
   moved = access.plant_to_change(db, head, id)
   var order = access.plants(db, User.of_staff(head)).filter(((other, _)) => other != id)
-  order.insert(order.find_where(((other, _)) => other == before) else order.size, (id, moved))
+  place = if before is none {
+    order.size
+  } else {
+    order.find_where(((other, _)) => other == before)
+  }
+
+  order.insert(place else fail calls.not_found("That place in the list has gone."), (id, moved))
   for position, (plant_id, plant) in order {
     db.plants.put(plant_id, state.Plant { ..plant, position })
   }

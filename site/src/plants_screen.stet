@@ -77,6 +77,7 @@ view EditableList(plant_types: List<PlantType>) {
 
 fn with_moves(take order: List<PlantType>, moves: [(Text, Text?)]) -> List<PlantType> {
   for (id, before) in moves {
+    if before is not none and not order.any(plant => plant.id == before) { continue }
     moved = order.remove(order.find_where(plant => plant.id == id) else continue)
     order.insert(order.find_where(plant => plant.id == before) else order.size, moved)
   }
