@@ -22,12 +22,13 @@ Open http://127.0.0.1:8080 and sign in with those, as the lab head. "Load a samp
 |-|-|
 | No call to the server enters, changes or deletes a slide for any account but the caller's. | That people can correct and delete their own. |
 | A new sheet is accepted just when it lies within its core and counts only listed plant types, each once. It's saved as it was entered, as is a correction that's accepted, and no other slide changes. | That the page sends what was tallied. |
-| Only a lab head changes the plant types, the minimum or the cores, or sets a slide aside or puts it back. | That a head can do those things, that visitors and those who have left see nothing, and that only a head sees email addresses. |
+| Deleting a slide removes that one, and changes no other. Removing a core takes only slides of that core that the head's page named. Setting a slide aside, or putting it back, replaces only the reason that the page named. | That the page names what it showed, and that a correction since then stops the decision. |
+| Only a lab head changes the plant types, the minimum or the cores, or sets a slide aside or puts it back. | That a head can do those things, that only a head can make another, that visitors and those who have left see nothing, and that only a head sees email addresses. |
 | After any change, every slide lies within a core that exists, and counts only listed plant types. | That a head can still shorten a core, or remove a core or a plant type, when no slide is in the way. |
 | The server's diagram pools exactly that core's slides, less those set aside. Its zones and suggestion come from that pool, with the lab's saved plant types and minimum. | The first screen's summaries, and the count sheet's running total. |
 | Pooling gives one row for each depth that has a slide, in order, and no others. A row has the number of its slides and the sum of their grains, and its total has just the marked types, as do its sums for trees, herbs and the other groups. A percentage is grains over that total, to the nearest tenth. | That the tables, the CSV and the drawing show those figures. |
 | Laid end to end, the zones are exactly the depths that reach the minimum, and none is empty. Depths below the minimum make no difference to the zones or to the suggested depth. | |
-| Each merge joins the two neighboring groups that cost least by Ward's formula, and the shallower pair in a tie. The zones are the groups that are left when there are as many as were asked for, or as near as there can be. | Taking the square roots of the shares. That the formula, with its rounding, gives the spread that a merge adds. |
+| Depths are compared by the square roots of their shares, over every plant type in the total and no other. Each merge joins the two neighboring groups that cost least by Ward's formula, and the shallower pair in a tie. The zones are the groups that are left when there are as many as were asked for, or as near as there can be. | That the formula, with its rounding, gives the spread that a merge adds. |
 | If no number is asked for, there's one zone, and one more for each split before the first that fails the broken-stick test. | The lengths of the stick's pieces. |
 | The suggestion is between the least alike neighbors among the depths that reach the minimum, and the shallower pair in a tie. There's such a pair whenever two neighbors differ. The depth is halfway, rounded toward the top, and strictly between them, and there's one unless they're 0.1 cm apart. | The measure of unlikeness, which those claims share with the code. It's compared with another formula. |
 | The average of a plant's shares is their exact average to the nearest tenth of a percent, except that one within a billionth below a half may go up. | That the page averages just a zone's own depths, and which plants it names. |
@@ -38,7 +39,7 @@ Three rules are checked on every change, and aren't proved: that only a head set
 
 Two slow models run on generated input. src/zoning.tests works out the zones from the method's definition, and src/scenes/model.tests compares the server with a plain list of slides.
 
-Of the page, only the percentages and averages that it gets from share/ are proved. The tests in src/scenes/ read its figures and drawings back, and try stale screens, races, lost replies and crashes. No test listens to the tally's sounds. test/large_core.py runs 1,000 depths and 120 plant types through the built server.
+Of the page, only the arithmetic of a percentage and of an average is proved, and not which grains it passes to them. The tests in src/scenes/ read its figures and drawings back, and try stale screens, races, lost replies and crashes. No test listens to the tally's sounds. test/large_core.py runs 1,000 depths and 120 plant types through the built server.
 
 ## Finding your way
 

@@ -9,12 +9,27 @@ pub type Profile = List<F64>
 pub fn profile(level: Level, plant_types: [PlantType]) -> Profile {
   require level.total > 0
 
+  // Every type in the total shapes the zones, and no other does.
+  claim are_the_roots(result, level, plant_types)
+
   var roots = List<F64>()
   for i, plant in plant_types {
+    invariant are_the_roots(roots, level, plant_types[..i])
+
     if plant.is_in_total { roots.push((F64(level.grains[i]) / F64(level.total)).sqrt()) }
   }
 
   roots
+}
+
+spec fn are_the_roots(roots: [F64], level: Level, plant_types: [PlantType]) -> Bool {
+  roots.size == plant_types.count(plant => plant.is_in_total) and every i, plant in plant_types {
+    if plant.is_in_total {
+      roots.get(plant_types[..i].count(earlier => earlier.is_in_total)) is some(root)
+        and level.grains.get(i) is some(grains)
+        and identical(root, (F64(grains) / F64(level.total)).sqrt())
+    }
+  }
 }
 
 pub fn profiles(levels: [Level], plant_types: [PlantType]) -> List<Profile> {

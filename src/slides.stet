@@ -105,6 +105,12 @@ export mutation update(user: User, edit db: State, id: Text, change: Edit<Sheet>
 }
 
 export mutation delete(user: User, edit db: State, seen: Seen<Slide>) {
+  claim if succeeds {
+    db.slides.row(seen.value.id) is none
+      and db.slides.differs_only_at(old db.slides, seen.value.id)
+      and db.set_aside.differs_only_at(old db.set_aside, seen.value.id)
+  }
+
   id = seen.value.id
   seen.check_unchanged(shown(id, access.slide_to_change(db, user, id)))
   db.remove_slide(id)
