@@ -54,27 +54,38 @@ const only_for_heads = """
   /_calls/slides/* /_calls/diagrams/*
   """
 
+const only_for_members = """
+  /_calls/* except /_calls/account/join /_calls/account/sign_in /_calls/reset/*
+  /_calls/session /_calls/sign_out
+  """
+
 // This is called for each of two users, on one server.
 fn set_up_users(name: Str) -> Customer {
   (analyst, signed_out, head) = (joined(name), joined("old-{name}"), signed_in("head"))
   expect signed_out.post("/_calls/sign_out", "").status() == 204
   add_a_keyed_plant(head, name)
   (leaver, leaver_id) = invited("left-{name}", :head)
+  (gone, gone_id) = invited("gone-{name}", :head)
+  head.send(Server.people.set_disabled(gone_id, true))
   Customer {
     people: [analyst],
     staff: [copy head],
     staff_only: [only_for_heads],
-    refused: [(signed_out, "/_calls/account/my_name")],
+    refused: [(signed_out, "/_calls/account/my_name"), (gone, only_for_members)],
     leavers: [(leaver, head.new_call(Server.people.set_disabled(leaver_id, true)))],
   }
 }
 
-// The search doesn't guess a valid tally key, so it's shown one.
+// The search doesn't guess a valid tally key, or a place to move to, so it's shown them.
 fn add_a_keyed_plant(head: TestClient, name: Str) {
-  details = PlantDetails { name, tally_key: "{head.send(Server.plants.list()).size}" }
+  keyed_count = head.send(Server.plants.list()).count(plant => plant.details.tally_key is not none)
+  details = PlantDetails { name, tally_key: "{keyed_count}" }
   id = head.send(Server.plants.add(details, true))
   _ = head.send(Server.plants.update(id, Edit.of(details, PlantDetails {
     ..details,
     group: :herbs,
   })))
+
+  second = head.send(Server.plants.add(PlantDetails { name: "{name} 2" }, true))
+  head.send(Server.plants.move(second, id))
 }
