@@ -46,6 +46,12 @@ def check_diagram(core):
     assert diagram["sharpest_change"]["middle"] + 0.5 in ZONE_TOPS
 
 
+def check_removal(core):
+    """The request names every slide, and still has to fit."""
+    call("lake_cores/remove", seen=call("lake_cores/contents", id=core))
+    assert call("diagrams/summaries") == []
+
+
 settings = {"ADMIN_EMAIL": HEAD["email"], "ADMIN_PASSWORD": HEAD["password"]}
 with open("server.log", "w") as log, subprocess.Popen(
     [os.environ["PROGRAM"]], env=os.environ | settings, stdout=subprocess.PIPE, stderr=log
@@ -53,6 +59,8 @@ with open("server.log", "w") as log, subprocess.Popen(
     try:
         assert server.stdout.readline().startswith(b"ready")
         call("account/sign_in", **HEAD)
-        check_diagram(enter_core())
+        core = enter_core()
+        check_diagram(core)
+        check_removal(core)
     finally:
         server.terminate()
