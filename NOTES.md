@@ -3,20 +3,14 @@
 ## Open questions
 The brief leaves these open. Each says what the app does today.
 
-1. **Which grains count toward the minimum?** Only those in the percentage total, added over all of a depth's slides. A depth with 40 tree grains and 900 fern spores would otherwise shape the zones on the strength of 40 grains.
-2. **What is the share of a plant type that's outside the total?** Its grains divided by that same total, so it can pass 100%.
-3. **May the lab head change an analyst's slide?** No. But someone who has left can't mend a bad slide, so the head may set one aside, with a reason that everyone sees. It stays as it was entered, and isn't pooled until the head puts it back.
-4. **What is "most similar"?** What pollen analysts know as CONISS. Depths are compared by the square roots of their shares, over the plant types in the total. Each step merges the two neighboring groups whose merger adds least to the spread within groups.
 5. **When does the merging stop?** At the number of zones that the broken-stick test supports. The merges are undone from the last, and **the test stops at the first split that fails it,** even if a later one would pass. Anyone can look at another number, which changes nothing for the others.
    - So a short episode can be missed. 20 depths of 95% oak, then 4 of 95% grass, then 20 of 95% oak come out as one zone: the first split explains 8% of the variation and needs 10%, so the second, which explains the rest, is never tried. Asking for three zones shows the episode, and the suggestion points at its top.
    - It also says little while there are few depths. Two depths are always one zone, even with no plant in common. Four depths of two plant types that differ only by counting noise are split about half of the time.
    - Should the test look past a failed split? It would need a limit. Going on to the last split that passes can make a zone of every depth in a core that has nothing but counting noise.
-6. **Which are "the two least alike"?** The two neighboring depths that differ most, among those that reach the minimum. They're often at a zone's edge, but needn't be.
 7. **Should disabling or demoting a head end the invitations that they sent?** It doesn't. A head who has invited a second address of their own can come back by it within the week, as a head. It's listed under People, where another head can withdraw it.
 8. **Should there be a limit on slides?** There's none, and the first screen works out every core's diagram. With 200 plant types that takes 0.2 s for 40 cores of 150 depths. But one analyst's script can enter 30,000 depths in a minute, and it then takes 8 s for everyone. At 60,000 it fails, and a head can only set them aside one by one.
 9. **Should a slide be refused if it may be a repeat?** It isn't, since one depth can have many slides. After an outage, an analyst may be told that their earlier try was saved. If they've tallied on and press Save once more, both versions are pooled. The second could correct the first instead.
 10. **Should a depth below the minimum set a column's scale?** It does, so that its ring is drawn at its true share. So a depth with one grain widens that plant's column to 100%. Such rings could be held at the column's edge instead.
-11. **Should only a head change names?** Everyone can change their own, and their old slides then show the new one. Letters that merely look alike, such as a Latin and a Cyrillic a, still make two names, so someone who sets out to pass as a colleague can.
 
 ## Rules that always hold
 Who may see and do what:
@@ -35,6 +29,11 @@ The counts:
 
 ## Other rules
 - The minimum starts at 300 grains. It and the plant types are the same for every core.
+- Only grains in the percentage total count toward the minimum, added over all of a depth's slides.
+- The share of a plant type that's outside the total is its grains divided by that same total, so it can pass 100%.
+- A lab head may set a slide aside, with a reason that everyone sees. It stays as it was entered, and isn't pooled until a head puts it back.
+- "Most similar" is what pollen analysts know as CONISS. Depths are compared by the square roots of their shares, over the plant types in the total. Each step merges the two neighboring groups whose merger adds least to the spread within groups.
+- "The two least alike" are the two neighboring depths that differ most, among those that reach the minimum. They're often at a zone's edge, but needn't be.
 - No two plant types share a name or a tally key. For plants and for people, names are the same if they differ only in capitals, spacing or invisible characters.
 - Depths are in centimeters, to one decimal place. Slides are from one depth only if those numbers are equal.
 - A slide has at most 99,999 grains of one type. It may have none at all, which records a barren depth.
@@ -50,4 +49,5 @@ The counts:
 - A tally isn't pooled until it's saved. Until then it's kept on that device, and comes back after a reload. The first screen links to it, and its counts can still be read if its core or its slide has been removed, along with its depth if that was typed.
 - Take back undoes only grains that were tallied since that plant's count was last changed in another way.
 - Enter in a field goes back to tallying, and doesn't save.
-- Everyone can change their own name. The first lab head starts as "Lab head", and one that a later ADMIN_EMAIL adds gets a number if that name is taken.
+- Everyone can change their own name, and their old slides then show the new one. Letters that merely look alike, such as a Latin and a Cyrillic a, make two different names.
+- The first lab head starts as "Lab head", and one that a later ADMIN_EMAIL adds gets a number if that name is taken.
