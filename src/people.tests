@@ -14,7 +14,7 @@ pub fn invited(name: Str, role: Role = :analyst) -> (TestClient, Text) {
   (signed_in(name), id_of(head, name))
 }
 
-fn id_of(head: TestClient, name: Str) -> Text {
+pub fn id_of(head: TestClient, name: Str) -> Text {
   everyone = head.send(Server.people.list())
   copy (everyone.first_where(it => it.email == "{name}@example.com") else panic("not listed")).id
 }

@@ -60,6 +60,8 @@ pub SlideIndexes is store.Indexes<Text, Slide> {
 pub type State {
   // By user id. Show these to others, and not email addresses.
   pub names: store.Table<Text, UserName> = store.Table(),
+  // By user id, the head who last invited them. An earlier release didn't record that.
+  pub inviters: store.Table<Text, Text> = store.Table(),
   pub plants: store.Table<Text, Plant, store.InMemory, PlantIndexes> = store.Table(),
   pub minimum: Minimum = 300,
   pub cores: store.Table<Text, Core> = store.Table(),
@@ -89,7 +91,7 @@ pub State is saved_state.Stored {
   // This runs after every change, whichever mutation, job or sign-up made it. If a rule is broken,
   // nothing is saved.
   fn rules(before: State, after: State, edit tx: saved_state.Tx) {
-    State { names, plants, minimum, cores, slides, set_aside } = after
+    State { names, inviters, plants, minimum, cores, slides, set_aside } = after
     is_head = tx.role >= Role.head.rank
 
     only_own_name = names.all_changes(before.names, (member_id, _, _) => member_id == tx.user_id)
@@ -101,6 +103,16 @@ pub State is saved_state.Stored {
     })
 
     tx.guard_rule("nobody is given a name that someone else has", new_names_are_free)
+
+    // It's a change to the sender's account that would break this, so it looks at every row.
+    senders_are_heads = inviters.all().to_list().all(((member_id, sender_id)) => {
+      tx.members.get(member_id)?.invited != true
+        or tx.members.get(sender_id) is some(sender)
+          and sender.role >= Role.head.rank
+          and not sender.disabled
+    })
+
+    tx.guard_rule("no invitation outlasts its sender's time as a lab head", senders_are_heads)
 
     same_method =
       plants.all_changes(before.plants, (_, _, _) => false) and minimum == before.minimum

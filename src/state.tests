@@ -47,6 +47,23 @@ test "nobody is given a name that someone else has" {
   })
 }
 
+test "no invitation outlasts its sender's time as a lab head" {
+  (role, is_disabled) = (each(Role.head, Role.analyst), each(false, true))
+  var lab = State {}, tx = saved_state.fake_tx("head", Moment.epoch(), Role.head.rank)
+  [hal, ivy] = ["hal@example.com", "ivy@example.com"].map(email => {
+    members.add_account(edit tx, email, members.no_password(), database).to_member().id
+  }) else never
+
+  members.set_role(edit tx, hal, role.rank, members.allowed_by_app(), database)
+  if is_disabled {
+    members.disable(edit tx, hal, members.allowed_by_app(), database)
+  }
+
+  lab.inviters.put(ivy, hal)
+  saved_state.run_rules(lab, lab, edit tx)
+  expect (tx.broken_rule is none) == (role is :head and not is_disabled)
+}
+
 test "only a lab head changes the plant types or the minimum" {
   elm = Plant { ..oak, details: PlantDetails { name: "Elm" } }
   expect is_only_for_heads(lab => lab.plants.put("elm", elm))

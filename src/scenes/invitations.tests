@@ -2,7 +2,7 @@
 import server/scenarios { TestClient, anonymous, checkpoint }
 import ../account { mailed_code, signed_in }
 import ../main { play }
-import ../people { invited }
+import ../people { id_of, invited }
 import ../reset
 import ../roles { Role }
 
@@ -49,5 +49,100 @@ test "disabling or demoting a head withdraws the invitations that are still thei
 
     first.send(restoral)
     expect not joins_by(ivys) and joins_by(invite(first, "ivy", :head))
+  })
+}
+
+// ## Against a plain list
+
+type Head = first | hal | gus
+type Guest = ivy | jo
+
+type Step =
+  | invite(by: Head, Guest, Role)
+  | accept(Guest)
+  | disable_guest(Guest)
+  | set_disabled(Head, Bool)
+  | set_role(Head, Role)
+
+type Steps = List<Step> where it.size <= 10
+
+data Account { id: Text, role: Role = :head, is_disabled: Bool = false }
+data Link { sender: Head, code: Text, is_disabled: Bool = false }
+
+// `links` has the invitations that should be listed.
+type Model {
+  first: TestClient,
+  heads: List<Account>,
+  links: Map<Guest, Link> = Map(),
+  ended_codes: List<Text> = [],
+  joined: Set<Guest> = Set(),
+}
+
+fn Model.is_serving(self, head: Head) -> Bool {
+  @heads[Int(head)].role is :head and not @heads[Int(head)].is_disabled
+}
+
+fn Model.end_link(edit self, guest: Guest) {
+  if @links.swap_remove(guest) is some(link) { @ended_codes.push(link.code) }
+}
+
+fn Model.play(edit self, step: Step) {
+  match step {
+    :invite(sender, guest, role) => {
+      is_taken = @joined.has(guest) or @links.get(guest)?.is_disabled == true
+      if is_taken or not @is_serving(sender) { return }
+      client = if sender is :first { copy @first } else { signed_in(sender.name) }
+      @end_link(guest)
+      @links[guest] = Link { sender, code: invite(client, guest.name, role) }
+    }
+    :accept(guest) => if @links.get(guest) is some(link) and not link.is_disabled {
+      expect joins_by(link.code)
+      @joined.add(guest)
+      _ = @links.swap_remove(guest)
+    }
+    :disable_guest(guest) => if edit @links.get(guest) is some(link) {
+      @first.send(Server.people.set_disabled(id_of(@first, guest.name), true))
+      link.is_disabled = true
+    }
+    :set_disabled(:first, _) | :set_role(:first, _) => {}
+    :set_disabled(head, is_disabled) => {
+      @first.send(Server.people.set_disabled(@heads[Int(head)].id, is_disabled))
+      @heads[Int(head)].is_disabled = is_disabled
+    }
+    :set_role(head, role) => {
+      @first.send(Server.people.set_role(@heads[Int(head)].id, role))
+      @heads[Int(head)].role = role
+    }
+  }
+
+  for guest in Guest.all {
+    if @links.get(guest) is some(link) and not @is_serving(link.sender) { @end_link(guest) }
+  }
+}
+
+test "the invitations that stand are just those whose latest sender has stayed a head" (
+  steps: Steps,
+) {
+  set_time_limit(3m)
+  play(() => {
+    first = signed_in("head")
+    ids = [id_of(first, "head"), invited("hal", :head).1, invited("gus", :head).1]
+    var model = Model { first, heads: ids.map(id => Account { id }) }
+
+    // So that even a short list of steps has something to end.
+    model.play(:invite(:hal, :ivy, :head))
+    model.play(:invite(:gus, :jo, :analyst))
+    for step in steps {
+      model.play(step)
+      listed = model.first.send(Server.people.list())
+      for guest in Guest.all {
+        person = listed.first_where(it => it.name == guest.name)
+        expect (person?.is_invited == true) == model.links.has(guest)
+        expect (person?.is_invited == false) == model.joined.has(guest)
+      }
+    }
+
+    expect model.ended_codes.all(code => not joins_by(code))
+    for guest in Guest.all { model.play(:accept(guest)) }
   })
 }
