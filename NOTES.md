@@ -7,7 +7,6 @@ The brief leaves these open. Each says what the app does today.
    - So a short episode can be missed. 20 depths of 95% oak, then 4 of 95% grass, then 20 of 95% oak come out as one zone: the first split explains 8% of the variation and needs 10%, so the second, which explains the rest, is never tried. Asking for three zones shows the episode, and the suggestion points at its top.
    - It also says little while there are few depths. Two depths are always one zone, even with no plant in common. Four depths of two plant types that differ only by counting noise are split about half of the time.
    - Should the test look past a failed split? It would need a limit. Going on to the last split that passes can make a zone of every depth in a core that has nothing but counting noise.
-7. **Should disabling or demoting a head end the invitations that they sent?** It doesn't. A head who has invited a second address of their own can come back by it within the week, as a head. It's listed under People, where another head can withdraw it.
 8. **Should there be a limit on slides?** There's none, and the first screen works out every core's diagram. With 200 plant types that takes 0.2 s for 40 cores of 150 depths. But one analyst's script can enter 30,000 depths in a minute, and it then takes 8 s for everyone. At 60,000 it fails, and a head can only set them aside one by one.
 9. **Should a slide be refused if it may be a repeat?** It isn't, since one depth can have many slides. After an outage, an analyst may be told that their earlier try was saved. If they've tallied on and press Save once more, both versions are pooled. The second could correct the first instead.
 10. **Should a depth below the minimum set a column's scale?** It does, so that its ring is drawn at its true share. So a depth with one grain widens that plant's column to 100%. Such rings could be held at the column's edge instead.
@@ -15,6 +14,7 @@ The brief leaves these open. Each says what the app does today.
 ## Rules that always hold
 Who may see and do what:
 - A visitor sees nothing of the lab's work. People get in only by a lab head's invitation.
+- No invitation outlasts its sender's time as a lab head.
 - Everyone in the lab sees every core, slide and diagram, and who counted each slide. Only a lab head sees email addresses.
 - Nobody changes or deletes a slide that isn't theirs, or enters one in another's name. That goes for a lab head too, who may count slides like anyone else.
 - Nobody is given a name that someone else has, even someone who has left.
@@ -49,5 +49,7 @@ The counts:
 - A tally isn't pooled until it's saved. Until then it's kept on that device, and comes back after a reload. The first screen links to it, and its counts can still be read if its core or its slide has been removed, along with its depth if that was typed.
 - Take back undoes only grains that were tallied since that plant's count was last changed in another way.
 - Enter in a field goes back to tallying, and doesn't save.
+- Disabling or demoting a head withdraws every unaccepted invitation that they sent, and restoring the head revives none. People who have already joined stay. An invitation that's sent again belongs to its latest sender.
+- An invitation from before senders were recorded ends when any head is disabled or demoted. Someone who has only been invited as a head isn't one yet, so changing their account ends nobody's invitation.
 - Everyone can change their own name, and their old slides then show the new one. Letters that merely look alike, such as a Latin and a Cyrillic a, make two different names.
 - The first lab head starts as "Lab head", and one that a later ADMIN_EMAIL adds gets a number if that name is taken.

@@ -35,9 +35,9 @@ Open http://127.0.0.1:8080 and sign in with those, as the lab head. "Load a samp
 
 The proofs are about calls that return, so they don't rule out a panic. They take Stet's store and sign-in on trust, and stop at the value that an export returns. What the claims about merging mean is in src/merging_spec.stet.
 
-Three rules are checked on every change, and aren't proved: that only a head sets someone else's name, that nobody is given a name that someone else has, and that no two plant types share a name or a tally key. That a plant's name can't differ from another's just by its spacing is only tested. Slides that another release saved are checked when this one starts.
+Four rules are checked on every change, and aren't proved: that only a head sets someone else's name, that nobody is given a name that someone else has, that no two plant types share a name or a tally key, and that no invitation outlasts its recorded sender's time as a head. Recording the sender, and ending an older invitation that has none, are only tested. That a plant's name can't differ from another's just by its spacing is only tested. Slides that another release saved are checked when this one starts.
 
-Two slow models run on generated input. src/zoning.tests works out the zones from the method's definition, and src/scenes/model.tests compares the server with a plain list of slides.
+Three slow models run on generated input. src/zoning.tests works out the zones from the method's definition, src/scenes/model.tests compares the server with a plain list of slides, and src/scenes/invitations.tests with one of invitations.
 
 Of the page, only the arithmetic of a percentage and of an average is proved, and not which grains it passes to them. The tests in src/scenes/ read its figures and drawings back, and try stale screens, races, lost replies and crashes. No test listens to the tally's sounds. test/large_core.py runs 1,000 depths and 120 plant types through the built server.
 

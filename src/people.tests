@@ -78,3 +78,12 @@ test "a new ADMIN_EMAIL adds a head who has a name of their own" with scenarios 
     expect signed_in("second").send(Server.account.my_name()) == "Lab head 2"
   })
 }
+
+test "an invitation from an earlier release ends with any head, and with nobody else" {
+  (db, ivy) = (State {}, Member { id: "ivy", name: "ivy@example.com", role: 0, invited: true })
+  hal = Member { id: "hal", name: "hal@example.com", role: Role.head.rank }
+  expect may_be_invited_by(db, ivy, Member { ..hal, disabled: each(false, true) })
+  expect not may_be_invited_by(db, ivy, Member { ..hal, role: Role.analyst.rank })
+  expect not may_be_invited_by(db, ivy, Member { ..hal, invited: true })
+  expect not may_be_invited_by(db, Member { ..ivy, invited: false }, hal)
+}

@@ -1,4 +1,5 @@
 // An invitation is only as good as the lab head who sent it.
+import tasks
 import server/scenarios { TestClient, anonymous, checkpoint }
 import ../account { mailed_code, signed_in }
 import ../main { play }
@@ -49,6 +50,21 @@ test "disabling or demoting a head withdraws the invitations that are still thei
 
     first.send(restoral)
     expect not joins_by(ivys) and joins_by(invite(first, "ivy", :head))
+  })
+}
+
+test "if a head invites someone just as they're disabled or demoted, no invitation is left" {
+  play(() => {
+    (first, (hal, hal_id)) = (signed_in("head"), invited("hal", :head))
+    removal =
+      each(Server.people.set_disabled(hal_id, true), Server.people.set_role(hal_id, :analyst))
+    invitation = Server.people.invite("ivy", "ivy@example.com", :head)
+    replies = simulate(only: [], () => tasks.map_index(2, i => {
+      if i == 0 { first.post_call(removal) } else { hal.post_call(invitation) }
+    }))
+
+    expect (replies[0].status(), replies[1].status()) is (200, 200 | 401 | 403)
+    expect names_listed(first) == ["Lab head", "hal"]
   })
 }
 
