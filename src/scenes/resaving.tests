@@ -1,4 +1,5 @@
 // An analyst who doesn't hear that their tally was saved goes on with it, and saves it again.
+import calls { Seen }
 import test_server
 import test_tabs { BrowserTab }
 import server/scenarios { wait }
@@ -6,14 +7,24 @@ import ../../share/records { Count }
 import ../diagrams
 import ../lab { Lab }
 import ../main { play }
+import ../slides
 import ./counting { begin_slide, sheets, tally }
 
 with scenarios
 
-fn save_unheard(tab: BrowserTab) {
-  tab.set_network(:lost_reply(test_server.every_time))
+// In `every_reply`, the page can't even ask what became of its save.
+type Loss = reply_to_save | every_reply | request
+
+fn save_unheard(tab: BrowserTab, loss: Loss = :reply_to_save, outage: Duration = 50s) {
+  always = test_server.every_time
+  match loss {
+    :reply_to_save => tab.set_network(:lost_reply(always), optional: true)
+    :every_reply => tab.set_network(:lost_reply(always), only: "/_calls/", optional: true)
+    :request => tab.set_network(:lost_request(always), optional: true)
+  }
+
   tab.click("Save slide")
-  wait(5m)
+  wait(outage)
   tab.set_network(:ok)
 }
 
@@ -25,12 +36,14 @@ fn save(tab: BrowserTab) {
 }
 
 test "saving a tally again corrects its slide, and the next tally is another" with test_tabs {
+  set_time_limit(3m)
   play(() => {
     lab = Lab()
     tab = begin_slide(lab, "10")
     tally(tab, "o o o")
-    save_unheard(tab)
+    save_unheard(tab, each(Loss.reply_to_save, Loss.every_reply), outage: 5m)
     if each(false, true) { tab.reload() }
+    tab.press_in("Depth in cm", "enter")
     tally(tab, "o o")
     save(tab)
     expect sheets(lab).map(sheet => sheet.counts) == [[Count { plant_id: lab.oak, grains: 5 }]]
@@ -42,5 +55,54 @@ test "saving a tally again corrects its slide, and the next tally is another" wi
     save(tab)
     [level] = lab.head.send(Server.diagrams.of_core(lab.core, none)).levels else panic("one depth")
     expect level.slide_count == 2 and level.grains == [10, 0, 0]
+  })
+}
+
+type Step = count | save_unheard(Loss) | reload | leave_and_return | delete_its_slide | finish
+type Steps = List<Step> where it.size <= 6
+
+fn oaks_saved(lab: Lab) -> List<Int> {
+  sheets(lab).map(sheet => sheet.counts.sum(count => count.grains))
+}
+
+test "whatever comes between its saves, each tally ends as one slide" (steps: Steps)
+    with test_tabs {
+  set_time_limit(5m)
+  play(() => {
+    lab = Lab()
+    tab = begin_slide(lab, "10")
+    var finished = List<Int>(), oaks = 0
+
+    // So that even a short list of steps has an earlier try.
+    opening: List<Step> = [:count, :save_unheard(:reply_to_save)]
+    for step in opening + steps + [Step.finish] {
+      match step {
+        :count => {
+          tab.click("One more Oak")
+          oaks += 1
+        }
+        :save_unheard(loss) => save_unheard(tab, loss)
+        :reload => tab.reload()
+        :leave_and_return => {
+          tab.click("Cores")
+          tab.click("Open your unsaved tally")
+        }
+        :delete_its_slide => if lab.saved_slides().get(finished.size) is some(slide) {
+          lab.ann.send(Server.slides.delete(Seen.of(slide)))
+        }
+        :finish => {
+          save(tab)
+          finished.push(oaks)
+          expect oaks_saved(lab) == finished
+          tab.click("Count a slide")
+          tab.type("Depth in cm", "10")
+          oaks = 0
+        }
+      }
+
+      wait(2s)
+      saved = oaks_saved(lab)
+      expect saved[..finished.size] == finished and saved.size <= finished.size + 1
+    }
   })
 }
