@@ -8,7 +8,6 @@ The brief leaves these open. Each says what the app does today.
    - It also says little while there are few depths. Two depths are always one zone, even with no plant in common. Four depths of two plant types that differ only by counting noise are split about half of the time.
    - Should the test look past a failed split? It would need a limit. Going on to the last split that passes can make a zone of every depth in a core that has nothing but counting noise.
 8. **Should there be a limit on slides?** There's none, and the first screen works out every core's diagram. With 200 plant types that takes 0.2 s for 40 cores of 150 depths. But one analyst's script can enter 30,000 depths in a minute, and it then takes 8 s for everyone. At 60,000 it fails, and a head can only set them aside one by one.
-9. **Should a slide be refused if it may be a repeat?** It isn't, since one depth can have many slides. After an outage, an analyst may be told that their earlier try was saved. If they've tallied on and press Save once more, both versions are pooled. The second could correct the first instead.
 10. **Should a depth below the minimum set a column's scale?** It does, so that its ring is drawn at its true share. So a depth with one grain widens that plant's column to 100%. Such rings could be held at the column's edge instead.
 
 ## Rules that always hold
@@ -22,6 +21,7 @@ Who may see and do what:
 
 The counts:
 - Counts from one depth are added before percentages are taken.
+- One tally is never pooled twice, however often it's saved.
 - A depth below the lab's minimum never shapes the zones, or decides which two depths are least alike.
 - Every zone is an unbroken run of the remaining depths, and each of those is in exactly one zone.
 - A suggested depth lies strictly between the two neighbors that are least alike.
@@ -47,6 +47,9 @@ The counts:
 - A slide that's set aside stays so when its analyst corrects it.
 - A plant type that hasn't been found in a core has no column in its diagram, but is in its tables.
 - A tally isn't pooled until it's saved. Until then it's kept on that device, and comes back after a reload. The first screen links to it, and its counts can still be read if its core or its slide has been removed, along with its depth if that was typed.
+- Once an earlier try has been saved, saving that tally again corrects that slide, also after a reload, and the sheet says so. If the slide has since been deleted, the tally is saved as a new one. If it has since been corrected on another sheet, the analyst is told, and has to press again.
+- A tally ends when the page says that it's saved, or when it's discarded. Separate tallies are separate slides, even with equal counts.
+- If a new slide's save has no answer after 45 seconds, the page says so, and the analyst can tally on.
 - Take back undoes only grains that were tallied since that plant's count was last changed in another way.
 - Enter in a field goes back to tallying, and doesn't save.
 - Disabling or demoting a head withdraws every unaccepted invitation that they sent, and restoring the head revives none. People who have already joined stay. An invitation that's sent again belongs to its latest sender.

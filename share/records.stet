@@ -17,7 +17,18 @@ pub type Grains = Int where 0 <= it <= 99_999, "Enter a whole number from 0 to 9
 pub data Count { key plant_id: Text, grains: Grains }
 
 // An analyst's count sheet for one slide. A plant type that they didn't see needn't have a row.
-pub data Sheet { depth: Depth, counts: List<Count>, label: SlideLabel = "", note: Note = "" }
+// The page gives a new slide's sheet a `tally_id` when it's first sent, so that a later save of the
+// same tally can be told from another slide.
+pub data Sheet {
+  depth: Depth,
+  counts: List<Count>,
+  label: SlideLabel = "",
+  note: Note = "",
+  tally_id: Int? = none,
+}
+
+// The code with which a new slide is refused if its tally already has one.
+pub const tally_saved = "tally_saved"
 
 pub type Reason = Text
   where not it.is_blank() and it.char_count() <= 200, "Say why, in up to 200 characters."

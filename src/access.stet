@@ -60,6 +60,21 @@ pub fn slide(db: State, _: User, id: Str) -> Slide {
   db.slides.get(id) else fail calls.not_found("There's no such slide. It may have been deleted.")
 }
 
+// The slide that one of the user's own tallies has been saved as, with its id.
+pub fn slide_of_tally(db: State, user: User, tally_id: Int?) -> (Text, Slide)? {
+  db.slides.find(it => it.tally, (user.id, try tally_id))
+}
+
+// The ids of the user's own slides in a core, by the tally that each was entered from.
+pub fn tallied_slide_ids(db: State, user: User, core_id: Str) -> Map<Int, Text> {
+  var ids = Map<Int, Text>()
+  for (id, saved) in slides(db, user, core_id) {
+    if saved.tally_id is some(tally_id) and may_change(user, saved) { ids[tally_id] = id }
+  }
+
+  ids
+}
+
 // The page is sent this answer too, so it offers only what the server would allow.
 pub fn may_change(user: User, saved: Slide) -> Bool { saved.analyst_id == user.id }
 

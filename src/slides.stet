@@ -2,7 +2,7 @@
 import calls { Edit, Seen }
 import server/backend { Tx, User }
 import ../share/depths { cm }
-import ../share/records { Count, Grains, Sheet }
+import ../share/records { Count, Grains, Sheet, tally_saved }
 import ./access
 import ./account
 import ./lake_cores { Core }
@@ -30,8 +30,23 @@ export query own(user: User, db: State, id: Text) -> Slide {
   shown(id, access.slide_to_change(db, user, id))
 }
 
-// What an analyst has at hand while they count. `slides` are those that are pooled so far.
-pub data Bench { core: Core, plant_types: List<PlantType>, minimum: Int, slides: List<Slide> }
+// What an earlier try at saving a tally has left, which saving that tally again corrects.
+pub data EarlierTry { slide: Slide, is_corrected_elsewhere: Bool }
+
+export query earlier_try(user: User, db: State, tally_id: Int) -> EarlierTry? {
+  (id, saved) = try access.slide_of_tally(db, user, tally_id)
+  EarlierTry { slide: shown(id, saved), is_corrected_elsewhere: saved.is_corrected_elsewhere }
+}
+
+// What an analyst has at hand while they count. `slides` are those that are pooled so far, and
+// `tallied` has the id of the slide that each of their own tallies was saved as.
+pub data Bench {
+  core: Core,
+  plant_types: List<PlantType>,
+  minimum: Int,
+  slides: List<Slide>,
+  tallied: Map<Int, Text>,
+}
 
 export query bench(user: User, db: State, core_id: Text) -> Bench {
   Bench {
@@ -39,6 +54,7 @@ export query bench(user: User, db: State, core_id: Text) -> Bench {
     plant_types: plants.list(user, db),
     minimum: db.minimum,
     slides: access.pooled_slides(db, user, core_id).map(((id, saved)) => shown(id, saved)),
+    tallied: access.tallied_slide_ids(db, user, core_id),
   }
 }
 
@@ -61,17 +77,25 @@ fn sheet_of(saved: state.Slide) -> Sheet {
 }
 
 export mutation add(user: User, edit db: State, edit tx: Tx, core_id: Text, sheet: Sheet) -> Text {
-  claim succeeds == (is_within(old db, core_id, sheet) and are_listed_once(old db, sheet.counts))
+  claim succeeds
+    == (is_within(old db, core_id, sheet)
+      and are_listed_once(old db, sheet.counts)
+      and is_unsaved(old db, user.id, sheet))
   claim if succeeds {
     db.slides.row(result) is some(slide)
       and slide.core_id == core_id
+      and slide.tally_id == sheet.tally_id
       and is_as_entered(slide, sheet)
       and (old db).slides.row(result) is none
       and db.slides.differs_only_at(old db.slides, result)
   }
 
+  if access.slide_of_tally(db, user, sheet.tally_id) is not none {
+    fail calls.invalid("This tally has been saved already.").with_code(tally_saved)
+  }
+
   check_depth(db, user, core_id, sheet)
-  Sheet { depth, counts, label, note } = sheet
+  Sheet { depth, counts, label, note, tally_id } = sheet
   (id, grains) = (tx.new_id(), grains_by_plant(db, counts))
   db.slides.insert(id, state.Slide {
     core_id,
@@ -81,6 +105,7 @@ export mutation add(user: User, edit db: State, edit tx: Tx, core_id: Text, shee
     label,
     note,
     entered_at: tx.now,
+    tally_id,
   })
 
   id
@@ -91,6 +116,7 @@ export mutation update(user: User, edit db: State, id: Text, change: Edit<Sheet>
     (old db).slides.row(id) is some(was)
       and db.slides.row(id) is some(slide)
       and slide.core_id == was.core_id
+      and slide.tally_id == was.tally_id
       and is_as_entered(slide, change.over(sheet_of(was)))
       and db.slides.differs_only_at(old db.slides, id)
   }
@@ -98,8 +124,16 @@ export mutation update(user: User, edit db: State, id: Text, change: Edit<Sheet>
   saved = access.slide_to_change(db, user, id)
   sheet = change.over(sheet_of(saved))
   check_depth(db, user, saved.core_id, sheet)
-  Sheet { depth, counts, label, note } = sheet
-  changed = state.Slide { ..saved, depth, grains: grains_by_plant(db, counts), label, note }
+  Sheet { depth, counts, label, note, tally_id } = sheet
+  changed = state.Slide {
+    ..saved,
+    depth,
+    grains: grains_by_plant(db, counts),
+    label,
+    note,
+    is_corrected_elsewhere: tally_id != saved.tally_id,
+  }
+
   db.slides.put(id, changed)
   sheet_of(changed)
 }
@@ -118,6 +152,15 @@ export mutation delete(user: User, edit db: State, seen: Seen<Slide>) {
 
 spec fn is_within(db: State, core_id: Str, sheet: Sheet) -> Bool {
   db.cores.row(core_id) is some(core) and sheet.depth <= core.details.length
+}
+
+// None of the analyst's slides was entered from this sheet's tally.
+spec fn is_unsaved(db: State, analyst_id: Str, sheet: Sheet) -> Bool {
+  sheet.tally_id is none or every id: Text {
+    if db.slides.row(id) is some(slide) {
+      slide.analyst_id != analyst_id or slide.tally_id != sheet.tally_id
+    }
+  }
 }
 
 // A row with no grains is ignored.

@@ -37,9 +37,15 @@ pub data Slide {
   label: SlideLabel = "",
   note: Note = "",
   entered_at: Moment,
+  tally_id: Int? = none,                 // Of the sheet that it was entered from.
+  is_corrected_elsewhere: Bool = false,  // Whether its latest counts came from another sheet.
 }
 
-pub data SlideIndexes { core: store.Index<Text>, plant: store.Index<Text> }
+pub data SlideIndexes {
+  core: store.Index<Text>,
+  plant: store.Index<Text>,
+  tally: store.Index<(Text, Int)>,
+}
 
 pub SlideIndexes is store.Indexes<Text, Slide> {
   fn add_keys(edit self, _id: Text, slide: Slide) {
@@ -51,7 +57,13 @@ pub SlideIndexes is store.Indexes<Text, Slide> {
       @plant.has(id) == ((old @plant).has(id) or slide.grains.has(id))
     }
 
+    claim every key: (Text, Int) {
+      @tally.has(key)
+        == ((old @tally).has(key) or key.0 == slide.analyst_id and key.1 == slide.tally_id)
+    }
+
     @core.add(slide.core_id)
+    if slide.tally_id is some(tally_id) { @tally.add_unique((slide.analyst_id, tally_id)) }
     for plant_id, _ in slide.grains { @plant.add(plant_id) }
   }
 }

@@ -72,7 +72,9 @@ view InvitationForm() {
         for role in Role.all key role { <option value={role}>{role.label}</option> }
       </select>
     </label>
-    <small class="muted">"A lab head can demote or disable any other head, including you. That withdraws the invitations that they've sent."</small>
+    <small class="muted">
+      "A lab head can demote or disable any other head, including you. That withdraws the invitations that they've sent."
+    </small>
     <button class="primary">"Invite"</button>
   </form>
 }

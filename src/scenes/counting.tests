@@ -76,7 +76,8 @@ test "a mistake is explained, and the tally stays" with test_tabs {
     tab = begin_slide(lab, "120")
     tally(tab, "o o")
     tab.click("Save slide")
-    expect tab.is_visible("This core ends at 100 cm.") and tab.value("Oak") == "2"
+    expect tab.texts(css(".field-error")) == ["This core ends at 100 cm."]
+    expect tab.value("Oak") == "2"
 
     tab.type("Depth in cm", "12")
     tab.type("Grass", each("-3", "2.5", "many"))

@@ -1,12 +1,13 @@
 // An analyst who doesn't hear that their tally was saved goes on with it, and saves it again.
-import calls { Seen }
+import calls { Edit, Seen }
 import test_server
-import test_tabs { BrowserTab }
+import test_tabs { BrowserTab, css }
 import server/scenarios { wait }
 import ../../share/records { Count }
 import ../diagrams
 import ../lab { Lab }
 import ../main { play }
+import ../review { Standing }
 import ../slides
 import ./counting { begin_slide, sheets, tally }
 
@@ -55,6 +56,83 @@ test "saving a tally again corrects its slide, and the next tally is another" wi
     save(tab)
     [level] = lab.head.send(Server.diagrams.of_core(lab.core, none)).levels else panic("one depth")
     expect level.slide_count == 2 and level.grains == [10, 0, 0]
+  })
+}
+
+fn unheard_three_oaks(lab: Lab) -> BrowserTab {
+  tab = begin_slide(lab, "10")
+  tally(tab, "o o o")
+  save_unheard(tab)
+  tab
+}
+
+test "the sheet says that its tally has been saved, and counts those grains once" with test_tabs {
+  play(() => {
+    lab = Lab()
+    lab.count(lab.ann, 10, oak: 100)
+    tab = unheard_three_oaks(lab)
+    if each(false, true) { tab.reload() }
+    expect tab.has_text(css("form"), "Saving it again corrects that slide.")
+    expect not tab.screen().contains("hasn't been saved")
+    expect tab.texts(css(".progress small"))
+      == ["Other slides from this depth add 100. It takes 197 more to shape the zones."]
+
+    tab.click("Save slide")
+    expect tab.is_visible("Your slide has been saved.") and oaks_saved(lab) == [100, 3]
+  })
+}
+
+test "a tally whose slide has been deleted is saved as a new one" with test_tabs {
+  play(() => {
+    lab = Lab()
+    (tab, more) = (unheard_three_oaks(lab), each(0, 2))
+    lab.ann.send(Server.slides.delete(Seen.of(lab.saved_slides()[0])))
+    tally(tab, "o ".repeat(more))
+    save(tab)
+    expect oaks_saved(lab) == [3 + more]
+  })
+}
+
+test "a tally corrects its slide from another tab too, and leaves it set aside" with test_tabs {
+  play(() => {
+    lab = Lab()
+    _ = unheard_three_oaks(lab)
+    standing = Standing { slide: lab.saved_slides()[0], why_set_aside: none }
+    lab.head.send(Server.review.set_aside(Seen.of(standing), "Too few."))
+    tab = lab.ann.open_tab("/cores/{lab.core}/count")
+    tab.click("Continue here")
+    tab.click("One more Oak")
+    save(tab)
+    expect oaks_saved(lab) == [4]
+    expect lab.head.send(Server.slides.list(lab.core))[0].why_set_aside == "Too few."
+  })
+}
+
+test "a tally doesn't undo a later correction until the analyst says so" with test_tabs {
+  play(() => {
+    lab = Lab()
+    (tab, slide) = (unheard_three_oaks(lab), copy lab.saved_slides()[0])
+    _ = lab.ann.send(Server.slides.update(slide.id, Edit.of(slide.sheet, lab.sheet(10, oak: 50))))
+    tab.reload()
+    tab.click("Save slide")
+    expect tab.has_text(css("form"), "You've corrected this slide since.")
+    expect oaks_saved(lab) == [50]
+    tab.click("Save slide")
+    expect oaks_saved(lab) == [3]
+  })
+}
+
+test "a tally that's discarded leaves its slide, and the next is another" with test_tabs {
+  play(() => {
+    lab = Lab()
+    tab = unheard_three_oaks(lab)
+    tab.click("Cancel")
+    tab.click("Discard it")
+    tab.click("Count a slide")
+    tab.type("Depth in cm", "10")
+    tab.type("Oak", "3")
+    save(tab)
+    expect oaks_saved(lab) == [3, 3]
   })
 }
 

@@ -4,7 +4,7 @@ import tasks
 import test_tabs { css }
 import server/scenarios { becomes_true, kill, start, wait }
 import ../../share/botany { PlantDetails }
-import ../../share/records { CoreDetails }
+import ../../share/records { CoreDetails, Sheet }
 import ../account
 import ../diagrams { cleared_wood, outline }
 import ../lab { Lab }
@@ -87,6 +87,18 @@ test "three people save slides from one depth at once, and all are pooled" {
     )
     [level] = lab.head.send(Server.diagrams.of_core(lab.core, none)).levels else panic("one depth")
     expect level.grains == [300, 3, 0] and level.slide_count == 3
+  })
+}
+
+test "of a tally that arrives twice at once, one is saved, whoever else's has that id" {
+  play(() => {
+    lab = Lab()
+    people = [copy lab.ann, copy lab.ann, copy lab.bo]
+    entry = Server.slides.add(lab.core, Sheet { ..lab.sheet(10, oak: 5), tally_id: 7 })
+    replies = simulate(only: [], () => tasks.map_index(3, i => people[i].post_call(entry)))
+    expect replies.map(reply => reply.status()) is [200, 400, 200] | [400, 200, 200]
+    expect sheets(lab).size == 2 and lab.head.send(Server.slides.earlier_try(7)) is none
+    expect lab.head.send(Server.slides.bench(lab.core)).tallied.size == 0
   })
 }
 

@@ -12,13 +12,14 @@ import ../layout { Field }
 import ../sums
 import ./pad { Pad }
 import ./progress { Progress }
+import ./saving { tally_saver }
 import ./sounds { SoundSwitch }
 import ./tally { tally_counter }
 
 // The grains in the total that a depth has from slides other than this one.
-fn pooled_at(bench: Bench, depth: Depth?, this_one: Slide?) -> Int {
+fn pooled_at(bench: Bench, depth: Depth?, this_id: Text?) -> Int {
   bench.slides
-    .filter(other => other.sheet.depth == depth and other.id != this_one?.id)
+    .filter(other => other.sheet.depth == depth and other.id != this_id)
     .sum(other => sums.in_total(other.sheet.counts, bench.plant_types))
 }
 
@@ -30,6 +31,13 @@ pub view SheetForm(title: Str, bench: Bench, saved: Slide? = none, suggested_dep
 
   live counts: List<Count> = @draft.counts.value() else []
   live counter = tally_counter(bench.plant_types, @counts, on.change: set_count(value))
+
+  live saver = tally_saver(bench.core.id, on.name: @draft.tally_id.set(value))
+  live earlier_id: Text? = if @draft.tally_id.value() is some(id) {
+    bench.tallied.get(id)
+  } else {
+    none
+  }
 
   fn set_count(count: Count) {
     match @counts.find_where(row => row.plant_id == count.plant_id) {
@@ -52,7 +60,8 @@ pub view SheetForm(title: Str, bench: Bench, saved: Slide? = none, suggested_dep
         if saved is some(slide) {
           await Server.slides.update(slide.id, form)
         } else {
-          _ = await Server.slides.add(bench.core.id, form)
+          await @saver.save(form)
+          form.reset()
         }
         toasts.show("Your slide has been saved.", kind: :success)
         router.push("/cores/{bench.core.id}")
@@ -72,11 +81,17 @@ pub view SheetForm(title: Str, bench: Bench, saved: Slide? = none, suggested_dep
       <div class="card stack finish">
         <Progress
           on_this_slide={sums.in_total(@counts, bench.plant_types)}
-          on_others={pooled_at(bench, @draft.depth.value(), saved)}
+          on_others={pooled_at(bench, @draft.depth.value(), saved?.id else @earlier_id)}
           minimum={bench.minimum}
         />
         <div on.keydown.enter.prevent={Window.focus("pad")}><SoundSwitch/></div>
-        <drafts.Autosave name="sheet"/>
+        if @earlier_id is not none {
+          <p class="alert" role="status">
+            "This tally has been saved before. Saving it again corrects that slide. For another slide, cancel this first."
+          </p>
+        }
+        // This would say that such a tally hasn't been saved.
+        <div hidden={@earlier_id is not none}><drafts.Autosave name="sheet"/></div>
         <div class="row">
           <button class="primary">"Save slide"</button>
           <button
