@@ -41,16 +41,36 @@ test "there are no zones until a depth reaches the minimum" {
   expect outline([level(1, 100, 0)]) == "1"
 }
 
-// This is open question 5 in NOTES.md.
-test "the broken-stick test stops at the first split that fails, and so misses a short episode" {
-  levels = List.filled_by(44, i => {
-    oak = if 20 <= i < 24 { 5 } else { 95 }
-    level(Depth.units(i * 10), oak, 100 - oak)
-  })
+// Depths of 300 grains at 0, 1, 2 cm and so on, with these oaks and the rest grass.
+fn wood(oaks: [Int]) -> List<Level> {
+  List.filled_by(oaks.size, i => level(Depth.units(i * 10), oaks[i], 300 - oaks[i]))
+}
 
-  expect divide(levels, three_types, 100, none).zones.size == 1
-  expect divide(levels, three_types, 100, 3).zones.map(zone => zone.depths.size) == [20, 4, 20]
-  expect sampling.sharpest_change(levels, three_types, 100)?.middle == some(19.5)
+fn zone_sizes(oaks: [Int], wanted_count: Int? = none) -> List<Int> {
+  divide(wood(oaks), three_types, 300, wanted_count).zones.map(zone => zone.depths.size)
+}
+
+fn episode(above: Size, length: Size, below: Size) -> List<Int> {
+  List.filled(above, 285) + List.filled(length, 15) + List.filled(below, 285)
+}
+
+test "a short episode is a zone of its own" {
+  expect zone_sizes(episode(20, 4, 20)) == [20, 4, 20]
+  expect zone_sizes(episode(10, 1, 20)) == [10, 1, 20]
+  expect zone_sizes(episode(20, 4, 20), wanted_count: 3) == [20, 4, 20]
+  expect sampling.sharpest_change(wood(episode(20, 4, 20)), three_types, 300)?.middle == some(19.5)
+}
+
+// The last two splits are of 0.0487 and 0.0580.
+test "a small change doesn't make a zone, even if it's all that there is" {
+  expect zone_sizes([180, 183, 171, 168]) == [4]
+  expect zone_sizes([240, 240, 180, 180]) == [4]
+  expect zone_sizes([240, 240, 174, 174]) == [2, 2]
+}
+
+test "splits that only equal their bars aren't kept, but can be asked for" {
+  expect zone_sizes([285, 15, 285]) == [3] and zone_sizes([285, 15]) == [2]
+  expect zone_sizes([285, 15, 285], wanted_count: 3) == [1, 1, 1]
 }
 
 // ## Against a slow model
