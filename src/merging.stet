@@ -109,8 +109,11 @@ fn Run.absorb(edit self, lower: Run) {
 // explains more of the variation than the matching piece of a stick that's broken at random would.
 pub fn supported_zone_count(merges: [Merge]) -> Int {
   claim 1 <= result <= merges.size + 1
-  claim every rank in 1..result { beats_the_stick(merges, rank) }
-  claim result > merges.size or not beats_the_stick(merges, result)
+  claim every rank in 1..result { is_supported(merges, rank) }
+  claim result > merges.size or not is_supported(merges, result)
+
+  // Differences that are as small as counting noise never divide a core.
+  claim if merges.all(merge => merge.cost <= 50_000_000) { result == 1 }
 
   variation = F64(merges.sum(merge => merge.cost))
   var zone_count = 1
@@ -122,12 +125,21 @@ pub fn supported_zone_count(merges: [Merge]) -> Int {
   zone_count
 }
 
-// The first split undoes the last merge, and has rank 1.
-spec fn beats_the_stick(merges: [Merge], rank: Int) -> Bool {
+// A split is larger than its bar, alone or with the next. The second of a pair needs no case of its
+// own, since it has to be over its bar to make up for the first. The last merge's split has rank 1.
+spec fn is_supported(merges: [Merge], rank: Int) -> Bool {
   require 1 <= rank <= merges.size
 
-  variation = F64(merges.sum(merge => merge.cost))
-  not (F64(merges[merges.size - rank].cost) <= variation * expected_piece(rank, merges.size))
+  size = merges[merges.size - rank].cost
+  size > bar(merges, rank)
+    or rank < merges.size
+      and size + merges[merges.size - rank - 1].cost > bar(merges, rank) + bar(merges, rank + 1)
+}
+
+// In billionths, as costs are.
+spec fn bar(merges: [Merge], rank: Int) -> Int {
+  piece = F64(merges.sum(merge => merge.cost)) * expected_piece(rank, merges.size)
+  max(piece.round().to_int() else 0, 50_000_000)
 }
 
 // The expected length of a stick's longest piece if `rank` is 1, its second longest if 2, and so

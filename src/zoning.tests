@@ -137,13 +137,22 @@ fn divisions(levels: [Level], plant_count: Int) -> List<Division> {
 
 fn count_by_broken_stick(all: [Division]) -> Int {
   (piece_count, variation) = (all.size - 1, all.sum(division => division.cost))
+  var sizes = List<F64>(), bars = List<F64>()
   for split in 1..=piece_count {
     var piece = 0.0
     for i in split..=piece_count { piece += 1.0 / F64(i * piece_count) }
-    if F64(all[split].cost) <= piece * F64(variation) { return split }
+    sizes.push(F64(all[split].cost))
+    bars.push(max(piece * F64(variation), 0.05e9).round())
   }
 
-  all.size
+  var kept = 0
+  loop {
+    match (sizes[kept..], bars[kept..]) {
+      ([size, ..], [bar, ..]) if size > bar => kept += 1
+      ([size, next, ..], [bar, next_bar, ..]) if size + next > bar + next_bar => kept += 2
+      else => return kept + 1
+    }
+  }
 }
 
 test "the zones are the model's, however many are asked for" (
