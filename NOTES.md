@@ -3,10 +3,6 @@
 ## Open questions
 The brief leaves these open. Each says what the app does today.
 
-5. **When does the merging stop?** At the number of zones that the broken-stick test supports. The merges are undone from the last, and **the test stops at the first split that fails it,** even if a later one would pass. Anyone can look at another number, which changes nothing for the others.
-   - So a short episode can be missed. 20 depths of 95% oak, then 4 of 95% grass, then 20 of 95% oak come out as one zone: the first split explains 8% of the variation and needs 10%, so the second, which explains the rest, is never tried. Asking for three zones shows the episode, and the suggestion points at its top.
-   - It also says little while there are few depths. Two depths are always one zone, even with no plant in common. Four depths of two plant types that differ only by counting noise are split about half of the time.
-   - Should the test look past a failed split? It would need a limit. Going on to the last split that passes can make a zone of every depth in a core that has nothing but counting noise.
 8. **Should there be a limit on slides?** There's none, and the first screen works out every core's diagram. With 200 plant types that takes 0.2 s for 40 cores of 150 depths. But one analyst's script can enter 30,000 depths in a minute, and it then takes 8 s for everyone. At 60,000 it fails, and a head can only set them aside one by one.
 10. **Should a depth below the minimum set a column's scale?** It does, so that its ring is drawn at its true share. So a depth with one grain widens that plant's column to 100%. Such rings could be held at the column's edge instead.
 
@@ -33,6 +29,9 @@ The counts:
 - The share of a plant type that's outside the total is its grains divided by that same total, so it can pass 100%.
 - A lab head may set a slide aside, with a reason that everyone sees. It stays as it was entered, and isn't pooled until a head puts it back.
 - "Most similar" is what pollen analysts know as CONISS. Depths are compared by the square roots of their shares, over the plant types in the total. Each step merges the two neighboring groups whose merger adds least to the spread within groups.
+- The number of zones that the counts support is found by undoing the merges from the last. Anyone can look at another number, which changes nothing for the others.
+  - A split's size is what its merge added to the spread within groups. Its bar is its piece of the broken stick, taken of all the variation, or 0.05 if that's larger. Both are rounded to the nearest billionth.
+  - A split that's larger than its bar is kept. Otherwise it's kept with the next split if their sizes add up to more than their two bars. Otherwise, or if there's no next split, the test stops.
 - "The two least alike" are the two neighboring depths that differ most, among those that reach the minimum. They're often at a zone's edge, but needn't be.
 - No two plant types share a name or a tally key. For plants and for people, names are the same if they differ only in capitals, spacing or invisible characters.
 - Depths are in centimeters, to one decimal place. Slides are from one depth only if those numbers are equal.

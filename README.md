@@ -8,6 +8,8 @@ Analysts pool their microscope counts from a lake mud core. The app draws the po
 
 NOTES.md has the rules, and the choices that the brief left open.
 
+The number of zones comes from a broken-stick test that also tries cuts in pairs, and ignores very small changes. **It can miss a change among very few depths.** Two depths are always one zone, and so is one depth of grass between two of oak. Anyone can ask for more zones.
+
 ## Starting it
 
     ADMIN_EMAIL=you@example.com ADMIN_PASSWORD=a-long-password stet run
@@ -29,7 +31,7 @@ Open http://127.0.0.1:8080 and sign in with those, as the lab head. "Load a samp
 | Pooling gives one row for each depth that has a slide, in order, and no others. A row has the number of its slides and the sum of their grains, and its total has just the marked types, as do its sums for trees, herbs and the other groups. A percentage is grains over that total, to the nearest tenth. | That the tables, the CSV and the drawing show those figures. |
 | Laid end to end, the zones are exactly the depths that reach the minimum, and none is empty. Depths below the minimum make no difference to the zones or to the suggested depth. | |
 | Depths are compared by the square roots of their shares, over every plant type in the total and no other. Each merge joins the two neighboring groups that cost least by Ward's formula, and the shallower pair in a tie. The zones are the groups that are left when there are as many as were asked for, or as near as there can be. | That the formula, with its rounding, gives the spread that a merge adds. |
-| If no number is asked for, there's one zone, and one more for each split before the first that fails the broken-stick test. | The lengths of the stick's pieces. |
+| If no number is asked for, there's one zone, and one more for each split before the first that's no larger than its bar, either alone or together with the next. A bar is a piece of the broken stick, or 0.05 if that's larger. A core with no split over 0.05 is one zone. | The lengths of the stick's pieces. |
 | The suggestion is between the least alike neighbors among the depths that reach the minimum, and the shallower pair in a tie. There's such a pair whenever two neighbors differ. The depth is halfway, rounded toward the top, and strictly between them, and there's one unless they're 0.1 cm apart. | The measure of unlikeness, which those claims share with the code. It's compared with another formula. |
 | The average of a plant's shares is their exact average to the nearest tenth of a percent, except that one within a billionth below a half may go up. | That the page averages just a zone's own depths, and which plants it names. |
 

@@ -105,8 +105,9 @@ fn Run.absorb(edit self, lower: Run) {
   @end = lower.end
 }
 
-// The broken-stick test (Bennett, 1996). Merges are undone from the last, for as long as each
+// After the broken-stick test (Bennett, 1996). Merges are undone from the last, for as long as each
 // explains more of the variation than the matching piece of a stick that's broken at random would.
+// One that doesn't is tried together with the next, since an episode needs two cuts.
 pub fn supported_zone_count(merges: [Merge]) -> Int {
   claim 1 <= result <= merges.size + 1
   claim every rank in 1..result { is_supported(merges, rank) }
@@ -116,13 +117,29 @@ pub fn supported_zone_count(merges: [Merge]) -> Int {
   claim if merges.all(merge => merge.cost <= 50_000_000) { result == 1 }
 
   variation = F64(merges.sum(merge => merge.cost))
-  var zone_count = 1
-  for merge in reverse merges {
-    if F64(merge.cost) <= variation * expected_piece(zone_count, merges.size) { break }
-    zone_count += 1
+  var rank = 1
+  while rank <= merges.size {
+    margin = over_its_bar(merges, rank, variation)
+    if margin > 0 {
+      rank += 1
+    } else if rank < merges.size and margin + over_its_bar(merges, rank + 1, variation) > 0 {
+      rank += 2
+    } else {
+      break
+    }
   }
 
-  zone_count
+  rank
+}
+
+// Where a core hardly varies, a piece of its stick is no more than counting noise.
+const lowest_bar = 50_000_000
+
+// The bar is in whole billionths, as costs are, so that rounding error doesn't decide a tie.
+fn over_its_bar(merges: [Merge], rank: Int, variation: F64) -> Int {
+  piece = (variation * expected_piece(rank, merges.size)).round().to_int()
+    else panic("a piece is no longer than the stick")
+  merges[merges.size - rank].cost - max(piece, lowest_bar)
 }
 
 // A split is larger than its bar, alone or with the next. The second of a pair needs no case of its

@@ -27,6 +27,13 @@ test "the broken stick finds the steps in a core, and none in one that never cha
   expect supported_zone_count(on_a_line(List.filled(each(0..6), 0.3))) == 1
 }
 
+// The second and third splits add up to just their two bars.
+test "rounding error doesn't keep a pair of splits that only equals its bars" {
+  profiles =
+    [0, 0, 0, 1, 0, 2, 2].map(only => List.filled_by(3, i => if i == only { 1.0 } else { 0.0 }))
+  expect supported_zone_count(merge_neighbors(profiles)) == 2
+}
+
 // A stick in three pieces is expected to break into 11/18, 5/18 and 2/18.
 expect [1, 2, 3].map(rank => (expected_piece(rank, 3) * 18.0).to_fixed(3))
   == ["11.000", "5.000", "2.000"]

@@ -29,7 +29,9 @@ pub view ZoneCount(zoning: Zoning, edit wanted: Int?) {
       <Icon name={icons.plus}/>
     </button>
     if count == zoning.supported_count {
-      <span class="muted">"That's what the counts support, by the broken-stick test."</span>
+      <span class="muted">
+        "That's what the counts support, by a broken-stick test that also tries cuts in pairs, and ignores very small changes."
+      </span>
     } else {
       <button class="link" on.click={@wanted = none}>
         "Back to the {zoning.supported_count} that the counts support"

@@ -2,6 +2,7 @@
 import calls { Seen }
 import test_tabs { css }
 import server/scenarios
+import ../../share/depths { Depth }
 import ../diagrams { cleared_wood }
 import ../lab { Lab }
 import ../main { play }
@@ -62,6 +63,20 @@ test "someone tries more zones, which the address keeps and nobody else sees" wi
     tab.click("Back to the 2 that the counts support")
     tab.click("Fewer zones")
     expect tab.texts(css(".extent b")) == ["0–80 cm"] and tab.is_disabled("Fewer zones")
+  })
+}
+
+test "a short episode is told as a zone, and the page says how that was found" with test_tabs {
+  play(() => {
+    lab = Lab()
+    for depth in 0..44 {
+      oak = if 20 <= depth < 24 { 15 } else { 285 }
+      lab.count(lab.ann, Depth.units(depth * 10), oak: oak, grass: 300 - oak)
+    }
+
+    tab = lab.ann.open_tab("/cores/{lab.core}")
+    expect tab.texts(css(".extent b")) == ["0–19 cm", "20–23 cm", "24–43 cm"]
+    expect tab.has_text(css(".zone-count"), "tries cuts in pairs, and ignores very small changes")
   })
 }
 
