@@ -4,6 +4,7 @@ import server/scenarios
 import ../diagrams { cleared_wood }
 import ../lab { Lab }
 import ../main { play }
+import ./tables { rows }
 
 with scenarios
 
@@ -39,6 +40,11 @@ fn curve(tab: BrowserTab, column: Str, shape: Str = ".share") -> Text {
     .join(" ")
 }
 
+// Where the tip of the column's one arrowhead is.
+fn beyond_mark(tab: BrowserTab, column: Str) -> (F64, F64) {
+  points(tab.attribute(css("{column} .beyond"), "points") else "")[0]
+}
+
 test "each plant's curve is its share of the pooled total" with test_tabs {
   play(() => {
     lab = cleared_wood()
@@ -65,6 +71,30 @@ test "a depth below the minimum is drawn apart from the curves" with test_tabs {
     expect amount_at(tab, ".plant.outside", number(tab, ring, "cx")) == "250"
     expect amount_at(tab, ".totals", number(tab, css(".total.short"), "x2")) == "100"
     expect amount_at(tab, ".totals", number(tab, css(".totals .minimum"), "x1")) == "300"
+  })
+}
+
+test "a depth below the minimum doesn't stretch a column, and is marked at its edge"
+    with test_tabs {
+  play(() => {
+    lab = Lab()
+    lab.count(lab.ann, 0, oak: 285, grass: 15)
+    lab.count(lab.ann, 20, oak: 276, grass: 24)
+    lab.count(lab.ann, 10, grass: 1, fern: 9)
+    tab = lab.ann.open_tab("/cores/{lab.core}")
+    expect tab.texts(css(".plant .most")) == ["100%", "10%", "10%"]
+    for column in [".plant.group-herbs", ".plant.outside"] {
+      (x, _) = beyond_mark(tab, column)
+      expect amount_at(tab, column, x) == "10" and tab.count(css("{column} .ring")) == 0
+    }
+
+    oak = ".plant.group-trees"
+    expect amount_at(tab, oak, number(tab, css("{oak} .ring"), "cx")) == "0"
+    expect tab.count(css("{oak} .beyond")) == 0
+    expect tab.is_visible("Below the minimum, and beyond the column's end")
+
+    tab.click("Counts")
+    expect rows(tab)[1] == "10 cm|Too few grains|1|1|0.0|100.0|900.0"
   })
 }
 

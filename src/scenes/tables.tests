@@ -7,7 +7,7 @@ import ../main { play }
 
 with scenarios
 
-fn rows(tab: BrowserTab, within: Str = "main") -> List<Text> {
+pub fn rows(tab: BrowserTab, within: Str = "main") -> List<Text> {
   cells = tab.texts(css("{within} tbody tr > *"))
   width = tab.count(css("{within} thead th"))
   List.filled_by(cells.size / width, row => cells[row * width..(row + 1) * width].join("|"))
