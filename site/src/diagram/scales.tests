@@ -14,3 +14,26 @@ test "columns share one scale, but a share that's far over 100% doesn't crowd ou
   expect columns.map(column => (column.width / columns[0].width).to_fixed(2))
     == ["1.00", "4.50", "5.00"]
 }
+
+// Each depth has oaks and grass, which are in the total, and ferns, which aren't.
+test "a column is just long enough for the depths that reach the minimum, if any do" (
+  counts: List<(u8, u8, u8)>,
+  minimum: u8,
+) {
+  levels = counts.map(((oak, grass, fern)) => Level {
+    ..at(0, [Int(oak), Int(grass), Int(fern)]),
+    total: Int(oak) + grass,
+  })
+
+  enough = levels.filter(level => level.total > minimum)
+  columns = Scales(levels, 3, Int(minimum) + 1).plants
+  for plant in 0..3 {
+    expect columns.has(plant) == levels.any(level => level.grains[plant] > 0)
+    end = columns.get(plant)?.most else continue
+    tenths = (if enough.is_empty() { levels } else { enough }).filter_map(
+      level => level.share(plant)?.units
+    )
+    expect end >= 10 and end % 10 == 0 and tenths.all(share => share <= end * 10)
+    expect end == 10 or tenths.any(share => share > (end - 10) * 10)
+  }
+}
