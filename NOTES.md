@@ -4,7 +4,6 @@
 The brief leaves these open. Each says what the app does today.
 
 8. **Should there be a limit on slides?** There's none, and the first screen works out every core's diagram. With 200 plant types that takes 0.2 s for 40 cores of 150 depths. But one analyst's script can enter 30,000 depths in a minute, and it then takes 8 s for everyone. At 60,000 it fails, and a head can only set them aside one by one.
-10. **Should a depth below the minimum set a column's scale?** It does, so that its ring is drawn at its true share. So a depth with one grain widens that plant's column to 100%. Such rings could be held at the column's edge instead.
 
 ## Rules that always hold
 Who may see and do what:
@@ -42,7 +41,8 @@ The counts:
 - The suggested depth is halfway, rounded toward the top. None is suggested between depths that are 0.1 cm apart, or while no two depths differ. If it already has slides below the minimum, the app asks for the grains that it lacks.
 - A lab head can load a sample core while the lab has no plant types or cores. Its slides are in that head's name.
 - Zones are numbered from the oldest. A plant's share of a zone is the average of its shares at that zone's depths, each of which weighs the same. It's rounded once, after averaging, to the nearest tenth of a percent, and a half goes up, as may an average that's within a billionth of one. So it may not be the average of the rounded shares in the table.
-- A depth below the minimum is drawn as rings, which the curves don't pass through.
+- A depth below the minimum is drawn as rings, which the curves don't pass through. A share beyond its column's end is an arrowhead at that edge instead, and the tables keep the true share.
+- Only depths that reach the minimum set a plant column's scale, so a plant that's found only at other depths gets a 10% column. While no depth reaches the minimum, all of them set it.
 - A slide that's set aside stays so when its analyst corrects it.
 - A plant type that hasn't been found in a core has no column in its diagram, but is in its tables.
 - A tally isn't pooled until it's saved. Until then it's kept on that device, and comes back after a reload. The first screen links to it, and its counts can still be read if its core or its slide has been removed, along with its depth if that was typed.

@@ -66,9 +66,11 @@ test "each plant's curve is its share of the pooled total" with test_tabs {
 test "a depth below the minimum is drawn apart from the curves" with test_tabs {
   play(() => {
     lab = cleared_wood()
-    (tab, ring) = (lab.ann.open_tab("/cores/{lab.core}"), css(".plant.outside .ring"))
+    (tab, ring) = (lab.ann.open_tab("/cores/{lab.core}"), css(".plant.group-herbs .ring"))
     expect depth_at(tab, number(tab, ring, "cy")) == "30"
-    expect amount_at(tab, ".plant.outside", number(tab, ring, "cx")) == "250"
+    expect amount_at(tab, ".plant.group-herbs", number(tab, ring, "cx")) == "0"
+    (x, y) = beyond_mark(tab, ".plant.outside")
+    expect depth_at(tab, y) == "30" and amount_at(tab, ".plant.outside", x) == "20"
     expect amount_at(tab, ".totals", number(tab, css(".total.short"), "x2")) == "100"
     expect amount_at(tab, ".totals", number(tab, css(".totals .minimum"), "x1")) == "300"
   })
@@ -95,6 +97,17 @@ test "a depth below the minimum doesn't stretch a column, and is marked at its e
 
     tab.click("Counts")
     expect rows(tab)[1] == "10 cm|Too few grains|1|1|0.0|100.0|900.0"
+  })
+}
+
+test "a share at a column's very end has a ring, as all do while no depth reaches the minimum"
+    with test_tabs {
+  play(() => {
+    lab = Lab()
+    lab.count(lab.ann, 0, oak: 100, fern: 250)
+    (tab, ring) = (lab.ann.open_tab("/cores/{lab.core}"), css(".plant.outside .ring"))
+    expect tab.texts(css(".plant .most")) == ["100%", "250%"] and tab.count(css(".beyond")) == 0
+    expect amount_at(tab, ".plant.outside", number(tab, ring, "cx")) == "250"
   })
 }
 

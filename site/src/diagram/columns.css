@@ -14,6 +14,7 @@ text { fill: var(--muted-foreground); font-size: 11px }
 .bars { stroke: color-mix(in srgb, var(--group) 72%, black); stroke-width: 0.8 }
 .outside .bars { stroke: var(--group) }
 .ring { fill: var(--card); stroke: var(--foreground); stroke-width: 0.9 }
+.beyond { fill: var(--foreground) }
 
 .total { stroke: var(--muted-foreground); stroke-width: 3; opacity: 0.6 }
 .total.short { stroke: var(--notice); opacity: 1 }

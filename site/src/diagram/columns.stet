@@ -5,7 +5,7 @@ import ../../../src/plants { PlantType }
 import ./scales { Column, DepthAxis }
 import ./shapes
 
-// A plant that never passes 10% is also drawn this many times as wide, in a paler color.
+// A plant whose column ends at 10% is also drawn this many times as wide, in a paler color.
 pub const magnification = 5
 
 pub view DepthLabels(axis: DepthAxis) {
@@ -51,8 +51,8 @@ pub view GroupStack(axis: DepthAxis, column: Column, by_group: List<Level>) {
   }
 }
 
-// One plant's share down the core. A depth below the minimum gets a ring, and doesn't bend the
-// curve.
+// One plant's share down the core. A depth below the minimum doesn't bend the curve. It gets a
+// ring, or an arrowhead at the edge if its share is beyond the column's end.
 pub view PlantCurve(
   axis: DepthAxis,
   column: Column,
@@ -70,8 +70,14 @@ pub view PlantCurve(
     }
     <polygon class="share" points={shapes.silhouette(column, points)}/>
     <path class="bars" d={shapes.bars(column, points)}/>
-    for i, point in shapes.curve(thin, axis, column, level => level.grains[index]) key i {
-      <circle class="ring" cx={point.x} cy={point.y} r="2.4"/>
+    for level in thin key level.depth {
+      share = level.share(index) else continue
+      point = shapes.point_at(axis, column, level.depth, share)
+      if column.holds(share) {
+        <circle class="ring" cx={point.x} cy={point.y} r="2.4"/>
+      } else {
+        <polygon class="beyond" points={shapes.arrowhead(point)}/>
+      }
     }
     <Heading x={column.left}>{plant.details.name}</Heading>
     <Ruler axis={axis} column={column} unit="%"/>

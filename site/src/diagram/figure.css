@@ -15,6 +15,7 @@ figcaption { justify-content: center; gap: 0.4rem 1.25rem; margin-top: 0.75rem; 
 .outside-key::before { border: 1.5px solid }
 .magnified-key::before { background: currentColor; opacity: 0.22 }
 .ring-key::before { width: 0.5rem; height: 0.5rem; border: 1px solid var(--foreground); border-radius: 50% }
+.beyond-key::before { width: 0.55rem; height: 0.55rem; border-radius: 0; background: var(--foreground); clip-path: polygon(0 0, 100% 50%, 0 100%) }
 .change-key::before { background: var(--notice); opacity: 0.3 }
 
 @media print {

@@ -105,6 +105,7 @@ view Legend(diagram: Diagram) {
     <span class="key outside-key">"Outside the total"</span>
     <span class="key magnified-key">"Rare plant × {columns.magnification}"</span>
     <span class="key ring-key">"Below the minimum"</span>
+    <span class="key beyond-key">"Below the minimum, and beyond the column's end"</span>
     <span class="key change-key">"Greatest change"</span>
   </figcaption>
 }

@@ -58,6 +58,8 @@ pub data Column { left: F64, width: F64, most: Int }
 pub fn Column.right(self) -> F64 { @left + @width }
 pub fn Column.x(self, amount: F64) -> F64 { @left + @width * min(1.0, amount / F64(@most)) }
 
+pub fn Column.holds(self, share: Percent) -> Bool { share.units <= @most * 10 }
+
 pub data Scales {
   axis: DepthAxis,
   summary: Column,
@@ -69,7 +71,7 @@ pub data Scales {
 
 pub fn Scales.new(levels: [Level], plant_count: Int, minimum: Int) -> Scales {
   summary = Column { left: core_x + core_width + gutter, width: 80.0, most: 100 }
-  (plants, next_left) = plant_columns(levels, plant_count, summary.right() + 2.0 * gutter)
+  (plants, next_left) = plant_columns(levels, plant_count, minimum, summary.right() + 2.0 * gutter)
   most_grains = max(minimum, levels.map(level => level.total).max() else 0)
   totals = Column { left: next_left + gutter, width: 50.0, most: most_grains }
   zones = Column { left: totals.right() + gutter, width: 30.0, most: 1 }
@@ -81,10 +83,18 @@ pub fn Scales.width(self) -> F64 { @tree.right() + 2.0 * gutter }
 
 // A percent is as wide in every column, so that plants can be compared by eye. Only one that passes
 // 100% is squeezed. This also returns where the next column can start.
-fn plant_columns(levels: [Level], plant_count: Int, start: F64) -> (Map<Int, Column>, F64) {
+fn plant_columns(
+  levels: [Level],
+  plant_count: Int,
+  minimum: Int,
+  start: F64,
+) -> (Map<Int, Column>, F64) {
+  // A depth with a few grains can have any share, so it doesn't set a scale unless all are so thin.
+  has_enough = levels.any(level => level.reaches(minimum))
+  scaled_by = levels.filter(level => level.reaches(minimum) or not has_enough)
   var ends = Map<Int, Int>()
   for plant in 0..plant_count {
-    if levels.any(level => level.grains[plant] > 0) { ends[plant] = axis_end(levels, plant) }
+    if levels.any(level => level.grains[plant] > 0) { ends[plant] = axis_end(scaled_by, plant) }
   }
 
   room = room_for_plants - gutter * F64(ends.size)

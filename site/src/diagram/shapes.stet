@@ -1,5 +1,6 @@
 // The outlines that the pollen diagram is drawn from.
-import ../../../share/levels { Level }
+import ../../../share/depths { Depth }
+import ../../../share/levels { Level, Percent }
 import ../../../src/merging { Merge }
 import ./scales { Column, DepthAxis }
 
@@ -16,8 +17,19 @@ pub fn curve(
 ) -> List<Point> {
   levels.filter_map(level => {
     share = try level.percent(grains(level))
-    some(Point { x: column.x(F64(share.units) / 10.0), y: axis.y(level.depth) })
+    some(point_at(axis, column, level.depth, share))
   })
+}
+
+pub fn point_at(axis: DepthAxis, column: Column, depth: Depth, share: Percent) -> Point {
+  Point { x: column.x(F64(share.units) / 10.0), y: axis.y(depth) }
+}
+
+// The points of a triangle that points to the right.
+pub fn arrowhead(tip: Point) -> Text {
+  (upper, lower) =
+    (Point { x: tip.x - 6.0, y: tip.y - 3.2 }, Point { x: tip.x - 6.0, y: tip.y + 3.2 })
+  "{tip.text()} {upper.text()} {lower.text()}"
 }
 
 // The points of a polygon that fills from a column's edge out to a curve.
