@@ -29,6 +29,9 @@ pub PlantIndexes is store.Indexes<Text, Plant> {
 
 pub data Core { details: CoreDetails }
 
+// For one person in one core. Every core's diagram is worked out for everyone's first screen.
+pub const max_slides = 3000
+
 pub data Slide {
   core_id: Text,
   analyst_id: Text,
@@ -44,6 +47,7 @@ pub data Slide {
 pub data SlideIndexes {
   core: store.Index<Text>,
   plant: store.Index<Text>,
+  core_and_analyst: store.Index<(Text, Text)>,
   tally: store.Index<(Text, Int)>,
 }
 
@@ -57,12 +61,19 @@ pub SlideIndexes is store.Indexes<Text, Slide> {
       @plant.has(id) == ((old @plant).has(id) or slide.grains.has(id))
     }
 
+    claim every key: (Text, Text) {
+      @core_and_analyst.has(key)
+        == ((old @core_and_analyst).has(key)
+          or key.0 == slide.core_id and key.1 == slide.analyst_id)
+    }
+
     claim every key: (Text, Int) {
       @tally.has(key)
         == ((old @tally).has(key) or key.0 == slide.analyst_id and key.1 == slide.tally_id)
     }
 
     @core.add(slide.core_id)
+    @core_and_analyst.add((slide.core_id, slide.analyst_id))
     if slide.tally_id is some(tally_id) { @tally.add_unique((slide.analyst_id, tally_id)) }
     for plant_id, _ in slide.grains { @plant.add(plant_id) }
   }
@@ -144,6 +155,15 @@ pub State is saved_state.Stored {
       tx.keeps_rule("only its analyst enters, changes or deletes a slide", only_own_slides)
     proved require kept_slides
 
+    // An earlier release may have saved more, so this isn't an invariant.
+    within_limit = slides.all_new_values(
+      before.slides,
+      slide => (slide.core_id, slide.analyst_id),
+      ((core_id, analyst_id)) => after.slide_count(core_id, analyst_id) <= max_slides,
+    )
+    kept_limit = tx.keeps_rule("nobody adds a slide past their limit in a core", within_limit)
+    proved require kept_limit
+
     // The mark goes with its slide, when the analyst deletes that.
     same_marks = set_aside.all_changes(
       before.set_aside,
@@ -212,6 +232,11 @@ pub fn State.is_anothers_name(self, member_id: Str, name: Str) -> Bool {
 
 pub fn State.slides_in(self, core_id: Str) -> List<Slide> {
   @slides.all_with_key(it => it.core, core_id).values()
+}
+
+// This counts those that are set aside too.
+pub fn State.slide_count(self, core_id: Str, analyst_id: Str) -> Int {
+  @slides.count_by(it => it.core_and_analyst, (core_id, analyst_id))
 }
 
 pub fn State.remove_slide(edit self, id: Str) {

@@ -22,9 +22,8 @@ fn small_lab() -> State {
 }
 
 // Returns whether the rules let this user edit the small lab so. Only "head" is a lab head.
-fn is_allowed(user_id: Str, make_edit: fn(edit State)) -> Bool {
+fn is_allowed(user_id: Str, make_edit: fn(edit State), before: State = small_lab()) -> Bool {
   role = if user_id == "head" { Role.head } else { Role.analyst }
-  before = small_lab()
   var after = copy before, tx = saved_state.fake_tx(user_id, Moment.epoch(), role.rank)
   make_edit(edit after)
   saved_state.run_rules(before, after, edit tx)
@@ -83,6 +82,20 @@ test "only its analyst enters, changes or deletes a slide" {
   expect is_allowed(user, lab => lab.slides.put("anns", slide_by(user))) == is_ann
   expect is_allowed(user, lab => lab.slides.remove("anns")) == is_ann
   expect not is_allowed(user, lab => lab.slides.put("anns", slide_by("cy")))
+}
+
+// Returns whether Ann may make this edit when she has so many slides in the core.
+fn is_allowed_with(slide_count: Int, make_edit: fn(edit State)) -> Bool {
+  var before = small_lab()
+  for i in 2..slide_count { before.slides.insert("{i}", slide_by("ann")) }
+  is_allowed("ann", make_edit, before: before)
+}
+
+test "nobody adds a slide past their limit in a core, but one that's over it can be mended" {
+  expect is_allowed_with(2999, lab => lab.slides.put("new", slide_by("ann")))
+  expect not is_allowed_with(each(3000, 3002), lab => lab.slides.put("new", slide_by("ann")))
+  expect is_allowed_with(3002, lab => lab.slides.put("anns", slide_by("ann", depth: 41)))
+  expect is_allowed_with(3002, lab => lab.remove_slide("anns"))
 }
 
 test "only a lab head sets a slide aside or puts it back" {
