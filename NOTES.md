@@ -1,9 +1,7 @@
 # Notes
 
 ## Open questions
-The brief leaves these open. Each says what the app does today.
-
-8. **Should there be a limit on slides?** There's none, and the first screen works out every core's diagram. With 200 plant types that takes 0.2 s for 40 cores of 150 depths. But one analyst's script can enter 30,000 depths in a minute, and it then takes 8 s for everyone. At 60,000 it fails, and a head can only set them aside one by one.
+There are none.
 
 ## Rules that always hold
 Who may see and do what:
@@ -35,6 +33,7 @@ The counts:
 - No two plant types share a name or a tally key. For plants and for people, names are the same if they differ only in capitals, spacing or invisible characters.
 - Depths are in centimeters, to one decimal place. Slides are from one depth only if those numbers are equal.
 - A slide has at most 99,999 grains of one type. It may have none at all, which records a barren depth.
+- Someone who has 3,000 slides in a core, counting those set aside, can't add another to it, and their tally is kept. They can still correct and delete. A core that was saved with more still opens.
 - A core can be removed only if all of its slides are that lab head's own, and they go with it. The head has to press again if a slide has come or gone since they looked, or the number of grains has changed.
 - A head who sets a slide aside or puts it back has to press again if it has just been corrected, or another head has decided on it.
 - If two pairs of depths are equally alike, or equally unlike, the shallower pair is taken. Unlikeness runs from 0 to 2, and is compared to the nearest billionth, so two depths don't differ if theirs rounds to 0.

@@ -40,6 +40,9 @@ export mutation load(_: Staff, edit db: State, edit tx: Tx) -> Text {
     fail calls.invalid("The sample can only be loaded while the lab has no plant types or cores.")
   }
 
+  // A lab with no cores has no slides, so the sample's can't pass the head's limit.
+  prove if db.is_valid() { db.slides.size() == 0 }
+
   plant_ids = Taxon.all.map(_ => tx.new_id())
   for i, taxon in Taxon.all {
     invariant every done in 0..i { db.plants.row(plant_ids[done]) is not none }
@@ -50,6 +53,8 @@ export mutation load(_: Staff, edit db: State, edit tx: Tx) -> Text {
   core_id = tx.new_id()
   db.cores.insert(core_id, Core { details: lake })
   for seed, (depth, grain_count) in slide_plan() {
+    invariant db.slides.size() <= (old db).slides.size() + seed
+
     slide = Slide {
       core_id,
       analyst_id: tx.user_id,
@@ -68,6 +73,7 @@ export mutation load(_: Staff, edit db: State, edit tx: Tx) -> Text {
 // Each slide's depth and size. A few depths have two slides, and two have too little pollen.
 fn slide_plan() -> List<(Int, Int)> {
   claim every (depth, _) in result { depth * 10 <= lake.length.units }
+  claim result.size <= state.max_slides
 
   var plan = List<(Int, Int)>()
   for depth in 0..=480 by 12 {

@@ -7,7 +7,7 @@ import ./access
 import ./account
 import ./lake_cores { Core }
 import ./plants { PlantType }
-import ./state { State }
+import ./state { State, max_slides }
 
 // A slide as someone saw it when they chose to delete it.
 pub data Slide { key id: Text, sheet: Sheet }
@@ -80,7 +80,8 @@ export mutation add(user: User, edit db: State, edit tx: Tx, core_id: Text, shee
   claim succeeds
     == (is_within(old db, core_id, sheet)
       and are_listed_once(old db, sheet.counts)
-      and is_unsaved(old db, user.id, sheet))
+      and is_unsaved(old db, user.id, sheet)
+      and (old db).slide_count(core_id, user.id) < 3000)
   claim if succeeds {
     db.slides.row(result) is some(slide)
       and slide.core_id == core_id
@@ -92,6 +93,12 @@ export mutation add(user: User, edit db: State, edit tx: Tx, core_id: Text, shee
 
   if access.slide_of_tally(db, user, sheet.tally_id) is not none {
     fail calls.invalid("This tally has been saved already.").with_code(tally_saved)
+  }
+
+  if db.slide_count(core_id, user.id) >= max_slides {
+    fail calls.invalid(
+      "One person can have at most {max_slides.with_commas()} slides in a core. To save this one, delete another of yours."
+    )
   }
 
   check_depth(db, user, core_id, sheet)

@@ -161,8 +161,10 @@ pub State is saved_state.Stored {
       slide => (slide.core_id, slide.analyst_id),
       ((core_id, analyst_id)) => after.slide_count(core_id, analyst_id) <= max_slides,
     )
-    kept_limit = tx.keeps_rule("nobody adds a slide past their limit in a core", within_limit)
-    proved require kept_limit
+    tx.guard_rule("nobody adds a slide past their limit in a core", within_limit)
+    if not tx.skips_proof {
+      proved require if before.is_valid() { within_limit }
+    }
 
     // The mark goes with its slide, when the analyst deletes that.
     same_marks = set_aside.all_changes(
