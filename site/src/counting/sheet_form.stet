@@ -91,7 +91,9 @@ pub view SheetForm(title: Str, bench: Bench, saved: Slide? = none, suggested_dep
           </p>
         }
         // This would say that such a tally hasn't been saved.
-        <div hidden={@earlier_id is not none}><drafts.Autosave name="sheet"/></div>
+        <div class="draft-status" hidden={@earlier_id is not none}>
+          <drafts.Autosave name="sheet"/>
+        </div>
         <div class="row">
           <button class="primary">"Save slide"</button>
           <button
