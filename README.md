@@ -23,7 +23,8 @@ Open http://127.0.0.1:8080 and sign in with those, as the lab head. "Load a samp
 | Proved | Only tested |
 |-|-|
 | No call to the server enters, changes or deletes a slide for any account but the caller's. | That people can correct and delete their own. |
-| A new sheet is accepted just when it lies within its core, counts only listed plant types, each once, isn't from a tally that the analyst already has a slide of, and they have fewer than 3,000 slides in that core. No call takes anyone past 3,000. It's saved as it was entered, as is a correction that's accepted, and no other slide changes. | That the page sends what was tallied, gives each tally one id of its own, and corrects the slide when a tally is saved again. |
+| A new sheet is accepted just when it lies within its core and counts only listed plant types, each once, and its analyst has fewer than 3,000 slides there and none with its tally's id. It's saved as it was entered, as is a correction that's accepted, and no other slide changes. | That the page sends what was tallied, gives each tally one id of its own, and corrects the slide when a tally is saved again. |
+| No call to the server takes anyone past 3,000 slides in a core. | That someone at the limit can still correct and delete, and keeps a tally that's refused. |
 | Deleting a slide removes that one, and changes no other. Removing a core takes only slides of that core that the head's page named. Setting a slide aside, or putting it back, replaces only the reason that the page named. | That the page names what it showed, and that a correction since then stops the decision. |
 | Only a lab head changes the plant types, the minimum or the cores, or sets a slide aside or puts it back. | That a head can do those things, that only a head can make another, that visitors and those who have left see nothing, and that only a head sees email addresses. |
 | After any change, every slide lies within a core that exists, and counts only listed plant types. | That a head can still shorten a core, or remove a core or a plant type, when no slide is in the way. |

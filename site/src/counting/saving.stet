@@ -32,15 +32,16 @@ pub helper tally_saver(core_id: Text, on.name: Int) {
       return await add(Sheet { ..sheet, tally_id: new_id })
     }
 
-    // An unchanged tally gets its earlier try's answer, even if that slide has been deleted since.
-    var is_sent = true
+    var is_added = true
     await add(sheet) catch error {
       if error.code != tally_saved { fail error }
-      is_sent = false
+      is_added = false
     }
 
+    // An unchanged tally is given its earlier try's answer, even if that slide has been deleted
+    // since. So this looks for the slide either way.
     match await Server.slides.earlier_try(id) {
-      some(earlier) => if not is_sent { await correct(earlier, sheet) }
+      some(earlier) => if not is_added { await correct(earlier, sheet) }
       none => await add(sheet)
     }
   }
