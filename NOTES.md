@@ -7,10 +7,10 @@ There are none.
 Who may see and do what:
 - A visitor sees nothing of the lab's work. People get in only by a lab head's invitation.
 - No invitation outlasts its sender's time as a lab head.
-- Everyone in the lab sees every core, slide and diagram, and who counted each slide. Only a lab head sees email addresses.
+- Everyone in the lab sees every core, slide, date and diagram, and who counted each slide. Only a lab head sees email addresses.
 - Nobody changes or deletes a slide that isn't theirs, or enters one in another's name. That goes for a lab head too, who may count slides like anyone else.
 - Nobody is given a name that someone else has, even someone who has left.
-- Only a lab head changes the plant types, the minimum or the cores, or sets a slide aside.
+- Only a lab head changes the plant types, the minimum, the cores or a date, or sets a slide aside.
 
 The counts:
 - Counts from one depth are added before percentages are taken.
@@ -19,6 +19,11 @@ The counts:
 - Every zone is an unbroken run of the remaining depths, and each of those is in exactly one zone.
 - A suggested depth lies strictly between the two neighbors that are least alike.
 - Every slide lies within a core that exists, and counts only plant types that are listed. So a lab head can't lose anyone else's counts by removing a plant type, or by removing or shortening a core.
+
+The ages:
+- Deeper mud never gets a younger age. A core's dates in use are at different depths and get strictly older downward, whatever their errors.
+- Every date lies within a core that exists, even one that's set aside. So a core can't be shortened past a date.
+- No date ever changes a share, a zone's depths or the suggested depth.
 
 ## Other rules
 - The minimum starts at 300 grains. It and the plant types are the same for every core.
@@ -34,11 +39,11 @@ The counts:
 - Depths are in centimeters, to one decimal place. Slides are from one depth only if those numbers are equal.
 - A slide has at most 99,999 grains of one type. It may have none at all, which records a barren depth.
 - Someone who has 3,000 slides in a core, counting those set aside, can't add another to it, and their tally is kept. They can still correct and delete. A core that was saved with more still opens.
-- A core can be removed only if all of its slides are that lab head's own, and they go with it. The head has to press again if a slide has come or gone since they looked, or the number of grains has changed.
+- A core can be removed only if all of its slides are that lab head's own, and they go with it, as do its dates. The head has to press again if a slide has come or gone since they looked, or the number of grains or the dates have changed.
 - A head who sets a slide aside or puts it back has to press again if it has just been corrected, or another head has decided on it.
 - If two pairs of depths are equally alike, or equally unlike, the shallower pair is taken. Unlikeness runs from 0 to 2, and is compared to the nearest billionth, so two depths don't differ if theirs rounds to 0.
 - The suggested depth is halfway, rounded toward the top. None is suggested between depths that are 0.1 cm apart, or while no two depths differ. If it already has slides below the minimum, the app asks for the grains that it lacks.
-- A lab head can load a sample core while the lab has no plant types or cores. Its slides are in that head's name.
+- A lab head can load a sample core while the lab has no plant types or cores. Its slides are in that head's name, and one of its dates is set aside.
 - Zones are numbered from the oldest. A plant's share of a zone is the average of its shares at that zone's depths, each of which weighs the same. It's rounded once, after averaging, to the nearest tenth of a percent, and a half goes up, as may an average that's within a billionth of one. So it may not be the average of the rounded shares in the table.
 - A depth below the minimum is drawn as rings, which the curves don't pass through. A share beyond its column's end is an arrowhead at that edge instead, and the tables keep the true share.
 - Only depths that reach the minimum set a plant column's scale, so a plant that's found only at other depths gets a 10% column. While no depth reaches the minimum, all of them set it.
@@ -54,3 +59,16 @@ The counts:
 - An invitation from before senders were recorded ends when any head is disabled or demoted. Someone who has only been invited as a head isn't one yet, so changing their account ends nobody's invitation.
 - Everyone can change their own name, and their old slides then show the new one. Letters that merely look alike, such as a Latin and a Cyrillic a, make two different names.
 - The first lab head starts as "Lab head", and one that a later ADMIN_EMAIL adds gets a number if that name is taken.
+
+Dates and ages:
+- A date has a depth, an age in whole years before 1950 ("cal BP") from −200 to 10,000,000, and optionally a ± error of 0 to 1,000,000 whole years and a label of up to 30 characters. A core has at most 200, counting those set aside.
+- Any lab head can add, correct or remove any date, set it aside with a reason, enter it already set aside, or put it back. While it's set aside, it's listed and drawn with its own mark, shapes no age, and conflicts with nothing.
+- A change that would put the dates in use out of order is refused, and the message names the nearest date that it conflicts with.
+- A head who acts on a date that another has just corrected, set aside or put back has to press again.
+- The years per centimeter from one date in use to the next are given to the nearest hundredth, or as "under 0.01".
+- A depth at a date in use has that date's age, and one between two neighbors in use is on the straight line between them. That's rounded once, to the nearest year, and a half goes to the older. Any other depth is "undated". The minimum makes no difference.
+- While a core has a date in use, ages are shown beside the diagram's depths, in its readout, in an opened depth, in the Counts tab and both downloads, for each zone's edges and for the two least alike depths. A download has a plain number, or nothing if the depth is undated. With no date in use, none of those mentions ages.
+- An edge between zones is exactly halfway, by depth, between their nearest depths. The two outer edges are at the first and last depths that reach the minimum.
+- The years between the two least alike depths are the difference of their rounded ages.
+- With two dates in use, anyone can draw the diagram by age, which their address keeps and nobody else sees. With fewer, their view goes back to depth, and stays there until they switch again.
+- A drawing by age leaves out undated depths, and the page says how many. The zones, their numbers and the columns' scales stay those of the whole core. A zone that lies wholly above or below the drawn depths isn't drawn, nor is the band of greatest change if either of its depths is undated, and the tree keeps the forks that join drawn depths.
