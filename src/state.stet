@@ -5,6 +5,7 @@ import server/members
 import server/saved_state
 import server/store
 import ../share/botany { PlantDetails }
+import ../share/dating { DateDetails }
 import ../share/depths { Depth }
 import ../share/records { CoreDetails, Grains, Note, Reason, SlideLabel }
 import ./naming
@@ -28,6 +29,12 @@ pub PlantIndexes is store.Indexes<Text, Plant> {
 }
 
 pub data Core { details: CoreDetails }
+
+// One core's dates, by their ids. They're one row, since each has to agree with all the others.
+pub type Dates = Map<Text, DateDetails>
+
+// In one core, counting those that are set aside.
+pub const max_dates = 200
 
 // For one person in one core. Every core's diagram is worked out for everyone's first screen.
 pub const max_slides = 3000
@@ -90,6 +97,7 @@ pub type State {
   pub cores: store.Table<Text, Core> = store.Table(),
   pub slides: store.Table<Text, Slide, store.InMemory, SlideIndexes> = store.Table(),
   pub set_aside: store.Table<Text, Reason> = store.Table(),  // By slide id.
+  pub dates: store.Table<Text, Dates> = store.Table(),       // By core id.
 }
 
 pub State is store.Tables
@@ -114,7 +122,7 @@ pub State is saved_state.Stored {
   // This runs after every change, whichever mutation, job or sign-up made it. If a rule is broken,
   // nothing is saved.
   fn rules(before: State, after: State, edit tx: saved_state.Tx) {
-    State { names, inviters, plants, minimum, cores, slides, set_aside } = after
+    State { names, inviters, plants, minimum, cores, slides, set_aside, dates } = after
     is_head = tx.role >= Role.head.rank
 
     only_own_name = names.all_changes(before.names, (member_id, _, _) => member_id == tx.user_id)
@@ -174,11 +182,15 @@ pub State is saved_state.Stored {
     kept_marks =
       tx.keeps_rule("only a lab head sets a slide aside or puts it back", is_head or same_marks)
     proved require kept_marks
+
+    same_dates = dates.all_changes(before.dates, (_, _, _) => false)
+    kept_dates = tx.keeps_rule("only a lab head changes a date", is_head or same_dates)
+    proved require kept_dates
   }
 
   // These hold of all the rows. They're tested after every change, and when a new release starts.
   fn invariants(before: State, after: State, edit checks: saved_state.Checks) {
-    State { plants, cores, slides, .. } = after
+    State { plants, cores, slides, dates, .. } = after
 
     new_slides_fit = slides.all_new_values(
       before.slides,
@@ -210,18 +222,55 @@ pub State is saved_state.Stored {
     )
     proved require kept_listed
 
+    dates_fit = dates.all_changes(before.dates, (id, _, _) => after.reaches_its_dates(id))
+      and cores.all_changes(before.cores, (id, _, _) => after.reaches_its_dates(id))
+    kept_dates_within = checks.keeps_rule("every date lies within a core", dates_fit)
+    proved require kept_dates_within
+
+    dates_agree = dates.all_changes(before.dates, (id, _, _) => all_agree(after.dates_in(id)))
+    kept_order = checks.keeps_rule("the dates in use get older downward", dates_agree)
+    proved require kept_order
+
+    few_dates = dates.all_changes(before.dates, (id, _, _) => after.dates_in(id).size <= max_dates)
+    kept_few = checks.keeps_rule("no core has more dates than the limit", few_dates)
+    proved require kept_few
+
     // Those look only at what has changed. This is about all the rows, after any change or start.
     proved require if before.is_valid() and checks.have_passed() { after.is_valid() }
   }
 }
 
+pub spec fn State.is_valid(self) -> Bool { @has_valid_slides() and @has_valid_dates() }
+
 // Every slide lies within a core that exists, and counts only plant types that are listed.
-pub spec fn State.is_valid(self) -> Bool {
+spec fn State.has_valid_slides(self) -> Bool {
   every id: Text {
     if @slides.row(id) is some(slide) {
       @cores.row(slide.core_id) is some(core)
         and slide.depth <= core.details.length
         and every plant_id, _ in slide.grains { @plants.row(plant_id) is not none }
+    }
+  }
+}
+
+// Every date lies within a core that exists. A core has at most 200, and those in use are in order.
+spec fn State.has_valid_dates(self) -> Bool {
+  every id: Text {
+    if @dates.row(id) is some(dates) {
+      dates.size <= 200 and get_older_downward(dates) and every _, date in dates {
+        @cores.row(id) is some(core) and date.depth <= core.details.length
+      }
+    }
+  }
+}
+
+// The dates in use are at different depths, and get strictly older downward.
+pub spec fn get_older_downward(dates: Dates) -> Bool {
+  every id, upper in dates {
+    every other_id, lower in dates {
+      if id != other_id and upper.why_set_aside is none and lower.why_set_aside is none {
+        upper.depth != lower.depth and (upper.depth > lower.depth or upper.age < lower.age)
+      }
     }
   }
 }
@@ -244,6 +293,19 @@ pub fn State.slide_count(self, core_id: Str, analyst_id: Str) -> Int {
 pub fn State.remove_slide(edit self, id: Str) {
   @slides.remove(id)
   @set_aside.remove(id)
+}
+
+// A core has no row until it's given a date.
+pub fn State.dates_in(self, core_id: Str) -> Dates { @dates.get(core_id) else Dates() }
+
+fn State.reaches_its_dates(self, core_id: Str) -> Bool {
+  @dates_in(core_id).all((_, date) => @core_reaches(core_id, date.depth))
+}
+
+fn all_agree(dates: Dates) -> Bool {
+  dates.all((id, date) => {
+    dates.all((other_id, other) => not date.conflicts_with(other) or id == other_id)
+  })
 }
 
 fn State.core_reaches(self, core_id: Str, depth: Depth) -> Bool {

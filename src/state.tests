@@ -119,3 +119,51 @@ test "slides count only listed plant types" {
   expect not is_allowed("ann", lab => lab.slides.put(id, slide_by("ann", plant_id: "palm")))
   expect not is_allowed("head", lab => lab.plants.remove("oak"))
 }
+
+// Gives a core these dates, in place of any that it has.
+fn put_dates(edit lab: State, all: [DateDetails], core_id: Str = "tarn") {
+  var dates = Dates()
+  for i, date in all { dates["{i}"] = date }
+  lab.dates.put(core_id, dates)
+}
+
+const birch_twig = DateDetails { depth: 40, age: 1930 }
+const stray_root = DateDetails { depth: 90, age: 500, why_set_aside: "It's a root." }
+
+// The small lab has a second core, with two dates and no slides.
+fn dated_lab() -> State {
+  var lab = small_lab()
+  lab.cores.insert("mere", tarn(100))
+  put_dates(edit lab, [birch_twig, stray_root], core_id: "mere")
+  lab
+}
+
+test "only a lab head changes a date" {
+  user = each("head", "ann", "")
+  expect is_allowed(user, lab => put_dates(edit lab, [birch_twig])) == (user == "head")
+  expect is_allowed(user, lab => lab.dates.remove("mere"), before: dated_lab()) == (user == "head")
+}
+
+test "every date lies within a core, even one that's set aside" {
+  date = each(birch_twig, stray_root)
+  expect is_allowed("head", lab => put_dates(edit lab, [DateDetails { ..date, depth: 100 }]))
+  expect not is_allowed("head", lab => put_dates(edit lab, [DateDetails { ..date, depth: 100.1 }]))
+  expect not is_allowed("head", lab => put_dates(edit lab, [date], core_id: "mere"))
+  expect is_allowed("head", lab => lab.cores.put("mere", tarn(90)), before: dated_lab())
+  expect not is_allowed("head", lab => lab.cores.put("mere", tarn(89.9)), before: dated_lab())
+  expect not is_allowed("head", lab => lab.cores.remove("mere"), before: dated_lab())
+}
+
+test "the dates in use get older downward" {
+  (depth, age) = (Depth.units(each(399, 400, 401)), each(1929, 1930, 1931))
+  is_in_order = (depth.units, age) is (399, 1929) | (401, 1931)
+  expect is_allowed("head", lab => put_dates(edit lab, [birch_twig, DateDetails { depth, age }]))
+    == is_in_order
+  set_aside = DateDetails { ..stray_root, depth, age }
+  expect is_allowed("head", lab => put_dates(edit lab, [birch_twig, set_aside]))
+}
+
+test "no core has more dates than the limit" {
+  expect is_allowed("head", lab => put_dates(edit lab, List.filled(200, stray_root)))
+  expect not is_allowed("head", lab => put_dates(edit lab, List.filled(201, stray_root)))
+}
