@@ -2,8 +2,9 @@
 // test the user themselves.
 import calls
 import server/backend { Staff, User }
+import ../share/dating { DateDetails }
 import ./roles
-import ./state { Core, Plant, Slide, State }
+import ./state { Core, Dates, Plant, Slide, State }
 
 pub fn is_head(user: User) -> Bool { roles.with_rank(user.role) is :head }
 
@@ -21,6 +22,15 @@ pub fn core_ids(db: State, _: User) -> List<Text> { db.cores.all().reversed().ke
 
 pub fn core(db: State, _: User, id: Str) -> Core {
   db.cores.get(id) else fail calls.not_found("There's no such core. It may have been removed.")
+}
+
+pub fn dates(db: State, user: User, core_id: Str) -> Dates {
+  _ = core(db, user, core_id)
+  db.dates_in(core_id)
+}
+
+pub fn date_to_change(db: State, _: Staff, core_id: Str, id: Str) -> DateDetails {
+  db.dates_in(core_id).get(id) else fail calls.not_found("That date has been removed.")
 }
 
 // Removing a core removes its slides, so it's refused if any of those is someone else's.

@@ -2,9 +2,11 @@
 import calls { Seen }
 import server/scenarios { TestClient }
 import ../share/botany { PlantDetails }
+import ../share/dating { Age, AgeError, DateDetails }
 import ../share/depths { Depth }
-import ../share/records { CoreDetails, Count, Grains, Sheet }
+import ../share/records { CoreDetails, Count, Grains, Reason, Sheet }
 import ./account { joined, signed_in }
+import ./dates { Date }
 import ./lake_cores { Contents }
 import ./plants
 import ./slides { Slide }
@@ -64,6 +66,20 @@ pub fn Lab.count(
 pub fn Lab.saved_slides(self) -> List<Slide> {
   @head.send(Server.slides.list(@core)).map(listed => listed.slide)
 }
+
+// Has the head enter a date, and returns it as it was saved.
+pub fn Lab.date(
+  self,
+  depth: Depth,
+  age: Age,
+  error: AgeError? = none,
+  why_set_aside: Reason? = none,
+) -> ignorable Date {
+  id = @head.send(Server.dates.add(@core, DateDetails { depth, age, error, why_set_aside }))
+  @saved_dates().first_where(date => date.id == id) else panic("it was just saved")
+}
+
+pub fn Lab.saved_dates(self) -> List<Date> { @ann.send(Server.lake_cores.contents(@core)).dates }
 
 pub fn Lab.core_as_seen(self) -> Seen<Contents> {
   Seen.of(@head.send(Server.lake_cores.contents(@core)))

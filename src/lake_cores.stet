@@ -4,6 +4,7 @@ import server/backend { Staff, Tx, User }
 import ../share/depths { cm }
 import ../share/records { CoreDetails }
 import ./access
+import ./dates { Date }
 import ./state { State }
 
 pub data Core { key id: Text, details: CoreDetails }
@@ -33,13 +34,21 @@ export mutation update(
     )
   }
 
+  if db.dates_in(id).map((_, date) => date.depth).max() is some(deepest)
+      and deepest > details.length {
+    fail calls.invalid(
+      "It can't be shorter than its deepest date, at {cm(deepest)}.",
+      field: "length",
+    )
+  }
+
   db.cores.put(id, state.Core { details })
   details
 }
 
 // What would go if a core were removed. A long core's sheets wouldn't fit in a request, so the sum
 // of their grains stands for them.
-pub data Contents { core: Core, slide_ids: List<Text>, grain_count: Int }
+pub data Contents { core: Core, slide_ids: List<Text>, grain_count: Int, dates: List<Date> }
 
 export query contents(user: User, db: State, id: Text) -> Contents {
   slides = access.slides(db, user, id)
@@ -47,6 +56,7 @@ export query contents(user: User, db: State, id: Text) -> Contents {
     core: one(user, db, id),
     slide_ids: slides.map(((slide_id, _)) => slide_id),
     grain_count: slides.sum(((_, slide)) => slide.grains.values().sum()),
+    dates: dates.list(user, db, id),
   }
 }
 
@@ -71,5 +81,6 @@ export mutation remove(head: Staff, edit db: State, edit tx: Tx, seen: Seen<Cont
     db.remove_slide(slide_id)
   }
 
+  db.dates.remove(id)
   db.cores.remove(id)
 }

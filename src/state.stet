@@ -30,8 +30,10 @@ pub PlantIndexes is store.Indexes<Text, Plant> {
 
 pub data Core { details: CoreDetails }
 
-// One core's dates, by their ids. They're one row, since each has to agree with all the others.
-pub type Dates = Map<Text, DateDetails>
+pub type Dates = Map<Text, DateDetails>  // By date id.
+
+// A core's dates are one row, since each has to agree with all the others.
+pub data CoreDates { dates: Dates }
 
 // In one core, counting those that are set aside.
 pub const max_dates = 200
@@ -97,7 +99,7 @@ pub type State {
   pub cores: store.Table<Text, Core> = store.Table(),
   pub slides: store.Table<Text, Slide, store.InMemory, SlideIndexes> = store.Table(),
   pub set_aside: store.Table<Text, Reason> = store.Table(),  // By slide id.
-  pub dates: store.Table<Text, Dates> = store.Table(),       // By core id.
+  pub dates: store.Table<Text, CoreDates> = store.Table(),   // By core id.
 }
 
 pub State is store.Tables
@@ -256,7 +258,7 @@ spec fn State.has_valid_slides(self) -> Bool {
 // Every date lies within a core that exists. A core has at most 200, and those in use are in order.
 spec fn State.has_valid_dates(self) -> Bool {
   every id: Text {
-    if @dates.row(id) is some(dates) {
+    if @dates.row(id)?.dates is some(dates) {
       dates.size <= 200 and get_older_downward(dates) and every _, date in dates {
         @cores.row(id) is some(core) and date.depth <= core.details.length
       }
@@ -296,7 +298,7 @@ pub fn State.remove_slide(edit self, id: Str) {
 }
 
 // A core has no row until it's given a date.
-pub fn State.dates_in(self, core_id: Str) -> Dates { @dates.get(core_id) else Dates() }
+pub fn State.dates_in(self, core_id: Str) -> Dates { @dates.get(core_id)?.dates else Dates() }
 
 fn State.reaches_its_dates(self, core_id: Str) -> Bool {
   @dates_in(core_id).all((_, date) => @core_reaches(core_id, date.depth))

@@ -124,7 +124,7 @@ test "slides count only listed plant types" {
 fn put_dates(edit lab: State, all: [DateDetails], core_id: Str = "tarn") {
   var dates = Dates()
   for i, date in all { dates["{i}"] = date }
-  lab.dates.put(core_id, dates)
+  lab.dates.put(core_id, CoreDates { dates })
 }
 
 const birch_twig = DateDetails { depth: 40, age: 1930 }

@@ -96,7 +96,11 @@ view CoreMenu(contents: Contents) {
   fn remove() {
     is_sure = await dialog.confirm(
       "Remove {contents.core.details.name}?",
-      detail: "Any slides of yours go with it.",
+      detail: if contents.dates.is_empty() {
+        "Any slides of yours go with it."
+      } else {
+        "Its dates and any slides of yours go with it."
+      },
       accept: "Remove it",
       is_destructive: true,
     )
