@@ -12,6 +12,7 @@ import ../../src/lake_cores { Contents }
 import ../../src/slides
 import ./core_forms { CoreEditor }
 import ./counts_tab { CountsTab }
+import ./dating/dates_tab { DatesTab }
 import ./depth_drawer { DepthDrawer }
 import ./diagram_tab { DiagramTab }
 import ./shell { Shell }
@@ -21,6 +22,7 @@ table Tab | label: Str {
   diagram | "Diagram"
   counts  | "Counts"
   slides  | "Slides"
+  dates   | "Dates"
 }
 
 view CoreScreen(
@@ -75,6 +77,7 @@ view CoreScreen(
           plant_types={@diagram.plant_types}
           on.pick={@depth = value}
         />
+        :dates => <DatesTab core_id={id} all_dates={@contents.dates} is_head={@is_head}/>
       }
     </tabs.Panel>
     if @depth is some(picked) {

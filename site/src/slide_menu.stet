@@ -4,10 +4,9 @@ import icons { Icon }
 import widgets/dialog
 import widgets/menus
 import ../../share/depths { cm }
-import ../../share/records { Reason }
 import ../../src/review { Standing }
 import ../../src/slides { ListedSlide }
-import ./layout { Field }
+import ./reason_dialog { ReasonDialog }
 
 pub view SlideMenu(core_id: Str, listed: ListedSlide) {
   live slide = listed.slide
@@ -46,6 +45,8 @@ pub view SlideMenu(core_id: Str, listed: ListedSlide) {
   </menus.Menu>
   if @is_asking_why {
     <ReasonDialog
+      title="Set this slide aside"
+      effect="Its counts stay as they are, but are left out of the diagram."
       on.answer={
         await Server.review.set_aside(@verdict.seen, value)
         @is_asking_why = false
@@ -53,22 +54,4 @@ pub view SlideMenu(core_id: Str, listed: ListedSlide) {
       on.close={@is_asking_why = false}
     />
   }
-}
-
-view ReasonDialog(on.answer: Reason, on.close) {
-  fn answer(reason: Reason) { await on.answer(reason) }
-
-  <dialog.Dialog aria-label="Set this slide aside" on.close={on.close()}>
-    <form on.submit={await answer(form)}>
-      <h2>"Set this slide aside"</h2>
-      <p>
-        "Its counts stay as they are, but are left out of the diagram. Everyone sees your reason."
-      </p>
-      <Field label="Reason" name="reason" required autocomplete="off"/>
-      <footer>
-        <button type="button" on.click={on.close()}>"Cancel"</button>
-        <button class="primary">"Set it aside"</button>
-      </footer>
-    </form>
-  </dialog.Dialog>
 }
