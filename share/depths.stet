@@ -4,6 +4,11 @@
 pub type Depth = Decimal(1)
   where 0 <= it <= 100_000, "Enter centimeters from 0 to 100,000, to one decimal place at most."
 
+// Fine enough for what's exactly halfway between two depths.
+pub type FineDepth = Decimal(2) where 0 <= it <= 100_000
+
+pub fn fine(depth: Depth) -> FineDepth { FineDepth.units(depth.units * 10) }
+
 // A depth as people write it, such as "12.5" or "40".
 pub fn number(depth: Depth) -> Text {
   if depth.units % 10 == 0 { "{depth.units / 10}" } else { "{depth}" }

@@ -1,5 +1,7 @@
-// Everything that's worked out from a core's slides. None of it is saved, so it can't fall behind.
+// Everything that's worked out from a core's slides and dates. None of it is saved, so it can't
+// fall behind.
 import server/backend { User }
+import ../share/ages { Chronology }
 import ../share/botany { Group }
 import ../share/levels { Level }
 import ./access
@@ -17,6 +19,7 @@ pub data Diagram {
   by_group: List<Level>,  // The depths that reach the minimum, with grains for each Group.
   zoning: Zoning,
   sharpest_change: Gap?,
+  chronology: Chronology,
 }
 
 export query of_core(user: User, db: State, core_id: Text, zone_count: Int?) -> Diagram {
@@ -51,6 +54,7 @@ export query of_core(user: User, db: State, core_id: Text, zone_count: Int?) -> 
     by_group: zoning.remaining(levels, db.minimum).map(level => by_group(level, plant_types)),
     zoning: zoning.divide(levels, plant_types, db.minimum, zone_count),
     sharpest_change: sampling.sharpest_change(levels, plant_types, db.minimum),
+    chronology: Chronology(access.dates(db, user, core_id).values()),
     minimum: db.minimum,
     plant_types,
     levels,

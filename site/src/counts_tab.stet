@@ -4,6 +4,7 @@ import csv
 import fields
 import icons { Icon }
 import extra/data_table
+import ../../share/ages
 import ../../share/depths { Depth, cm }
 import ../../share/levels { Level }
 import ../../src/diagrams { Diagram }
@@ -15,7 +16,7 @@ table Unit    | label: Str {
   grains      | "Grains"
 }
 
-data DepthRow { depth: Depth, zone: Int?, slide_count: Int, total: Int, figures: List<Text> }
+data DepthRow { depth: Depth, age: Int?, zone: Int?, slide_count: Int, total: Int, figures: List<Text> }
 
 DepthRow is fields.Fields
 
@@ -56,6 +57,7 @@ pub view CountsTab(core_name: Str, diagram: Diagram, on.pick: Depth) {
     view cell(row, field) {
       match field {
         "depth" => <button class="link" on.click={on.pick(row.depth)}>{cm(row.depth)}</button>
+        "age" => "{ages.number(row.age)}"
         "zone" if row.zone is none => <span class="badge warning">"Too few grains"</span>
         else => if field.to_int() is some(plant) {
           {row.figures.get(plant) else ""}
@@ -70,6 +72,7 @@ pub view CountsTab(core_name: Str, diagram: Diagram, on.pick: Depth) {
 fn DepthRow.new(diagram: Diagram, level: Level, unit: Unit) -> DepthRow {
   DepthRow {
     depth: level.depth,
+    age: diagram.chronology.age(depths.fine(level.depth)),
     zone: history.zone_number(diagram, level.depth),
     slide_count: level.slide_count,
     total: level.total,
@@ -88,6 +91,10 @@ fn columns(diagram: Diagram) -> List<data_table.Column> {
     data_table.column("slide_count", "Slides", width: 80),
     data_table.column("total", "Total", width: 80),
   ]
+  if diagram.chronology.has_dates() {
+    all.insert(1, data_table.column("age", ages.heading, width: 130))
+  }
+
   for i, heading in diagram.plant_types.map(starred_name) {
     width = (28 + 7 * heading.char_count()).clamp(64, 250)
     all.push(data_table.column("{i}", heading, width: width, numeric: true, has_data: false))
@@ -98,15 +105,20 @@ fn columns(diagram: Diagram) -> List<data_table.Column> {
 
 fn as_csv(diagram: Diagram, rows: [DepthRow]) -> Text {
   var sheet = csv.Writer.for_people(',')
-  for heading in ["Depth (cm)", "Zone", "Slides", "Grains in total"] { sheet.write_cell(heading) }
+  sheet.write_cell("Depth (cm)")
+  if diagram.chronology.has_dates() { sheet.write_cell(ages.heading) }
+  for heading in ["Zone", "Slides", "Grains in total"] { sheet.write_cell(heading) }
   for heading in diagram.plant_types.map(starred_name) { sheet.write_cell(heading) }
   sheet.end_row()
+
+  // These rows have only numbers. A writer for people would put quotes around a negative age.
+  var numbers = csv.Writer.for_programs(',')
   for row in rows {
     zone: Text = row.zone.map(number => "{number}") else ""
-    sheet.write_row(
-      [depths.number(row.depth), zone, "{row.slide_count}", "{row.total}"] + row.figures
-    )
+    var cells: List<Text> = [depths.number(row.depth), zone, "{row.slide_count}", "{row.total}"]
+    if diagram.chronology.has_dates() { cells.insert(1, row.age.map(age => "{age}") else "") }
+    numbers.write_row(cells + row.figures)
   }
 
-  "\u{feff}{sheet.take_text()}"  // Excel needs this mark to read accents.
+  "\u{feff}{sheet.take_text()}{numbers.take_text()}"  // Excel needs this mark to read accents.
 }
