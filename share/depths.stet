@@ -9,6 +9,10 @@ pub type FineDepth = Decimal(2) where 0 <= it <= 100_000
 
 pub fn fine(depth: Depth) -> FineDepth { FineDepth.units(depth.units * 10) }
 
+pub fn halfway(upper: Depth, lower: Depth) -> FineDepth {
+  FineDepth.units((upper.units + lower.units) * 5)
+}
+
 // A depth as people write it, such as "12.5" or "40".
 pub fn number(depth: Depth) -> Text {
   if depth.units % 10 == 0 { "{depth.units / 10}" } else { "{depth}" }

@@ -3,6 +3,7 @@ import fields
 import icons { Icon }
 import extra/data_table
 import widgets/dialog
+import ../../share/ages
 import ../../share/depths { Depth, cm }
 import ../../share/levels { Level }
 import ../../src/diagrams { Diagram }
@@ -25,6 +26,9 @@ pub view DepthDrawer(
     <div class="stack">
       <div class="row">
         <h2>{cm(depth)}</h2>
+        if diagram.chronology.has_dates() {
+          <span class="age">{ages.cal_bp(diagram.chronology.age(depths.fine(depth)))}</span>
+        }
         match history.zone_number(diagram, depth) {
           some(number) => <span class="badge primary">"Zone {number}"</span>
           none => <span class="badge warning">"Too few grains"</span>

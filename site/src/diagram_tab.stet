@@ -1,5 +1,6 @@
 // A core's diagram, and what can be read from it.
 import icons { Icon }
+import ../../share/ages { Chronology }
 import ../../share/depths { Depth, cm }
 import ../../src/diagrams { Diagram }
 import ../../src/sampling { Gap }
@@ -35,6 +36,7 @@ view Suggestion(core_id: Str, diagram: Diagram, gap: Gap) {
     <div>
       <h2>"It changed most between {depths.number(gap.upper)} and {cm(gap.lower)}"</h2>
       <p>{history.change(diagram, older: [gap.lower], newer: [gap.upper])}</p>
+      if diagram.chronology.has_dates() { <p>{when(diagram.chronology, gap)}</p> }
     </div>
     if gap.middle is some(depth) {
       <a class="button" href="/cores/{core_id}/count?depth={depth}">
@@ -48,6 +50,13 @@ view Suggestion(core_id: Str, diagram: Diagram, gap: Gap) {
       <p class="muted">"There's no room for another sample between them."</p>
     }
   </div>
+}
+
+fn when(chronology: Chronology, gap: Gap) -> Text {
+  (upper, lower) = (chronology.age(depths.fine(gap.upper)), chronology.age(depths.fine(gap.lower)))
+  both = "{cm(gap.upper)} is {ages.cal_bp(upper)} and {cm(gap.lower)} is {ages.cal_bp(lower)}"
+  (some(newer), some(older)) = (upper, lower) else return "{both}."
+  "{both}, {(older - newer).with_noun("year", "years")} apart."
 }
 
 view ThinDepths(core_id: Str, diagram: Diagram) {

@@ -13,6 +13,8 @@
 }
 
 .extent { display: grid; width: 8rem }
+.edges { display: grid; grid-template-columns: auto 1fr; gap: 0 0.5rem; min-width: 9.5rem; margin: 0 }
+.edges > * { margin: 0; font-weight: normal }
 .story { display: grid; flex: 1 1 18rem; gap: 0.35rem }
 .story > .row { gap: 0.4rem }
 .common { padding: 0.1rem 0.6rem; border-radius: 1rem; background: color-mix(in srgb, var(--group) 22%, var(--card)) }

@@ -1,9 +1,10 @@
 // The zones in words, and the control for how many there are.
 import icons { Icon }
+import ../../share/ages
 import ../../share/depths { cm }
 import ../../src/diagrams { Diagram }
 import ../../src/zoning { Zone, Zoning }
-import ./history
+import ./history { Edges }
 
 pub view ZoneCount(zoning: Zoning, edit wanted: Int?) {
   count = zoning.zones.size
@@ -54,6 +55,7 @@ pub view ZoneList(diagram: Diagram) {
           diagram={diagram}
           number={zones.size - i}
           zone={zone}
+          edges={history.edges(zones, i)}
           older={copy zones.get(i + 1)}
         />
       }
@@ -61,7 +63,7 @@ pub view ZoneList(diagram: Diagram) {
   </div>
 }
 
-view ZoneRow(diagram: Diagram, number: Int, zone: Zone, older: Zone?) {
+view ZoneRow(diagram: Diagram, number: Int, zone: Zone, edges: Edges, older: Zone?) {
   live commonest = history.commonest(history.vegetation(diagram, zone.depths))
 
   <li>
@@ -70,6 +72,14 @@ view ZoneRow(diagram: Diagram, number: Int, zone: Zone, older: Zone?) {
       <b>{extent(zone)}</b>
       <small class="muted">{zone.depths.size.with_noun("depth", "depths")}</small>
     </div>
+    if diagram.chronology.has_dates() {
+      <dl class="edges">
+        <dt class="muted">"Top"</dt>
+        <dd>{ages.cal_bp(diagram.chronology.age(edges.top))}</dd>
+        <dt class="muted">"Base"</dt>
+        <dd>{ages.cal_bp(diagram.chronology.age(edges.bottom))}</dd>
+      </dl>
+    }
     <div class="story">
       <div class="row">
         for share in @commonest key share.plant.id {
