@@ -4,8 +4,10 @@ import calls
 import random
 import server/backend { Staff, Tx }
 import ../share/botany { Group, PlantDetails }
+import ../share/dating { DateDetails }
 import ../share/depths { Depth }
 import ../share/records { CoreDetails, Grains }
+import ./dates
 import ./state { Core, Plant, Slide, State }
 
 // Each plant's `course` says how common it was at each of these depths, in centimeters.
@@ -34,8 +36,24 @@ const lake = CoreDetails {
   site: "A made-up lake, to show how the app works.",
 }
 
+const lake_dates = [
+  DateDetails { depth: 0, age: -70, label: "Top of the mud" },
+  DateDetails { depth: 90, age: 2400, error: 60, label: "Heather stem" },
+  DateDetails {
+    depth: 150,
+    age: 1900,
+    error: 50,
+    label: "Reed",
+    why_set_aside: "It's a root that grew down from younger mud.",
+  },
+  DateDetails { depth: 210, age: 5750, error: 70, label: "Alder cone" },
+  DateDetails { depth: 330, age: 8200, error: 90, label: "Hazelnut shell" },
+  DateDetails { depth: 420, age: 11_200, error: 130, label: "Birch fruits" },
+  DateDetails { depth: 470, age: 12_400, error: 220, label: "Sedge seeds" },
+]
+
 // This adds plant types, which every core shares, so it's only for a lab that hasn't begun.
-export mutation load(_: Staff, edit db: State, edit tx: Tx) -> Text {
+export mutation load(head: Staff, edit db: State, edit tx: Tx) -> Text {
   if db.plants.size() > 0 or db.cores.size() > 0 {
     fail calls.invalid("The sample can only be loaded while the lab has no plant types or cores.")
   }
@@ -67,6 +85,7 @@ export mutation load(_: Staff, edit db: State, edit tx: Tx) -> Text {
     db.slides.insert(tx.new_id(), slide)
   }
 
+  for details in lake_dates { _ = dates.add(head, edit db, edit tx, core_id, details) }
   core_id
 }
 

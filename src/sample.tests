@@ -2,6 +2,7 @@ import test_tabs { css }
 import server/scenarios
 import ./account { joined, signed_in }
 import ./diagrams
+import ./lake_cores
 import ./main { play }
 
 test "a head can load the sample once, and an analyst can't" with scenarios, test_tabs {
@@ -24,5 +25,13 @@ test "the zones find the changes that the sample was made with" with scenarios {
     tops = diagram.zoning.zones.map(zone => zone.depths[0])
     [_, farms, elm_decline, forest, scrub] = tops else panic("the sample has five stages")
     expect 84 < farms <= 108 and elm_decline == 216 and 324 < forest <= 348 and 408 < scrub <= 432
+  })
+}
+
+test "the sample comes with dates, one of which is set aside" with scenarios {
+  play(() => {
+    head = signed_in("head")
+    saved = head.send(Server.lake_cores.contents(head.send(Server.sample.load()))).dates
+    expect saved.size == 7 and saved.count(date => not date.details.is_in_use()) == 1
   })
 }

@@ -115,7 +115,7 @@ view FirstSteps() {
         >
           "Load a sample core"
         </button>
-        <span class="muted">"It comes with its own plant types and slides."</span>
+        <span class="muted">"It comes with its own plant types, slides and dates."</span>
       </div>
     }
   </div>
