@@ -37,4 +37,6 @@ pub const heading = "Age (cal BP)"
 // An age as it's shown under that heading.
 pub fn number(age: Int?) -> Text { age?.with_commas() else "undated" }
 
-pub fn cal_bp(age: Int?) -> Text { if age is none { number(age) } else { "{number(age)} cal BP" } }
+pub fn cal_bp(age: Int?) -> Text {
+  if age is none { number(age) } else { "{number(age)} cal BP" }
+}

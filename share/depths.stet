@@ -4,6 +4,8 @@
 pub type Depth = Decimal(1)
   where 0 <= it <= 100_000, "Enter centimeters from 0 to 100,000, to one decimal place at most."
 
+pub const deepest: Depth = 100_000
+
 // Fine enough for what's exactly halfway between two depths.
 pub type FineDepth = Decimal(2) where 0 <= it <= 100_000
 

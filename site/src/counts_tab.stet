@@ -16,7 +16,14 @@ table Unit    | label: Str {
   grains      | "Grains"
 }
 
-data DepthRow { depth: Depth, age: Int?, zone: Int?, slide_count: Int, total: Int, figures: List<Text> }
+data DepthRow {
+  depth: Depth,
+  age: Int?,
+  zone: Int?,
+  slide_count: Int,
+  total: Int,
+  figures: List<Text>,
+}
 
 DepthRow is fields.Fields
 

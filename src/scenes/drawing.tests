@@ -8,7 +8,7 @@ import ./tables { rows }
 
 with scenarios
 
-fn number(tab: BrowserTab, target: Str, attribute: Str) -> F64 {
+pub fn number(tab: BrowserTab, target: Str, attribute: Str) -> F64 {
   tab.attribute(target, attribute)?.to_float() else panic("{target} has no {attribute}")
 }
 
@@ -25,7 +25,7 @@ fn amount_at(tab: BrowserTab, column: Str, x: F64) -> Text {
   ((x - left) / (right - left) * most).abs().to_fixed(0)
 }
 
-fn points(text: Str) -> List<(F64, F64)> {
+pub fn points(text: Str) -> List<(F64, F64)> {
   text.words().list().filter_map(point => {
     (x, y) = point.cut(',')
     some((try x.to_float(), try y?.to_float()))

@@ -50,7 +50,9 @@ pub view DateMenu(date: Date) {
     if date.details.is_in_use() {
       <menus.MenuItem on.click={@is_asking_why = true}>"Set aside"</menus.MenuItem>
     } else {
-      <menus.MenuItem on.click={await Server.dates.put_back(@decision.seen)}>"Put back"</menus.MenuItem>
+      <menus.MenuItem on.click={await Server.dates.put_back(@decision.seen)}>
+        "Put back"
+      </menus.MenuItem>
     }
     <menus.MenuItem on.click={await remove()}>"Remove"</menus.MenuItem>
   </menus.Menu>

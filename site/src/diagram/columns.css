@@ -1,7 +1,7 @@
 text { fill: var(--muted-foreground); font-size: 11px }
 .heading { fill: var(--foreground); font-size: 13px }
 .most { text-anchor: end }
-.depth-labels > text:not(.heading) { text-anchor: end; dominant-baseline: central; font-size: 12px }
+.labels > text:not(.heading) { text-anchor: end; dominant-baseline: central; font-size: 12px }
 .rule { stroke: var(--muted-foreground); stroke-width: 0.7 }
 
 .mud { fill: var(--mud) }

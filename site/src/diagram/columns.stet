@@ -2,20 +2,20 @@
 import ../../../share/botany { Group }
 import ../../../share/levels { Level }
 import ../../../src/plants { PlantType }
+import ./marks { Mark }
 import ./scales { Column, DepthAxis }
 import ./shapes
 
 // A plant whose column ends at 10% is also drawn this many times as wide, in a paler color.
 pub const magnification = 5
 
-pub view DepthLabels(axis: DepthAxis) {
-  <g class="depth-labels">
-    <Heading x={scales.core_x}>"Depth (cm)"</Heading>
-    for i in 0..=(axis.last - axis.first) / axis.step {
-      millimeters = axis.first + i * axis.step
-      y = axis.y_of_mm(millimeters)
-      <text x={scales.core_x - 9.0} y={y}>"{millimeters / 10}"</text>
-      <line class="rule" x1={scales.core_x - 5.0} x2={scales.core_x} y1={y} y2={y}/>
+// A scale down the page, whose ticks end at `x`.
+pub view Labels(x: F64, heading: Str, marks: List<Mark>, ...g) {
+  <g class="labels" ...>
+    <Heading x={x}>{heading}</Heading>
+    for i, mark in marks key i {
+      <text x={x - 9.0} y={mark.y}>{mark.text}</text>
+      <line class="rule" x1={x - 5.0} x2={x} y1={mark.y} y2={mark.y}/>
     }
   </g>
 }

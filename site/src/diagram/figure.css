@@ -2,6 +2,7 @@ figure { margin-inline: 0; min-width: 0 }
 .scroller { overflow-x: auto }
 svg { display: block; width: 100%; max-width: none }
 
+.age-rule { stroke: var(--muted-foreground); stroke-width: 0.7 }
 .tree { fill: none; stroke: var(--muted-foreground); stroke-width: 0.9 }
 .change { fill: var(--notice); fill-opacity: 0.1; stroke: var(--notice); stroke-opacity: 0.55 }
 .zone rect { fill: var(--primary); opacity: 0.1 }

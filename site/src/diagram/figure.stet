@@ -1,11 +1,13 @@
 // The pollen diagram, drawn as analysts know it: depth runs down the page, each plant has a column,
 // and the zones cross them all.
+import ../../../share/ages
 import ../../../share/botany { Group }
 import ../../../share/depths { Depth }
 import ../../../src/diagrams { Diagram }
 import ../../../src/sampling { Gap }
 import ../../../src/zoning { Zone }
-import ./columns { DepthLabels, GroupStack, Heading, Mud, PlantCurve, Ruler, Totals }
+import ./columns { GroupStack, Heading, Labels, Mud, PlantCurve, Ruler, Totals }
+import ./marks
 import ./readout { Readout }
 import ./scales { Scales }
 import ./shapes
@@ -14,20 +16,27 @@ pub view PollenDiagram(diagram: Diagram, on.pick: Depth, children: view()) {
   live at = Scales(diagram.levels, diagram.plant_types.size, diagram.minimum)
   live longest_name = diagram.plant_types.map(plant => plant.details.name.char_count()).max() else 0
   live headroom = F64(max(92, 20 + 5 * @longest_name))
+  live left = if diagram.chronology.has_dates() { scales.ages_x - scales.ages_width } else { 0.0 }
+  live width = @at.width() - @left
 
   <figure class="card">
     children()
     <div class="scroller" tabindex="0" role="group" aria-label="Pollen diagram">
       <svg
-        viewBox="0 {-@headroom} {@at.width()} {@headroom + @at.axis.bottom() + 32.0}"
-        style.min-width="{@at.width() * 0.85}px"
+        viewBox="{@left} {-@headroom} {@width} {@headroom + @at.axis.bottom() + 32.0}"
+        style.min-width="{@width * 0.85}px"
         role="img"
         aria-label="Each plant's share down the core. The Counts tab has the same figures."
       >
         if diagram.sharpest_change is some(gap) { <ChangeBand at={@at} gap={gap}/> }
         <Columns at={@at} diagram={diagram}/>
         <Zones at={@at} zones={diagram.zoning.zones}/>
-        <Readout at={@at} levels={diagram.levels} on.pick={on.pick(value)}/>
+        <Readout
+          at={@at}
+          levels={diagram.levels}
+          chronology={diagram.chronology}
+          on.pick={on.pick(value)}
+        />
       </svg>
     </div>
     <Legend diagram={diagram}/>
@@ -38,7 +47,27 @@ view Columns(at: Scales, diagram: Diagram) {
   live remaining = diagram.levels.filter(level => level.reaches(diagram.minimum))
   live thin = diagram.levels.filter(level => not level.reaches(diagram.minimum))
 
-  <DepthLabels axis={at.axis}/>
+  if diagram.chronology.has_dates() {
+    <Labels
+      class="age-labels"
+      x={scales.ages_x}
+      heading={ages.heading}
+      marks={marks.of_ages(at.axis, diagram.chronology)}
+    />
+    <line
+      class="age-rule"
+      x1={scales.ages_x}
+      x2={scales.ages_x}
+      y1={scales.top}
+      y2={at.axis.bottom()}
+    />
+  }
+  <Labels
+    class="depth-labels"
+    x={scales.core_x}
+    heading="Depth (cm)"
+    marks={marks.of_depths(at.axis)}
+  />
   <Mud axis={at.axis} levels={diagram.levels} minimum={diagram.minimum}/>
   <g class="summary">
     <GroupStack axis={at.axis} column={at.summary} by_group={diagram.by_group}/>

@@ -1,10 +1,11 @@
 // Shows the figures of the depth that's under the pointer, and lets it be picked. With a keyboard,
 // a depth is picked from the Counts tab.
+import ../../../share/ages { Chronology }
 import ../../../share/depths { Depth }
 import ../../../share/levels { Level }
 import ./scales { Scales }
 
-pub view Readout(at: Scales, levels: List<Level>, on.pick: Depth) {
+pub view Readout(at: Scales, levels: List<Level>, chronology: Chronology, on.pick: Depth) {
   var pointed_at: Depth? = none
 
   <g on.pointerleave={@pointed_at = none}>
@@ -23,16 +24,20 @@ pub view Readout(at: Scales, levels: List<Level>, on.pick: Depth) {
       />
     }
     if levels.first_where(level => level.depth == @pointed_at) is some(level) {
-      <Figures at={at} level={level}/>
+      <Figures at={at} level={level} chronology={chronology}/>
     }
   </g>
 }
 
-view Figures(at: Scales, level: Level) {
+view Figures(at: Scales, level: Level, chronology: Chronology) {
   y = at.axis.y(level.depth)
 
   <g class="readout">
     <line x1={scales.core_x - 20.0} x2={at.zones.left} y1={y} y2={y}/>
+    if chronology.has_dates() {
+      age = ages.number(chronology.age(depths.fine(level.depth)))
+      <Tag x={scales.ages_x - 2.0 - tag_width(age)} y={y} text={age}/>
+    }
     <Tag x={0.0} y={y} text={depths.cm(level.depth)}/>
     for i, column in at.plants key i {
       if level.share(i) is some(share) { <Tag x={column.left} y={y} text="{share}"/> }
@@ -41,8 +46,10 @@ view Figures(at: Scales, level: Level) {
   </g>
 }
 
+fn tag_width(text: Str) -> F64 { 6.0 + 6.3 * F64(text.size) }
+
 view Tag(x: F64, y: F64, text: Str) {
-  width = 6.0 + 6.3 * F64(text.size)
+  width = tag_width(text)
 
   <rect x={x} y={y - 8.5} width={width} height="17" rx="4"/>
   <text x={x + width / 2.0} y={y}>{text}</text>

@@ -3,6 +3,8 @@ import ../../../share/depths { Depth }
 import ../../../share/levels { Level, Percent }
 
 pub const top = 0.0  // The slanted headings go above this.
+pub const ages_x = 0.0
+pub const ages_width = 74.0  // The drawing grows to the left for a core that has ages.
 pub const core_x = 54.0
 pub const core_width = 16.0
 
@@ -22,6 +24,10 @@ pub fn DepthAxis.new(levels: [Level]) -> DepthAxis {
   first = shallowest / step * step
   last = max(first + step, deepest.ceil_div(step) * step)
   DepthAxis { first, last, step, height: F64((levels.size * 6).clamp(500, 1500)) }
+}
+
+pub fn DepthAxis.steps(self) -> List<Int> {
+  List.filled_by((@last - @first) / @step + 1, i => @first + i * @step)
 }
 
 pub fn DepthAxis.bottom(self) -> F64 { top + @height }

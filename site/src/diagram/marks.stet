@@ -1,0 +1,36 @@
+// The labels on the scales at the diagram's left.
+import ../../../share/ages { Chronology }
+import ../../../share/depths { Depth }
+import ./scales { DepthAxis }
+
+pub data Mark { y: F64, text: Text }
+
+const line_height = 14.0
+
+pub fn of_depths(axis: DepthAxis) -> List<Mark> {
+  axis.steps().map(millimeters => Mark { y: axis.y_of_mm(millimeters), text: "{millimeters / 10}" })
+}
+
+// The ages where the dated part begins and ends, and beside each labeled depth.
+pub fn of_ages(axis: DepthAxis, chronology: Chronology) -> List<Mark> {
+  ends = [chronology.ties.first(), chronology.ties.last()].filter_map(tie => tie?.depth)
+
+  // The axis is rounded outward, so its last label may be deeper than any core.
+  labeled = axis.steps().filter(step => step <= depths.deepest.units).map(step => Depth.units(step))
+  marks = (ends + labeled).map(depth => Mark {
+    y: axis.y(depth),
+    text: ages.number(chronology.age(depths.fine(depth))),
+  })
+
+  spaced(marks.filter(mark => scales.top <= mark.y <= axis.bottom()))
+}
+
+// Leaves out each mark that would be drawn over an earlier one.
+fn spaced(marks: [Mark]) -> List<Mark> {
+  var kept = List<Mark>()
+  for mark in marks {
+    if kept.all(other => (other.y - mark.y).abs() >= line_height) { kept.push(mark) }
+  }
+
+  kept.sorted_by(mark => mark.y)
+}
