@@ -16,10 +16,18 @@ pub fn Chronology.new(dates: [DateDetails]) -> Chronology {
 
 pub fn Chronology.has_dates(self) -> Bool { @ties.size > 0 }
 
+pub fn Chronology.spans_time(self) -> Bool { @ties.size >= 2 }
+
 // To the nearest year, with a half going to the older. There's none if the depth is undated.
 pub fn Chronology.age(self, depth: FineDepth) -> Int? {
   (dividend, divisor) = try @exact_age(depth)
   (2 * dividend + divisor).floor_div(2 * divisor)
+}
+
+// For drawing, where two depths of one year still mustn't fall on each other.
+pub fn Chronology.unrounded_age(self, depth: FineDepth) -> F64? {
+  (dividend, divisor) = try @exact_age(depth)
+  F64(dividend) / F64(divisor)
 }
 
 // The age as a fraction, on the straight line between the dates on each side.

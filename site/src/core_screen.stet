@@ -14,7 +14,7 @@ import ./core_forms { CoreEditor }
 import ./counts_tab { CountsTab }
 import ./dating/dates_tab { DatesTab }
 import ./depth_drawer { DepthDrawer }
-import ./diagram_tab { DiagramTab }
+import ./diagram_tab { DiagramTab, Measure }
 import ./shell { Shell }
 import ./slides_tab { SlidesTab }
 
@@ -29,6 +29,7 @@ view CoreScreen(
   id: Text,
   edit tab: Tab = :diagram,
   edit zones: Int? = none,
+  edit by: Measure = :depth,
   edit depth: Depth? = none,
 ) at "/cores/{id}" in Shell {
   live contents = await Server.lake_cores.contents(id)
@@ -36,6 +37,13 @@ view CoreScreen(
   live diagram = await Server.diagrams.of_core(id, @zones)
   live all_slides = await Server.slides.list(id)
   live is_head = await Server.account.is_head()
+
+  // So that the view doesn't jump to ages by itself when another date comes into use.
+  task go_back_to_depth {
+    run while @by is :age and not @diagram.chronology.spans_time()
+
+    @by = :depth
+  }
 
   <title>{@core.details.name}</title>
   <main class="flow">
@@ -64,6 +72,7 @@ view CoreScreen(
           core_id={id}
           diagram={@diagram}
           zone_count={edit @zones}
+          measure={edit @by}
           on.pick={@depth = value}
         />
         :counts => <CountsTab

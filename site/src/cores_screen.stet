@@ -9,7 +9,7 @@ import ../../src/plants
 import ../../src/sample
 import ./core_forms { NewCoreDialog }
 import ./diagram/columns { GroupStack }
-import ./diagram/scales { Column, DepthAxis }
+import ./diagram/scales { Column, Axis }
 import ./shell { Shell }
 
 view CoresScreen() at "/" in Shell {
@@ -77,12 +77,7 @@ view CoreCard(summary: Summary) {
 
 // The whole length of the core, which is bare mud wherever it hasn't been counted.
 view Thumbnail(summary: Summary) {
-  axis = DepthAxis {
-    first: 0,
-    last: max(1, summary.core.details.length.units),
-    step: 1,
-    height: 100.0,
-  }
+  axis = Axis { first: 0, last: max(1, summary.core.details.length.units), step: 1, height: 100.0 }
 
   <svg class="thumbnail" viewBox="0 0 100 100" preserveAspectRatio="none" aria-hidden="true">
     <GroupStack

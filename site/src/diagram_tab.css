@@ -16,3 +16,9 @@
 
 .with-aside { margin-top: 1rem }
 .alert { max-width: none }
+
+.controls { display: flex; flex-wrap: wrap; align-items: center; justify-content: space-between; gap: 0.5rem 1rem }
+
+@media print {
+  .controls { display: none }
+}

@@ -8,7 +8,19 @@ import ./diagram/figure { PollenDiagram }
 import ./history
 import ./zone_list { ZoneCount, ZoneList }
 
-pub view DiagramTab(core_id: Str, diagram: Diagram, edit zone_count: Int?, on.pick: Depth) {
+// What runs down the page.
+pub table Measure | label: Str {
+  depth           | "By depth"
+  age             | "By age"
+}
+
+pub view DiagramTab(
+  core_id: Str,
+  diagram: Diagram,
+  edit zone_count: Int?,
+  edit measure: Measure,
+  on.pick: Depth,
+) {
   if diagram.levels.is_empty() {
     <p class="empty">"The diagram begins with the first slide that's counted."</p>
     return
@@ -21,8 +33,23 @@ pub view DiagramTab(core_id: Str, diagram: Diagram, edit zone_count: Int?, on.pi
       "Once two depths reach {diagram.minimum} grains in the total and differ, this will suggest where to sample next."
     </p>
   }
-  <PollenDiagram diagram={diagram} on.pick={on.pick(value)}>
-    <ZoneCount zoning={diagram.zoning} wanted={edit @zone_count}/>
+  <PollenDiagram
+    diagram={diagram}
+    is_by_age={@measure is :age and diagram.chronology.spans_time()}
+    on.pick={on.pick(value)}
+  >
+    <div class="controls">
+      <ZoneCount zoning={diagram.zoning} wanted={edit @zone_count}/>
+      if diagram.chronology.spans_time() {
+        <div class="segmented" role="group" aria-label="Draw">
+          for choice in Measure.all key choice {
+            <button aria-pressed={choice == @measure} on.click={@measure = choice}>
+              {choice.label}
+            </button>
+          }
+        </div>
+      }
+    </div>
   </PollenDiagram>
   <div class="with-aside">
     <ZoneList diagram={diagram}/>

@@ -3,7 +3,7 @@ import ../../../share/botany { Group }
 import ../../../share/levels { Level }
 import ../../../src/plants { PlantType }
 import ./marks { Mark }
-import ./scales { Column, DepthAxis }
+import ./scales { Column, Axis }
 import ./shapes
 
 // A plant whose column ends at 10% is also drawn this many times as wide, in a paler color.
@@ -21,7 +21,7 @@ pub view Labels(x: F64, heading: Str, marks: List<Mark>, ...g) {
 }
 
 // The core itself, with a dot at each depth that has been counted.
-pub view Mud(axis: DepthAxis, levels: List<Level>, minimum: Int) {
+pub view Mud(axis: Axis, levels: List<Level>, minimum: Int) {
   <rect
     class="mud"
     x={scales.core_x}
@@ -42,7 +42,7 @@ pub view Mud(axis: DepthAxis, levels: List<Level>, minimum: Int) {
 }
 
 // The groups' shares of the total, side by side. The widest is drawn first, under the rest.
-pub view GroupStack(axis: DepthAxis, column: Column, by_group: List<Level>) {
+pub view GroupStack(axis: Axis, column: Column, by_group: List<Level>) {
   for group in Group.all.reversed()
       if by_group.any(level => level.grains[Int(group)] > 0)
       key group {
@@ -54,7 +54,7 @@ pub view GroupStack(axis: DepthAxis, column: Column, by_group: List<Level>) {
 // One plant's share down the core. A depth below the minimum doesn't bend the curve. It gets a
 // ring, or an arrowhead at the edge if its share is beyond the column's end.
 pub view PlantCurve(
-  axis: DepthAxis,
+  axis: Axis,
   column: Column,
   plant: PlantType,
   index: Int,
@@ -85,7 +85,7 @@ pub view PlantCurve(
 }
 
 // How many grains each depth has in the total, against a line at the minimum.
-pub view Totals(axis: DepthAxis, column: Column, levels: List<Level>, minimum: Int) {
+pub view Totals(axis: Axis, column: Column, levels: List<Level>, minimum: Int) {
   minimum_x = column.x(F64(minimum))
 
   <g class="totals">
@@ -112,7 +112,7 @@ pub view Heading(x: F64, children: view()) {
   </text>
 }
 
-pub view Ruler(axis: DepthAxis, column: Column, unit: Str = "") {
+pub view Ruler(axis: Axis, column: Column, unit: Str = "") {
   y = axis.bottom() + 8.0
 
   <line class="rule" x1={column.left} x2={column.left} y1={scales.top - 6.0} y2={y + 4.0}/>

@@ -1,4 +1,5 @@
 figure { margin-inline: 0; min-width: 0 }
+.left-out { margin-block: 0.5rem 0 }
 .scroller { overflow-x: auto }
 svg { display: block; width: 100%; max-width: none }
 

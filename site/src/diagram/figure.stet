@@ -3,17 +3,21 @@
 import ../../../share/ages
 import ../../../share/botany { Group }
 import ../../../share/depths { Depth }
+import ../../../share/levels { Level }
 import ../../../src/diagrams { Diagram }
 import ../../../src/sampling { Gap }
 import ../../../src/zoning { Zone }
+import ../history
 import ./columns { GroupStack, Heading, Labels, Mud, PlantCurve, Ruler, Totals }
 import ./marks
 import ./readout { Readout }
 import ./scales { Scales }
 import ./shapes
 
-pub view PollenDiagram(diagram: Diagram, on.pick: Depth, children: view()) {
-  live at = Scales(diagram.levels, diagram.plant_types.size, diagram.minimum)
+pub view PollenDiagram(diagram: Diagram, is_by_age: Bool, on.pick: Depth, children: view()) {
+  live by_age = if is_by_age { some(diagram.chronology) } else { none }
+  live at = Scales(diagram.levels, diagram.plant_types.size, diagram.minimum, by_age: @by_age)
+  live drawn = diagram.levels.filter(level => @at.axis.draws(level.depth))
   live longest_name = diagram.plant_types.map(plant => plant.details.name.char_count()).max() else 0
   live headroom = F64(max(92, 20 + 5 * @longest_name))
   live left = if diagram.chronology.has_dates() { scales.ages_x - scales.ages_width } else { 0.0 }
@@ -21,31 +25,41 @@ pub view PollenDiagram(diagram: Diagram, on.pick: Depth, children: view()) {
 
   <figure class="card">
     children()
-    <div class="scroller" tabindex="0" role="group" aria-label="Pollen diagram">
-      <svg
-        viewBox="{@left} {-@headroom} {@width} {@headroom + @at.axis.bottom() + 32.0}"
-        style.min-width="{@width * 0.85}px"
-        role="img"
-        aria-label="Each plant's share down the core. The Counts tab has the same figures."
-      >
-        if diagram.sharpest_change is some(gap) { <ChangeBand at={@at} gap={gap}/> }
-        <Columns at={@at} diagram={diagram}/>
-        <Zones at={@at} zones={diagram.zoning.zones}/>
-        <Readout
-          at={@at}
-          levels={diagram.levels}
-          chronology={diagram.chronology}
-          on.pick={on.pick(value)}
-        />
-      </svg>
-    </div>
-    <Legend diagram={diagram}/>
+    if is_by_age {
+      left_out = diagram.levels.size - @drawn.size
+      <p class="muted left-out" role="status">
+        "{left_out.with_noun("undated depth is", "undated depths are")} left out of this drawing."
+      </p>
+    }
+    if not @drawn.is_empty() {
+      <div class="scroller" tabindex="0" role="group" aria-label="Pollen diagram">
+        <svg
+          viewBox="{@left} {-@headroom} {@width} {@headroom + @at.axis.bottom() + 32.0}"
+          style.min-width="{@width * 0.85}px"
+          role="img"
+          aria-label="Each plant's share down the core. The Counts tab has the same figures."
+        >
+          if diagram.sharpest_change is some(gap) { <ChangeBand at={@at} gap={gap}/> }
+          <Columns at={@at} diagram={diagram} drawn={@drawn}/>
+          <Zones at={@at} zones={diagram.zoning.zones} drawn={@drawn}/>
+          <Readout
+            at={@at}
+            levels={@drawn}
+            chronology={diagram.chronology}
+            on.pick={on.pick(value)}
+          />
+        </svg>
+      </div>
+      <Legend diagram={diagram}/>
+    }
   </figure>
 }
 
-view Columns(at: Scales, diagram: Diagram) {
-  live remaining = diagram.levels.filter(level => level.reaches(diagram.minimum))
-  live thin = diagram.levels.filter(level => not level.reaches(diagram.minimum))
+view Columns(at: Scales, diagram: Diagram, drawn: List<Level>) {
+  live remaining = drawn.filter(level => level.reaches(diagram.minimum))
+  live thin = drawn.filter(level => not level.reaches(diagram.minimum))
+  live by_group = diagram.by_group.filter(level => at.axis.draws(level.depth))
+  live merged = diagram.levels.filter(level => level.reaches(diagram.minimum))
 
   if diagram.chronology.has_dates() {
     <Labels
@@ -66,11 +80,11 @@ view Columns(at: Scales, diagram: Diagram) {
     class="depth-labels"
     x={scales.core_x}
     heading="Depth (cm)"
-    marks={marks.of_depths(at.axis)}
+    marks={marks.of_depths(at.axis, drawn)}
   />
-  <Mud axis={at.axis} levels={diagram.levels} minimum={diagram.minimum}/>
+  <Mud axis={at.axis} levels={drawn} minimum={diagram.minimum}/>
   <g class="summary">
-    <GroupStack axis={at.axis} column={at.summary} by_group={diagram.by_group}/>
+    <GroupStack axis={at.axis} column={at.summary} by_group={@by_group}/>
     <Heading x={at.summary.left + 20.0}>"By group"</Heading>
     <Ruler axis={at.axis} column={at.summary} unit="%"/>
   </g>
@@ -87,15 +101,19 @@ view Columns(at: Scales, diagram: Diagram) {
       />
     }
   </g>
-  <Totals axis={at.axis} column={at.totals} levels={diagram.levels} minimum={diagram.minimum}/>
+  <Totals axis={at.axis} column={at.totals} levels={drawn} minimum={diagram.minimum}/>
   <Heading x={at.tree.left + 10.0}>"Order of merging"</Heading>
-  <path class="tree" d={shapes.tree(@remaining, diagram.zoning.merges, at.axis, at.tree)}/>
+  <path class="tree" d={shapes.tree(@merged, diagram.zoning.merges, at.axis, at.tree)}/>
 }
 
 // Zones are numbered from the oldest, which is at the bottom.
-view Zones(at: Scales, zones: List<Zone>) {
+view Zones(at: Scales, zones: List<Zone>, drawn: List<Level>) {
+  (first, last) = (depths.fine(drawn[0].depth), depths.fine(drawn[drawn.size - 1].depth))
+
   <Heading x={at.zones.left + 8.0}>"Zone"</Heading>
   for i, zone in zones key i {
+    edges = history.edges(zones, i)
+    if edges.bottom < first or edges.top > last { continue }
     above = if i > 0 { zones[i - 1].depths.last() } else { none }
     band = at.axis.band(above, zone.depths, zones.get(i + 1)?.depths.first())
     height = band.bottom - band.top
@@ -105,7 +123,7 @@ view Zones(at: Scales, zones: List<Zone>) {
       if height >= 11.0 {
         <text x={at.zones.x(0.5)} y={band.top + height / 2.0}>"{zones.size - i}"</text>
       }
-      if i > 0 {
+      if i > 0 and edges.top >= first {
         <line x1={at.summary.left} x2={at.zones.right()} y1={band.top} y2={band.top}/>
       }
     </g>
@@ -113,7 +131,8 @@ view Zones(at: Scales, zones: List<Zone>) {
 }
 
 view ChangeBand(at: Scales, gap: Gap) {
-  (top, bottom) = (at.axis.y(gap.upper), at.axis.y(gap.lower))
+  top = at.axis.place(depths.fine(gap.upper)) else return
+  bottom = at.axis.place(depths.fine(gap.lower)) else return
 
   <rect
     class="change"

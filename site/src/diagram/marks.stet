@@ -1,18 +1,32 @@
 // The labels on the scales at the diagram's left.
 import ../../../share/ages { Chronology }
 import ../../../share/depths { Depth }
-import ./scales { DepthAxis }
+import ../../../share/levels { Level }
+import ./scales { Axis }
 
 pub data Mark { y: F64, text: Text }
 
 const line_height = 14.0
 
-pub fn of_depths(axis: DepthAxis) -> List<Mark> {
-  axis.steps().map(millimeters => Mark { y: axis.y_of_mm(millimeters), text: "{millimeters / 10}" })
+// A drawing by age has uneven depths, so it labels those that it draws.
+pub fn of_depths(axis: Axis, drawn: [Level]) -> List<Mark> {
+  if axis.by_age is not none {
+    return spaced(drawn.map(level => Mark {
+      y: axis.y(level.depth),
+      text: depths.number(level.depth),
+    }))
+  }
+
+  axis.steps()
+    .map(millimeters => Mark { y: axis.y_of(F64(millimeters)), text: "{millimeters / 10}" })
 }
 
-// The ages where the dated part begins and ends, and beside each labeled depth.
-pub fn of_ages(axis: DepthAxis, chronology: Chronology) -> List<Mark> {
+// A drawing by depth has ages where the dated part begins and ends, and beside each labeled depth.
+pub fn of_ages(axis: Axis, chronology: Chronology) -> List<Mark> {
+  if axis.by_age is not none {
+    return axis.steps().map(age => Mark { y: axis.y_of(F64(age)), text: ages.number(age) })
+  }
+
   ends = [chronology.ties.first(), chronology.ties.last()].filter_map(tie => tie?.depth)
 
   // The axis is rounded outward, so its last label may be deeper than any core.

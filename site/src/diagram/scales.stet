@@ -1,5 +1,6 @@
 // Where things go in the pollen diagram, in the units of its viewBox.
-import ../../../share/depths { Depth }
+import ../../../share/ages { Chronology }
+import ../../../share/depths { Depth, FineDepth }
 import ../../../share/levels { Level, Percent }
 
 pub const top = 0.0  // The slanted headings go above this.
@@ -13,42 +14,62 @@ const room_for_plants = 880.0
 const narrowest_column = 26.0
 const least_width_of_a_percent = 1.8
 
-// The depth axis, in millimeters. It has a label at each `step` from `first` to `last`.
-pub data DepthAxis { first: Int, last: Int, step: Int, height: F64 }
+// The axis that runs down the page, from `first` to `last`, with a label at each multiple of
+// `step`. Those are millimeters, or years if it's drawn by age.
+pub data Axis { first: Int, last: Int, step: Int, height: F64, by_age: Chronology? = none }
 
 // The axis covers the part of the core that has been counted, so that a short section fills it.
-pub fn DepthAxis.new(levels: [Level]) -> DepthAxis {
+pub fn Axis.new(levels: [Level]) -> Axis {
   shallowest = levels.first()?.depth.units else 0
   deepest = levels.last()?.depth.units else 0
   step = round_up(max(10, (deepest - shallowest).ceil_div(10)))
   first = shallowest / step * step
   last = max(first + step, deepest.ceil_div(step) * step)
-  DepthAxis { first, last, step, height: F64((levels.size * 6).clamp(500, 1500)) }
+  Axis { first, last, step, height: height_for(levels.size) }
 }
 
-pub fn DepthAxis.steps(self) -> List<Int> {
-  List.filled_by((@last - @first) / @step + 1, i => @first + i * @step)
+// This isn't rounded out to a step, which could begin it centuries from now.
+pub fn Axis.of_ages(levels: [Level], chronology: Chronology) -> Axis {
+  years = levels.filter_map(level => chronology.unrounded_age(depths.fine(level.depth)))
+  first = (years.first() else 0.0).floor().to_int() else never
+  last = max(first + 1, (years.last() else 0.0).ceil().to_int() else never)
+  step = round_up((last - first).ceil_div(10))
+  Axis { first, last, step, height: height_for(years.size), by_age: chronology }
 }
 
-pub fn DepthAxis.bottom(self) -> F64 { top + @height }
-pub fn DepthAxis.y(self, depth: Depth) -> F64 { @y_of_mm(depth.units) }
+fn height_for(depth_count: Int) -> F64 { F64((depth_count * 6).clamp(500, 1500)) }
 
-pub fn DepthAxis.y_of_mm(self, millimeters: Int) -> F64 {
-  top + @height * F64(millimeters - @first) / F64(@last - @first)
+pub fn Axis.steps(self) -> List<Int> {
+  start = @first.ceil_div(@step) * @step
+  List.filled_by((@last - start) / @step + 1, i => start + i * @step)
+}
+
+pub fn Axis.bottom(self) -> F64 { top + @height }
+
+pub fn Axis.y_of(self, amount: F64) -> F64 {
+  top + @height * (amount - F64(@first)) / F64(@last - @first)
+}
+
+// An undated depth has no place in a drawing by age.
+pub fn Axis.place(self, depth: FineDepth) -> F64? {
+  chronology = @by_age else return @y_of(F64(depth.units) / 10.0)
+  @y_of(try chronology.unrounded_age(depth))
+}
+
+pub fn Axis.draws(self, depth: Depth) -> Bool { @place(depths.fine(depth)) is not none }
+
+pub fn Axis.y(self, depth: Depth) -> F64 {
+  @place(depths.fine(depth)) else panic("this depth is left out of the drawing")
 }
 
 pub data Band { top: F64, bottom: F64 }
 
-// The height that a run of depths takes up, which reaches halfway to its neighbors.
-pub fn DepthAxis.band(self, above: Depth?, run: [Depth], below: Depth?) -> Band {
-  Band {
-    top: if above is some(depth) { (@y(depth) + @y(run[0])) / 2.0 } else { top },
-    bottom: if below is some(depth) {
-      (@y(run[run.size - 1]) + @y(depth)) / 2.0
-    } else {
-      @bottom()
-    },
-  }
+// The height that a run of depths takes up. It reaches halfway, by depth, to its neighbors, or else
+// to the end of the axis.
+pub fn Axis.band(self, above: Depth?, run: [Depth], below: Depth?) -> Band {
+  upper = if above is some(depth) { @place(depths.halfway(depth, run[0])) } else { none }
+  lower = if below is some(depth) { @place(depths.halfway(run[run.size - 1], depth)) } else { none }
+  Band { top: max(top, upper else top), bottom: min(@bottom(), lower else @bottom()) }
 }
 
 // The first of 1, 2, 5, 10, 20, 50 and so on that's at least `number`.
@@ -67,7 +88,7 @@ pub fn Column.x(self, amount: F64) -> F64 { @left + @width * min(1.0, amount / F
 pub fn Column.holds(self, share: Percent) -> Bool { share.units <= @most * 10 }
 
 pub data Scales {
-  axis: DepthAxis,
+  axis: Axis,
   summary: Column,
   plants: Map<Int, Column>,  // By place in the lab's list, for those that were found in this core.
   totals: Column,
@@ -75,14 +96,21 @@ pub data Scales {
   tree: Column,
 }
 
-pub fn Scales.new(levels: [Level], plant_count: Int, minimum: Int) -> Scales {
+// The columns are those of the whole core, even if it's drawn by age.
+pub fn Scales.new(
+  levels: [Level],
+  plant_count: Int,
+  minimum: Int,
+  by_age: Chronology? = none,
+) -> Scales {
   summary = Column { left: core_x + core_width + gutter, width: 80.0, most: 100 }
   (plants, next_left) = plant_columns(levels, plant_count, minimum, summary.right() + 2.0 * gutter)
   most_grains = max(minimum, levels.map(level => level.total).max() else 0)
   totals = Column { left: next_left + gutter, width: 50.0, most: most_grains }
   zones = Column { left: totals.right() + gutter, width: 30.0, most: 1 }
   tree = Column { left: zones.right() + gutter, width: 110.0, most: 1 }
-  Scales { axis: DepthAxis(levels), summary, plants, totals, zones, tree }
+  axis = if by_age is some(chronology) { Axis.of_ages(levels, chronology) } else { Axis(levels) }
+  Scales { axis, summary, plants, totals, zones, tree }
 }
 
 pub fn Scales.width(self) -> F64 { @tree.right() + 2.0 * gutter }

@@ -1,9 +1,12 @@
+import ../../../share/ages { Tie }
+import ../../../share/dating { Age }
+
 fn at(depth: Depth, take grains: List<Int> = []) -> Level {
   Level { depth, slide_count: 1, grains, total: 100 }
 }
 
 test "every depth is on the axis, which has a handful of labels" (depths: List<Depth>) {
-  axis = DepthAxis(depths.sorted().map(depth => at(depth)))
+  axis = Axis(depths.sorted().map(depth => at(depth)))
   expect depths.all(depth => top <= axis.y(depth) <= axis.bottom())
   expect 1 <= (axis.last - axis.first) / axis.step <= 11
 }
@@ -36,4 +39,24 @@ test "a column is just long enough for the depths that reach the minimum, if any
     expect end >= 10 and end % 10 == 0 and tenths.all(share => share <= end * 10)
     expect end == 10 or tenths.any(share => share > (end - 10) * 10)
   }
+}
+
+test "every dated depth is on an axis of ages, which has a handful of labels" (
+  counted: List<Depth>,
+  dates: (Depth, Depth),
+  years: (Age, Age),
+) {
+  ties = [
+    Tie { depth: min(dates.0, dates.1), age: min(years.0, years.1) },
+    Tie { depth: max(dates.0, dates.1), age: max(years.0, years.1) },
+  ]
+  if dates.0 == dates.1 or years.0 == years.1 { return }  // The server refuses those.
+
+  axis = Axis.of_ages(counted.sorted().map(depth => at(depth)), Chronology { ties })
+  for depth in counted {
+    expect axis.draws(depth) == (ties[0].depth <= depth <= ties[1].depth)
+    expect not axis.draws(depth) or top <= axis.y(depth) <= axis.bottom()
+  }
+
+  expect 1 <= axis.steps().size <= 11 and axis.steps().all(age => axis.first <= age <= axis.last)
 }

@@ -2,26 +2,21 @@
 import ../../../share/depths { Depth }
 import ../../../share/levels { Level, Percent }
 import ../../../src/merging { Merge }
-import ./scales { Column, DepthAxis }
+import ./scales { Column, Axis }
 
 pub data Point { x: F64, y: F64 }
 
 fn Point.text(self) -> Text { "{@x.to_fixed(2)},{@y.to_fixed(2)}" }
 
 // A point for each depth that has percentages, at the share that `grains` of it makes.
-pub fn curve(
-  levels: [Level],
-  axis: DepthAxis,
-  column: Column,
-  grains: fn(Level) -> Int,
-) -> List<Point> {
+pub fn curve(levels: [Level], axis: Axis, column: Column, grains: fn(Level) -> Int) -> List<Point> {
   levels.filter_map(level => {
     share = try level.percent(grains(level))
     some(point_at(axis, column, level.depth, share))
   })
 }
 
-pub fn point_at(axis: DepthAxis, column: Column, depth: Depth, share: Percent) -> Point {
+pub fn point_at(axis: Axis, column: Column, depth: Depth, share: Percent) -> Point {
   Point { x: column.x(F64(share.units) / 10.0), y: axis.y(depth) }
 }
 
@@ -55,15 +50,21 @@ pub fn bars(column: Column, points: [Point]) -> Text {
 }
 
 // The path of the tree of merges. Each fork stands at the spread that has built up by then.
-pub fn tree(levels: [Level], merges: [Merge], axis: DepthAxis, column: Column) -> Text {
+// A group has no tip if none of its depths is drawn, and then makes no fork.
+pub fn tree(levels: [Level], merges: [Merge], axis: Axis, column: Column) -> Text {
   whole_spread = max(1, merges.sum(merge => merge.cost))
 
   // A group's tip is kept at the position of its first depth.
-  var tips = levels.map(level => Point { x: column.left, y: axis.y(level.depth) })
+  var tips =
+    levels.map(level => axis.place(depths.fine(level.depth)).map(y => Point { x: column.left, y }))
   var forks = List<Text>(), spread = 0
   for merge in merges {
     spread += merge.cost
-    (upper, lower) = (tips[merge.start], tips[merge.seam])
+    (some(upper), some(lower)) = (tips[merge.start], tips[merge.seam]) else {
+      if tips[merge.start] is none { tips[merge.start] = tips[merge.seam] }
+      continue
+    }
+
     x = column.x(F64(spread) / F64(whole_spread))
     corners = [upper, Point { x, y: upper.y }, Point { x, y: lower.y }, lower]
     forks.push("M{corners.map(point => point.text()).join(" ")}")
