@@ -86,7 +86,12 @@ view CoreScreen(
           plant_types={@diagram.plant_types}
           on.pick={@depth = value}
         />
-        :dates => <DatesTab core_id={id} all_dates={@contents.dates} is_head={@is_head}/>
+        :dates => <DatesTab
+          core_id={id}
+          length={@core.details.length}
+          all_dates={@contents.dates}
+          is_head={@is_head}
+        />
       }
     </tabs.Panel>
     if @depth is some(picked) {

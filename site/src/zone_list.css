@@ -13,7 +13,7 @@
 }
 
 .extent { display: grid; width: 8rem }
-.edges { display: grid; grid-template-columns: auto 1fr; gap: 0 0.5rem; min-width: 9.5rem; margin: 0 }
+.edges { display: grid; grid-template-columns: auto 1fr; align-items: baseline; gap: 0 0.5rem; min-width: 9.5rem; margin: 0 }
 .edges > * { margin: 0; font-weight: normal }
 .story { display: grid; flex: 1 1 18rem; gap: 0.35rem }
 .story > .row { gap: 0.4rem }

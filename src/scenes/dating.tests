@@ -1,10 +1,14 @@
 // A core's Dates tab.
 import test_tabs { BrowserTab, css }
 import server/scenarios { TestClient, becomes_true, wait }
+import ../../share/dating { DateDetails }
+import ../../share/records { CoreDetails }
 import ../dates { ages_in_use, with_dates }
 import ../lab { Lab }
+import ../lake_cores
 import ../main { play }
 import ../people { invited }
+import ./drawing { number, points }
 import ./tables { rows }
 
 with scenarios
@@ -135,5 +139,52 @@ test "a head who acts on a date that another has just changed has to press again
     expect (choice == "Correct", ages_in_use(lab)) is (true, [-70, 2000, 6930])
       | (false, [-70, 6930])
     expect choice == "Remove" or lab.saved_dates()[1].details.error == 45
+  })
+}
+
+// Reads a coordinate of the chart against two of its labels.
+fn measure(tab: BrowserTab, at: F64, scale: Str, coordinate: Str, label: Int) -> Text {
+  [start, end] = [0, label].map(amount => {
+    number(tab, css(".{scale}-labels text", text: amount.with_commas()), coordinate)
+  }) else never
+
+  "{((at - start) / (end - start) * F64(label)).round().to_int() else never}"
+}
+
+fn age_at(tab: BrowserTab, x: F64) -> Text { measure(tab, x, "age", "x", 6000) }
+
+fn point_at(tab: BrowserTab, x: F64, y: F64) -> Text {
+  "{measure(tab, y, "depth", "y", 100)}:{age_at(tab, x)}"
+}
+
+test "the chart joins the dates in use, marks one that's set aside, and has error bars"
+    with test_tabs {
+  play(() => {
+    lab = with_dates(Lab())
+    lab.date(60, 1500, error: 300, why_set_aside: "It's a root.")
+    tab = dates_tab(lab, lab.ann)
+    line = points(tab.attribute(css(".between"), "points") else "")
+    expect line.map(((x, y)) => point_at(tab, x, y)) == ["0:-70", "40:1930", "90:6930"]
+
+    dot = css("g.in-use:last-child circle")
+    expect point_at(tab, number(tab, dot, "cx"), number(tab, dot, "cy")) == "90:6930"
+    expect tab.count(css("figure circle")) == 3 and tab.count(css("figure .error")) == 3
+
+    cross =
+      (tab.attribute(css(".cross"), "d") else "").cut('m').0.replace("M", "").replace(" ", ",")
+    expect points(cross).map(((x, y)) => point_at(tab, x, y)) == ["60:1500"]
+    bar = css("g.set-aside .error")
+    expect ["x1", "x2"].map(end => age_at(tab, number(tab, bar, end))) == ["1200", "1800"]
+  })
+}
+
+test "a lone date in a core of no length is still drawn" with test_tabs {
+  play(() => {
+    lab = Lab()
+    pond = lab.head.send(Server.lake_cores.add(CoreDetails { name: "Pond", length: 0 }))
+    _ = lab.head.send(Server.dates.add(pond, DateDetails { depth: 0, age: -70 }))
+    tab = lab.ann.open_tab("/cores/{pond}?tab=dates")
+    expect number(tab, css("figure circle"), "cx")
+      == number(tab, css("figure text", text: "-70"), "x")
   })
 }

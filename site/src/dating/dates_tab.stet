@@ -5,9 +5,10 @@ import extra/data_table
 import ../../../share/dating { DateDetails }
 import ../../../share/depths { Depth, cm }
 import ../../../src/dates { Date }
+import ./date_chart { DateChart }
 import ./date_forms { DateMenu, NewDateDialog }
 
-pub view DatesTab(core_id: Str, all_dates: List<Date>, is_head: Bool) {
+pub view DatesTab(core_id: Str, length: Depth, all_dates: List<Date>, is_head: Bool) {
   var is_adding = false
 
   <div class="row">
@@ -20,7 +21,10 @@ pub view DatesTab(core_id: Str, all_dates: List<Date>, is_head: Bool) {
       </button>
     }
   </div>
-  <DateTable all_dates={all_dates} is_head={is_head}/>
+  <div class.with-chart={not all_dates.is_empty()}>
+    <DateTable all_dates={all_dates} is_head={is_head}/>
+    if not all_dates.is_empty() { <DateChart length={length} all_dates={all_dates}/> }
+  </div>
   if @is_adding {
     <NewDateDialog core_id={core_id} on.close={@is_adding = false}/>
   }
@@ -73,7 +77,12 @@ view DateTable(all_dates: List<Date>, is_head: Bool) {
   live table =
     data_table.table(@rows, row => row.id, columns(is_head), default_sort: "depth", is_paged: false)
 
-  <data_table.Table table={@table} label="Dates" empty="This core has no dates yet.">
+  <data_table.Table
+    table={@table}
+    label="Dates"
+    empty="This core has no dates yet."
+    class="long-table"
+  >
     view cell(row, field) {
       match field {
         "depth" => "{cm(row.depth)}"
@@ -94,10 +103,10 @@ view DateTable(all_dates: List<Date>, is_head: Bool) {
 
 fn columns(is_head: Bool) -> List<data_table.Column> {
   var all: List<data_table.Column> = [
-    data_table.column("depth", "Depth", width: 100),
+    data_table.column("depth", "Depth", width: 96),
     data_table.column("age", "Age (cal BP)", width: 130),
-    data_table.column("error", "Error", width: 110),
-    data_table.column("pace", "Years per cm", sortable: false, width: 190, cell_class: "wrap"),
+    data_table.column("error", "Error", width: 104),
+    data_table.column("pace", "Years per cm", sortable: false, width: 220, cell_class: "wrap"),
     data_table.column("label", "Label", cell_class: "wrap"),
   ]
   if is_head { all.push(data_table.actions_column("Actions")) }

@@ -73,7 +73,7 @@ pub fn Axis.band(self, above: Depth?, run: [Depth], below: Depth?) -> Band {
 }
 
 // The first of 1, 2, 5, 10, 20, 50 and so on that's at least `number`.
-fn round_up(number: Int) -> Int {
+pub fn round_up(number: Int) -> Int {
   var power = 1
   while 5 * power < number { power *= 10 }
   if number <= power { power } else if number <= 2 * power { 2 * power } else { 5 * power }
