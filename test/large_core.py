@@ -8,7 +8,7 @@ import time
 import urllib.request
 import uuid
 
-DEPTHS, PLANT_TYPES = 1000, 120
+DEPTHS, PLANT_TYPES, DATES = 1000, 120, 200
 ZONE_TOPS = [0, 150, 400, 820]
 HEAD = {"email": "head@example.com", "password": "a-long-password"}
 
@@ -37,6 +37,15 @@ def enter_core():
     return core
 
 
+def enter_dates(core):
+    """Enters each set aside, with the text that's longest in JSON, and then puts half of them back."""
+    for i in range(DATES):
+        details = {"depth": i * 5, "age": i * 50_000, "error": 1_000_000, "label": "\x01" * 30}
+        call("dates/add", core_id=core, details=details | {"why_set_aside": "\x01" * 200})
+    for date in call("lake_cores/contents", id=core)["dates"][::2]:
+        call("dates/put_back", seen=date)
+
+
 def check_diagram(core):
     start = time.monotonic()
     diagram = call("diagrams/of_core", core_id=core, zone_count=None)
@@ -44,10 +53,11 @@ def check_diagram(core):
     assert [level["total"] for level in diagram["levels"]] == [500] * DEPTHS
     assert [zone["depths"][0] for zone in diagram["zoning"]["zones"]] == ZONE_TOPS
     assert diagram["sharpest_change"]["middle"] + 0.5 in ZONE_TOPS
+    assert [tie["depth"] for tie in diagram["chronology"]["ties"]] == list(range(0, DEPTHS, 10))
 
 
 def check_removal(core):
-    """The request names every slide, and still has to fit."""
+    """The request names every slide and date, and still has to fit."""
     call("lake_cores/remove", seen=call("lake_cores/contents", id=core))
     assert call("diagrams/summaries") == []
 
@@ -60,6 +70,7 @@ with open("server.log", "w") as log, subprocess.Popen(
         assert server.stdout.readline().startswith(b"ready")
         call("account/sign_in", **HEAD)
         core = enter_core()
+        enter_dates(core)
         check_diagram(core)
         check_removal(core)
     finally:

@@ -1,10 +1,13 @@
-// Plays generated work on the server and on a plain list of slides, and compares the two after each
-// step. The proofs say what may never happen, and this says that all the rest is accepted.
+// Plays generated work on the server and on plain lists of slides and dates, and compares the two
+// after each step. The proofs say what may never happen, and this says that all the rest is
+// accepted.
 import calls { Edit, Seen }
 import server/scenarios { TestClient, kill, start }
+import ../../share/dating { DateDetails }
 import ../../share/depths { Depth }
 import ../../share/levels { Level }
 import ../../share/records { CoreDetails, Sheet }
+import ../dates { Date }
 import ../diagrams
 import ../lab { Lab }
 import ../lake_cores
@@ -23,6 +26,15 @@ type Few = Int where 0 <= it <= 3
 // In tens of centimeters, and hundreds of grains.
 data Tally { depth: Few, oak: Few, grass: Few, fern: Few }
 
+// In tens of centimeters, and centuries.
+data Find { depth: Few, age: Few, is_aside: Bool }
+
+type DateStep =
+  | add(Lake, Find)
+  | correct(which: u8, Find)
+  | review(which: u8, is_aside: Bool)
+  | remove(which: u8)
+
 type Step =
   | enter(Person, Lake, Tally)
   | correct(Person, which: u8, Tally)
@@ -31,17 +43,21 @@ type Step =
   | set_minimum(Person, Few)
   | set_in_total(Person, plant: u8, Bool)
   | set_length(Person, Lake, Few)
+  | date(Person, DateStep)
   | restart
 
 type Steps = List<Step> where it.size <= 16
 
 data Row { slide: Slide, analyst: Person, lake: Lake, tally: Tally, is_aside: Bool = false }
 
+data DateRow { id: Text, lake: Lake, find: Find }
+
 type Model {
   lab: Lab,
   core_ids: List<Text>,
   lengths: List<Few> = [3, 3],
   rows: List<Row> = [],
+  date_rows: List<DateRow> = [],
   minimum: Int = 300,
   is_in_total: List<Bool> = [true, true, false],
 }
@@ -127,14 +143,87 @@ fn Model.play(edit self, step: Step) {
       change = Edit.of(core_of(@lengths[lake]), core_of(length))
       status = @client(person).post_call(Server.lake_cores.update(@core_ids[lake], change)).status()
       is_valid = @rows.all(row => row.lake != lake or row.tally.depth <= length)
+        and @date_rows.all(row => row.lake != lake or row.find.depth <= length)
       expect status == status_for(person is :head, is_valid)
       if status == 200 { @lengths[lake] = length }
     }
+    :date(person, change) => @play_date(person, change)
     :restart => {
       kill()
       start([])
     }
   }
+}
+
+fn Find.details(self) -> DateDetails {
+  DateDetails {
+    depth: in_cm(@depth),
+    age: @age * 100,
+    why_set_aside: if @is_aside { "Odd." } else { none },
+  }
+}
+
+fn Model.shown(self, row: DateRow) -> Date {
+  Date { id: row.id, core_id: @core_ids[row.lake], details: row.find.details() }
+}
+
+// Makes the change to a copy of the list, which the server has to accept just if it's still in
+// order.
+fn Model.play_date(edit self, person: Person, step: DateStep) {
+  var rows = copy @date_rows
+  client = @client(person)
+  reply = match step {
+    :add(lake, find) => {
+      added = client.post_call(Server.dates.add(@core_ids[lake], find.details()))
+      rows.push(DateRow { id: added.body.replace("\"", ""), lake, find })
+      added
+    }
+    :correct(which, find) => {
+      at = @pick_date(which) else return
+      Date { id, core_id, details } = @shown(@date_rows[at])
+      rows[at].find = find
+      client.post_call(Server.dates.update(core_id, id, Edit.of(details, find.details())))
+    }
+    :review(which, is_aside) => {
+      at = @pick_date(which) else return
+      seen = Seen.of(@shown(@date_rows[at]))
+      rows[at].find.is_aside = is_aside
+      if is_aside {
+        client.post_call(Server.dates.set_aside(seen, "Odd."))
+      } else {
+        client.post_call(Server.dates.put_back(seen))
+      }
+    }
+    :remove(which) => {
+      at = @pick_date(which) else return
+      client.post_call(Server.dates.remove(Seen.of(@shown(rows.remove(at)))))
+    }
+  }
+
+  is_valid = rows.all(row => row.find.depth <= @lengths[row.lake])
+    and are_in_order(in_use(rows, 0))
+    and are_in_order(in_use(rows, 1))
+  expect reply.status() == status_for(person is :head, is_valid)
+  if reply.status() == 200 { @date_rows = rows }
+}
+
+fn in_use(rows: [DateRow], lake: Lake) -> List<Find> {
+  rows
+    .filter(row => row.lake == lake and not row.find.is_aside)
+    .map(row => row.find)
+    .sorted_by(find => find.depth)
+}
+
+fn are_in_order(finds: [Find]) -> Bool {
+  for i in 1..finds.size {
+    if finds[i].depth == finds[i - 1].depth or finds[i].age <= finds[i - 1].age { return false }
+  }
+
+  true
+}
+
+fn Model.pick_date(self, which: u8) -> Int? {
+  if @date_rows.is_empty() { none } else { Int(which) % @date_rows.size }
 }
 
 fn Model.pick(self, which: u8) -> Int? {
@@ -170,6 +259,12 @@ fn Model.compare(self, lake: Lake) {
 
   bench = @lab.ann.send(Server.slides.bench(id))
   expect bench.slides == pooled.map(row => row.slide) and bench.minimum == @minimum
+
+  listed = @lab.ann.send(Server.lake_cores.contents(id)).dates
+  expect listed.sorted_by(date => date.id[..])
+    == @date_rows.filter(row => row.lake == lake).map(row => @shown(row))
+  expect diagram.chronology.ties.map(tie => (tie.depth.units / 100, tie.age / 100))
+    == in_use(@date_rows, lake).map(find => (Int(find.depth), Int(find.age)))
 }
 
 // So that even a short list of steps has something to change.
@@ -179,10 +274,11 @@ const opening: List<Step> = [
   :enter(:head, 0, Tally { depth: 2, oak: 2, grass: 1, fern: 0 }),
   :enter(:ann, 1, Tally { depth: 1, oak: 1, grass: 1, fern: 2 }),
   :review(:head, 0, true),
+  :date(:head, :add(0, Find { depth: 1, age: 1, is_aside: false })),
+  :date(:head, :add(1, Find { depth: 2, age: 2, is_aside: true })),
 ]
 
-test "the server agrees with a plain list of slides" (steps: Steps) with scenarios {
-  set_time_limit(3m)
+fn play_and_compare(steps: [Step]) {
   play(() => {
     lab = Lab()
     core_ids = [0, 1].map(_ => lab.head.send(Server.lake_cores.add(core_of(3))))
@@ -193,4 +289,17 @@ test "the server agrees with a plain list of slides" (steps: Steps) with scenari
       for lake in 0..=1 { model.compare(lake) }
     }
   })
+}
+
+test "the server agrees with a plain list of slides" (steps: Steps) with scenarios {
+  set_time_limit(3m)
+  play_and_compare(steps)
+}
+
+type DateSteps = List<DateStep> where it.size <= 12
+
+// Few of the steps above are a head's changes to dates, so those seldom meet.
+test "the server agrees with a plain list of dates" (steps: DateSteps) with scenarios {
+  set_time_limit(3m)
+  play_and_compare(steps.map(step => Step.date(:head, step)))
 }
