@@ -12,6 +12,8 @@ pub type FineDepth = Decimal(2) where 0 <= it <= 100_000
 pub fn fine(depth: Depth) -> FineDepth { FineDepth.units(depth.units * 10) }
 
 pub fn halfway(upper: Depth, lower: Depth) -> FineDepth {
+  claim result - fine(upper) == fine(lower) - result
+
   FineDepth.units((upper.units + lower.units) * 5)
 }
 

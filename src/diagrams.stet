@@ -47,6 +47,9 @@ export query of_core(user: User, db: State, core_id: Text, zone_count: Int?) -> 
       .map(level => by_group(level, result.plant_types))
   }
 
+  claim if succeeds { result.chronology.is_of(db.dates_in(core_id).values()) }
+  claim if succeeds and db.is_valid() { result.chronology.is_in_order() }
+
   plant_types = plants.list(user, db)
   slides = access.pooled_slides(db, user, core_id).map(((_, slide)) => slide)
   levels = pooling.pool(slides, plant_types)

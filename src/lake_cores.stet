@@ -70,6 +70,15 @@ export mutation remove(head: Staff, edit db: State, edit tx: Tx, seen: Seen<Cont
     }
   }
 
+  // Its dates go too, and no others, and the head was shown each as it was.
+  claim if succeeds {
+    db.dates.row(seen.value.core.id) is none
+      and db.dates.differs_only_at(old db.dates, seen.value.core.id)
+      and every date_id, details in (old db).dates_in(seen.value.core.id) {
+        any date in seen.value.dates { date.id == date_id and date.details == details }
+      }
+  }
+
   id = seen.value.core.id
   slide_ids = access.slides_to_remove(db, tx.user_id, id)
   seen.check_unchanged(contents(User.of_staff(head), db, id))

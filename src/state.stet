@@ -188,6 +188,11 @@ pub State is saved_state.Stored {
     same_dates = dates.all_changes(before.dates, (_, _, _) => false)
     kept_dates = tx.keeps_rule("only a lab head changes a date", is_head or same_dates)
     proved require kept_dates
+
+    // The invariants would stop a change that broke this, but every route refuses it first.
+    if not tx.skips_proof {
+      proved require if before.is_valid() { after.has_valid_dates() }
+    }
   }
 
   // These hold of all the rows. They're tested after every change, and when a new release starts.
@@ -224,21 +229,24 @@ pub State is saved_state.Stored {
     )
     proved require kept_listed
 
-    dates_fit = dates.all_changes(before.dates, (id, _, _) => after.reaches_its_dates(id))
-      and cores.all_changes(before.cores, (id, _, _) => after.reaches_its_dates(id))
-    kept_dates_within = checks.keeps_rule("every date lies within a core", dates_fit)
-    proved require kept_dates_within
+    new_dates_fit = dates.all_changes(before.dates, (id, _, new_row) => {
+      not (new_row is some(row) and not after.core_reaches_all(id, row.dates))
+    })
 
-    dates_agree = dates.all_changes(before.dates, (id, _, _) => all_agree(after.dates_in(id)))
-    kept_order = checks.keeps_rule("the dates in use get older downward", dates_agree)
-    proved require kept_order
+    old_dates_fit =
+      cores.all_changes(before.cores, (id, _, _) => after.core_reaches_all(id, after.dates_in(id)))
+    checks.guard_rule("every date lies within a core", new_dates_fit and old_dates_fit)
 
-    few_dates = dates.all_changes(before.dates, (id, _, _) => after.dates_in(id).size <= max_dates)
-    kept_few = checks.keeps_rule("no core has more dates than the limit", few_dates)
-    proved require kept_few
+    dates_agree = dates.all_new_values(before.dates, row => row.dates, all_agree)
+    checks.guard_rule("the dates in use get older downward", dates_agree)
 
-    // Those look only at what has changed. This is about all the rows, after any change or start.
-    proved require if before.is_valid() and checks.have_passed() { after.is_valid() }
+    few_dates =
+      dates.all_new_values(before.dates, row => row.dates.size, count => count <= max_dates)
+    checks.guard_rule("no core has more dates than the limit", few_dates)
+
+    // Those look only at what has changed. These are about all the rows, after any change or start.
+    proved require if before.is_valid() and checks.have_passed() { after.has_valid_slides() }
+    proved require if before.is_valid() and checks.have_passed() { after.has_valid_dates() }
   }
 }
 
@@ -258,8 +266,8 @@ spec fn State.has_valid_slides(self) -> Bool {
 // Every date lies within a core that exists. A core has at most 200, and those in use are in order.
 spec fn State.has_valid_dates(self) -> Bool {
   every id: Text {
-    if @dates.row(id)?.dates is some(dates) {
-      dates.size <= 200 and get_older_downward(dates) and every _, date in dates {
+    if @dates.row(id) is some(row) {
+      row.dates.size <= 200 and get_older_downward(row.dates) and every _, date in row.dates {
         @cores.row(id) is some(core) and date.depth <= core.details.length
       }
     }
@@ -300,11 +308,13 @@ pub fn State.remove_slide(edit self, id: Str) {
 // A core has no row until it's given a date.
 pub fn State.dates_in(self, core_id: Str) -> Dates { @dates.get(core_id)?.dates else Dates() }
 
-fn State.reaches_its_dates(self, core_id: Str) -> Bool {
-  @dates_in(core_id).all((_, date) => @core_reaches(core_id, date.depth))
+fn State.core_reaches_all(self, core_id: Str, dates: Dates) -> Bool {
+  dates.all((_, date) => @core_reaches(core_id, date.depth))
 }
 
 fn all_agree(dates: Dates) -> Bool {
+  claim result == get_older_downward(dates)
+
   dates.all((id, date) => {
     dates.all((other_id, other) => not date.conflicts_with(other) or id == other_id)
   })
