@@ -62,12 +62,13 @@ The ages:
 
 Dates and ages:
 - A date has a depth, an age in whole years before 1950 ("cal BP") from −200 to 10,000,000, and optionally a ± error of 0 to 1,000,000 whole years and a label of up to 30 characters. A core has at most 200, counting those set aside.
-- Any lab head can add, correct or remove any date, set it aside with a reason, enter it already set aside, or put it back. While it's set aside, it's listed and drawn with its own mark, shapes no age, and conflicts with nothing.
+- Any lab head can add, correct or remove any date, set it aside with a reason, enter it already set aside, or put it back. While it's set aside, it's listed and drawn with its own mark, shapes no age, and conflicts with nothing. Clearing its reason in a correction puts it back too.
 - A change that would put the dates in use out of order is refused, and the message names the nearest date that it conflicts with.
 - A head who acts on a date that another has just corrected, set aside or put back has to press again.
 - The years per centimeter from one date in use to the next are given to the nearest hundredth, or as "under 0.01".
 - A depth at a date in use has that date's age, and one between two neighbors in use is on the straight line between them. That's rounded once, to the nearest year, and a half goes to the older. Any other depth is "undated". The minimum makes no difference.
 - While a core has a date in use, ages are shown beside the diagram's depths, in its readout, in an opened depth, in the Counts tab and both downloads, for each zone's edges and for the two least alike depths. A download has a plain number, or nothing if the depth is undated. With no date in use, none of those mentions ages.
+- In a drawing by depth, the scale of ages has the age at each labeled depth, and at the first and last dates in use.
 - An edge between zones is exactly halfway, by depth, between their nearest depths. The two outer edges are at the first and last depths that reach the minimum.
 - The years between the two least alike depths are the difference of their rounded ages.
 - With two dates in use, anyone can draw the diagram by age, which their address keeps and nobody else sees. With fewer, their view goes back to depth, and stays there until they switch again.
