@@ -90,6 +90,8 @@ export mutation remove(head: Staff, edit db: State, edit tx: Tx, seen: Seen<Cont
     db.remove_slide(slide_id)
   }
 
+  // No slide is left without its core.
+  prove every other: Text { db.slides.row(other)?.core_id != id }
   db.dates.remove(id)
   db.cores.remove(id)
 }
