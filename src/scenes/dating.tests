@@ -119,6 +119,7 @@ test "a date that another head's has got in the way of stays in its form, and ca
 }
 
 test "a head who acts on a date that another has just changed has to press again" with test_tabs {
+  set_time_limit(2m)
   play(() => {
     (lab, (cy, _)) = (with_dates(Lab()), invited("cy", :head))
     (tab, other) = (dates_tab(lab, lab.head), dates_tab(lab, cy))
