@@ -1,7 +1,7 @@
 # Notes
 
 ## Open questions
-There are none.
+- What should the app advise when no multiple of the core's step lies between the two least alike depths, as between 30 and 32 cm with a step of 2 cm? The multiple that's nearest to halfway is then one of those two depths, or outside them, and may even be past the core's end. The ticket on sampling steps asks for the nearest multiple, but a suggested depth has always had to lie strictly between the two. That rule was kept, so the app names the two depths, says that there's no room, and suggests nothing. It doesn't go on to the next least alike pair.
 
 ## Rules that always hold
 Who may see and do what:
@@ -10,7 +10,7 @@ Who may see and do what:
 - Everyone in the lab sees every core, slide, date and diagram, and who counted each slide. Only a lab head sees email addresses.
 - Nobody changes or deletes a slide that isn't theirs, or enters one in another's name. That goes for a lab head too, who may count slides like anyone else.
 - Nobody is given a name that someone else has, even someone who has left.
-- Only a lab head changes the plant types, the minimum, the cores or a date, or sets a slide aside.
+- Only a lab head changes the plant types, the minimum, the cores, their sampling steps or a date, or sets a slide aside.
 
 The counts:
 - Counts from one depth are added before percentages are taken.
@@ -18,6 +18,8 @@ The counts:
 - A depth below the lab's minimum never shapes the zones, or decides which two depths are least alike.
 - Every zone is an unbroken run of the remaining depths, and each of those is in exactly one zone.
 - A suggested depth lies strictly between the two neighbors that are least alike.
+- Every suggested depth is a whole multiple of its core's sampling step.
+- The step never changes a slide, a share, a zone, an age, or which two depths are least alike.
 - Every slide lies within a core that exists, and counts only plant types that are listed. So a lab head can't lose anyone else's counts by removing a plant type, or by removing or shortening a core.
 
 The ages:
@@ -42,7 +44,8 @@ The ages:
 - A core can be removed only if all of its slides are that lab head's own, and they go with it, as do its dates. The head has to press again if a slide has come or gone since they looked, or the number of grains or the dates have changed.
 - A head who sets a slide aside or puts it back has to press again if it has just been corrected, or another head has decided on it.
 - If two pairs of depths are equally alike, or equally unlike, the shallower pair is taken. Unlikeness runs from 0 to 2, and is compared to the nearest billionth, so two depths don't differ if theirs rounds to 0.
-- The suggested depth is halfway, rounded toward the top. None is suggested between depths that are 0.1 cm apart, or while no two depths differ. If it already has slides below the minimum, the app asks for the grains that it lacks.
+- A core's sampling step is from 0.1 to 10 cm, to one decimal place. It's 0.1 cm until a head sets another, and any other is shown beside the length on the core's page. It's only for advice, so slides and dates can be at any depth in the core.
+- The suggested depth is the whole multiple of the step, counted from 0 cm, that's nearest to exactly halfway, and the shallower in a tie. None is suggested if no multiple lies strictly between the two depths, or while no two depths differ. If it already has slides below the minimum, the Diagram tab asks for the grains that it lacks.
 - A lab head can load a sample core while the lab has no plant types or cores. Its slides are in that head's name, and one of its dates is set aside.
 - Zones are numbered from the oldest. A plant's share of a zone is the average of its shares at that zone's depths, each of which weighs the same. It's rounded once, after averaging, to the nearest tenth of a percent, and a half goes up, as may an average that's within a billionth of one. So it may not be the average of the rounded shares in the table.
 - A depth below the minimum is drawn as rings, which the curves don't pass through. A share beyond its column's end is an arrowhead at that edge instead, and the tables keep the true share.
