@@ -6,6 +6,11 @@ pub type Depth = Decimal(1)
 
 pub const deepest: Depth = 100_000
 
+// How far apart a core can be sampled, counting from 0 cm. It isn't a kind of Depth, since a form
+// would then give a Depth's range for a step below 0.
+pub type SamplingStep = Decimal(1)
+  where 0.1 <= it <= 10, "Enter centimeters from 0.1 to 10, to one decimal place at most."
+
 // Fine enough for what's exactly halfway between two depths.
 pub type FineDepth = Decimal(2) where 0 <= it <= 100_000
 
@@ -23,5 +28,7 @@ pub fn number(depth: Depth) -> Text {
 }
 
 pub fn cm(depth: Depth) -> Text { "{number(depth)} cm" }
+
+pub fn step_cm(step: SamplingStep) -> Text { cm(Depth.units(step.units)) }
 
 expect cm(40) == "40 cm" and cm(12.5) == "12.5 cm" and cm(0) == "0 cm"

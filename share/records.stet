@@ -1,13 +1,13 @@
 // What people write down about a core and a slide. A form shows the message that follows each
 // `where`.
-import ./depths { Depth }
+import ./depths { Depth, SamplingStep }
 
 pub type CoreName = Text
   where not it.is_blank() and it.char_count() <= 60, "Enter a name of up to 60 characters."
 
 pub type Note = Text where it.char_count() <= 500, "Keep this to 500 characters."
 
-pub data CoreDetails { name: CoreName, length: Depth, site: Note = "" }
+pub data CoreDetails { name: CoreName, length: Depth, site: Note = "", step: SamplingStep = 0.1 }
 
 pub type SlideLabel = Text where it.char_count() <= 30, "Keep the label to 30 characters."
 

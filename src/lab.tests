@@ -1,9 +1,9 @@
 // A small lab for scenes to start from.
-import calls { Seen }
+import calls { Edit, Seen }
 import server/scenarios { TestClient }
 import ../share/botany { PlantDetails }
 import ../share/dating { Age, AgeError, DateDetails }
-import ../share/depths { Depth }
+import ../share/depths { Depth, SamplingStep }
 import ../share/records { CoreDetails, Count, Grains, Reason, Sheet }
 import ./account { joined, signed_in }
 import ./dates { Date }
@@ -80,6 +80,14 @@ pub fn Lab.date(
 }
 
 pub fn Lab.saved_dates(self) -> List<Date> { @ann.send(Server.lake_cores.contents(@core)).dates }
+
+pub fn Lab.core_details(self) -> CoreDetails { @ann.send(Server.lake_cores.one(@core)).details }
+
+// Has the head change the core's sampling step.
+pub fn Lab.set_step(self, step: SamplingStep) {
+  details = @core_details()
+  _ = @head.send(Server.lake_cores.update(@core, Edit.of(details, CoreDetails { ..details, step })))
+}
 
 pub fn Lab.core_as_seen(self) -> Seen<Contents> {
   Seen.of(@head.send(Server.lake_cores.contents(@core)))

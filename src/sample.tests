@@ -18,6 +18,13 @@ test "a head can load the sample once, and an analyst can't" with scenarios, tes
   })
 }
 
+test "the sample has the finest sampling step" with scenarios {
+  play(() => {
+    head = signed_in("head")
+    expect head.send(Server.lake_cores.one(head.send(Server.sample.load()))).details.step == 0.1
+  })
+}
+
 test "the zones find the changes that the sample was made with" with scenarios {
   play(() => {
     head = signed_in("head")

@@ -72,6 +72,8 @@ test "only a lab head changes the plant types or the minimum" {
 
 test "only a lab head changes the cores" {
   expect is_only_for_heads(lab => lab.cores.put("second", tarn(50)))
+  sliced = Core { details: CoreDetails { ..tarn(100).details, step: 2 } }
+  expect is_only_for_heads(lab => lab.cores.put("tarn", sliced))
 }
 
 test "only its analyst enters, changes or deletes a slide" {

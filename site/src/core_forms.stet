@@ -50,8 +50,18 @@ pub view CoreEditor(core: Core, on.close) {
   </dialog.Dialog>
 }
 
+// A form only shows SamplingStep's own message for a number that it can read, and 0.25 isn't one.
+const step_range = "Enter centimeters from 0.1 to 10, to one decimal place at most."
+
 view CoreFields(edit details: Draft<CoreDetails>) {
   <Field label="Name" value={edit @details.name} required autocomplete="off"/>
   <Field label="Length in cm" inputmode="decimal" value={edit @details.length} required/>
+  <Field
+    label="Sample every (cm)"
+    inputmode="decimal"
+    value={edit @details.step}
+    form-problem={if @details.step.value() is none { step_range }}
+    required
+  />
   <label>"Where it was taken" <textarea value={edit @details.site}></textarea></label>
 }

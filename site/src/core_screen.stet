@@ -5,7 +5,7 @@ import router
 import widgets/dialog
 import widgets/menus
 import widgets/tabs
-import ../../share/depths { Depth, cm }
+import ../../share/depths { Depth, cm, step_cm }
 import ../../src/account
 import ../../src/diagrams
 import ../../src/lake_cores { Contents }
@@ -50,7 +50,13 @@ view CoreScreen(
     <header>
       <hgroup>
         <h1>{@core.details.name}</h1>
-        <p>"{cm(@core.details.length)} of mud. {@core.details.site}"</p>
+        <p>
+          "{cm(@core.details.length)} of mud. "
+          if @core.details.step != 0.1 {
+            <span>"Sampled every {step_cm(@core.details.step)}"</span>". "
+          }
+          {@core.details.site}
+        </p>
       </hgroup>
       <a class="button primary" href="/cores/{id}/count">
         <Icon name={icons.plus}/>"Count a slide"
