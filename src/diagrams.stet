@@ -37,8 +37,10 @@ export query of_core(user: User, db: State, core_id: Text, zone_count: Int?) -> 
   }
 
   claim if succeeds {
-    result.sharpest_change
-      == sampling.sharpest_change(result.levels, result.plant_types, db.minimum)
+    db.cores.row(core_id) is some(core)
+      and result.sharpest_change == sampling.sharpest_change(
+        result.levels, result.plant_types, db.minimum, core.details.step,
+      )
   }
 
   claim if succeeds {
@@ -50,13 +52,14 @@ export query of_core(user: User, db: State, core_id: Text, zone_count: Int?) -> 
   claim if succeeds { result.chronology.is_of(db.dates_in(core_id).values()) }
   claim if succeeds and db.is_valid() { result.chronology.is_in_order() }
 
+  step = access.core(db, user, core_id).details.step
   plant_types = plants.list(user, db)
   slides = access.pooled_slides(db, user, core_id).map(((_, slide)) => slide)
   levels = pooling.pool(slides, plant_types)
   Diagram {
     by_group: zoning.remaining(levels, db.minimum).map(level => by_group(level, plant_types)),
     zoning: zoning.divide(levels, plant_types, db.minimum, zone_count),
-    sharpest_change: sampling.sharpest_change(levels, plant_types, db.minimum),
+    sharpest_change: sampling.sharpest_change(levels, plant_types, db.minimum, step),
     chronology: Chronology(access.dates(db, user, core_id).values()),
     minimum: db.minimum,
     plant_types,

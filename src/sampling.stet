@@ -1,16 +1,21 @@
 // Finds where the vegetation changed most, which is where another sample would tell the most.
-import ../share/depths { Depth }
+import ../share/depths { Depth, SamplingStep }
 import ../share/levels { Level }
 import ./likeness
 import ./plants { Minimum, PlantType }
 import ./zoning
 
-// Two neighboring depths, and the one to sample between them if there's room.
+// Two neighboring depths, and the one to sample between them if the core's step leaves room.
 pub data Gap { upper: Depth, lower: Depth, middle: Depth? }
 
 // Of the depths that reach the minimum, the two neighbors that are least alike. There's none unless
 // two of them differ.
-pub fn sharpest_change(levels: [Level], plant_types: [PlantType], minimum: Minimum) -> Gap? {
+pub fn sharpest_change(
+  levels: [Level],
+  plant_types: [PlantType],
+  minimum: Minimum,
+  step: SamplingStep,
+) -> Gap? {
   spec enough = levels.filter(level => level.total >= minimum)
   claim if result is some(gap) {
     any i in 0..enough.size - 1 {
@@ -23,18 +28,32 @@ pub fn sharpest_change(levels: [Level], plant_types: [PlantType], minimum: Minim
   claim (result is none)
     == every i in 0..enough.size - 1 { change_below(enough, i, plant_types) <= 0 }
 
+  claim if result is some(gap) and gap.middle is some(depth) {
+    depth.units % step.units == 0 and is_nearest_halfway(depth, gap, step)
+  }
+
+  // Nobody is sent outside the gap, or left without advice while it has a depth to sample.
   claim if result is some(gap) {
     if gap.middle is some(depth) {
-      gap.upper < depth < gap.lower and 0 <= (gap.lower - depth) - (depth - gap.upper) <= 0.1
+      gap.upper < depth < gap.lower
     } else {
-      gap.lower - gap.upper <= 0.1
+      every n: Int { not (gap.upper.units < n * step.units < gap.lower.units) }
     }
   }
 
   remaining = zoning.remaining(levels, minimum)
   at = try first_largest(changes(remaining, plant_types))
   (upper, lower) = (remaining[at].depth, remaining[at + 1].depth)
-  Gap { upper, lower, middle: halfway(upper, lower) }
+  Gap { upper, lower, middle: depth_to_sample(upper, lower, step) }
+}
+
+// No multiple of the step is nearer to exactly halfway, and any that's as near is deeper.
+spec fn is_nearest_halfway(depth: Depth, gap: Gap, step: SamplingStep) -> Bool {
+  twice_halfway = gap.upper.units + gap.lower.units
+  every n: Int {
+    (own, other) = (2 * depth.units - twice_halfway, 2 * n * step.units - twice_halfway)
+    own.abs() < other.abs() or own.abs() == other.abs() and own <= other
+  }
 }
 
 // No two neighbors differ more than this depth and the next, and every shallower pair differs less.
@@ -59,12 +78,14 @@ pub fn thin_depths_never_decide(
   other: [Level],
   plant_types: [PlantType],
   minimum: Minimum,
+  step: SamplingStep,
 ) -> Bool {
   require one.filter(level => level.total >= minimum)
     == other.filter(level => level.total >= minimum)
   claim result
 
-  sharpest_change(one, plant_types, minimum) == sharpest_change(other, plant_types, minimum)
+  sharpest_change(one, plant_types, minimum, step)
+    == sharpest_change(other, plant_types, minimum, step)
 }
 
 // How much each depth but the last differs from the next.
@@ -83,7 +104,10 @@ fn first_largest(amounts: [Int]) -> Size? {
   if largest <= 0 { none } else { amounts.find(largest) }
 }
 
-fn halfway(upper: Depth, lower: Depth) -> Depth? {
-  if lower - upper <= 0.1 { return none }
-  Depth.units((upper.units + lower.units) / 2)
+// The multiple of the step that's nearest to halfway, and the shallower in a tie. If that one isn't
+// strictly between the two depths, no other is.
+fn depth_to_sample(upper: Depth, lower: Depth, step: SamplingStep) -> Depth? {
+  steps = (upper.units + lower.units + step.units - 1) / (2 * step.units)
+  nearest = steps * step.units
+  if upper.units < nearest < lower.units { Depth.units(nearest) } else { none }
 }

@@ -58,7 +58,8 @@ test "a short episode is a zone of its own" {
   expect zone_sizes(episode(20, 4, 20)) == [20, 4, 20]
   expect zone_sizes(episode(10, 1, 20)) == [10, 1, 20]
   expect zone_sizes(episode(20, 4, 20), wanted_count: 3) == [20, 4, 20]
-  expect sampling.sharpest_change(wood(episode(20, 4, 20)), three_types, 300)?.middle == some(19.5)
+  expect sampling.sharpest_change(wood(episode(20, 4, 20)), three_types, 300, 0.1)?.middle
+    == some(19.5)
 }
 
 // The last two splits are of 0.0487 and 0.0580.

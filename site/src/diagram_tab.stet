@@ -64,6 +64,9 @@ view Suggestion(core_id: Str, diagram: Diagram, gap: Gap) {
       <h2>"It changed most between {depths.number(gap.upper)} and {cm(gap.lower)}"</h2>
       <p>{history.change(diagram, older: [gap.lower], newer: [gap.upper])}</p>
       if diagram.chronology.has_dates() { <p>{when(diagram.chronology, gap)}</p> }
+      if gap.middle is none and gap.lower - gap.upper > 0.1 {
+        <p>"No multiple of this core's sampling step lies between them."</p>
+      }
     </div>
     if gap.middle is some(depth) {
       <a class="button" href="/cores/{core_id}/count?depth={depth}">

@@ -19,7 +19,7 @@ fn second_cells(lines: [Text], separator: u8) -> List<Text> {
 
 fn ages_shown(tab: BrowserTab) -> Text { second_cells(rows(tab), '|').join(" ") }
 
-fn both_downloads(tab: BrowserTab) -> List<Text> {
+pub fn both_downloads(tab: BrowserTab) -> List<Text> {
   for label in ["Percentages", "Download CSV", "Grains", "Download CSV"] { tab.click(label) }
   files = tab.downloads()
   files[files.size - 2..].map(file => file.text())
@@ -60,7 +60,9 @@ test "a date shapes no age until it's put back" with test_tabs {
   })
 }
 
-fn edges(tab: BrowserTab) -> Text { tab.texts(css(".edges dd")).join("|").replace(" cal BP", "") }
+pub fn edges(tab: BrowserTab) -> Text {
+  tab.texts(css(".edges dd")).join("|").replace(" cal BP", "")
+}
 
 test "each zone's edges have ages, which follow the slides and the number of zones" with test_tabs {
   play(() => {

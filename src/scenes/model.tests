@@ -249,7 +249,8 @@ fn Model.compare(self, lake: Lake) {
   (levels, diagram) = (@levels(pooled), @lab.bo.send(Server.diagrams.of_core(id, none)))
   expect diagram.levels == levels and diagram.minimum == @minimum
   expect diagram.zoning == zoning.divide(levels, diagram.plant_types, @minimum, none)
-  expect diagram.sharpest_change == sampling.sharpest_change(levels, diagram.plant_types, @minimum)
+  expect diagram.sharpest_change
+    == sampling.sharpest_change(levels, diagram.plant_types, @minimum, 0.1)
 
   summaries = @lab.bo.send(Server.diagrams.summaries())
   summary = summaries.first_where(it => it.core.id == id) else panic("each core is listed")
