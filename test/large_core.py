@@ -56,6 +56,15 @@ def check_diagram(core):
     assert [tie["depth"] for tie in diagram["chronology"]["ties"]] == list(range(0, DEPTHS, 10))
 
 
+def check_step(core):
+    """The depths are 1 cm apart, so a step of 1 cm leaves no room, and changes nothing else."""
+    expected = call("diagrams/of_core", core_id=core, zone_count=None)
+    del expected["sharpest_change"]["middle"]
+    details = call("lake_cores/one", id=core)["details"]
+    call("lake_cores/update", id=core, change={"was": details, "now": details | {"step": 1}})
+    assert call("diagrams/of_core", core_id=core, zone_count=None) == expected
+
+
 def check_removal(core):
     """The request names every slide and date, and still has to fit."""
     call("lake_cores/remove", seen=call("lake_cores/contents", id=core))
@@ -72,6 +81,7 @@ with open("server.log", "w") as log, subprocess.Popen(
         core = enter_core()
         enter_dates(core)
         check_diagram(core)
+        check_step(core)
         check_removal(core)
     finally:
         server.terminate()

@@ -4,7 +4,7 @@
 import calls { Edit, Seen }
 import server/scenarios { TestClient, kill, start }
 import ../../share/dating { DateDetails }
-import ../../share/depths { Depth }
+import ../../share/depths { Depth, SamplingStep }
 import ../../share/levels { Level }
 import ../../share/records { CoreDetails, Sheet }
 import ../dates { Date }
@@ -43,6 +43,7 @@ type Step =
   | set_minimum(Person, Few)
   | set_in_total(Person, plant: u8, Bool)
   | set_length(Person, Lake, Few)
+  | set_sampling_step(Person, Lake, SamplingStep)
   | date(Person, DateStep)
   | restart
 
@@ -56,6 +57,7 @@ type Model {
   lab: Lab,
   core_ids: List<Text>,
   lengths: List<Few> = [3, 3],
+  sampling_steps: List<SamplingStep> = [0.1, 0.1],
   rows: List<Row> = [],
   date_rows: List<DateRow> = [],
   minimum: Int = 300,
@@ -65,6 +67,10 @@ type Model {
 fn in_cm(tens: Few) -> Depth { Depth.units(tens * 100) }
 
 fn core_of(length: Few) -> CoreDetails { CoreDetails { name: "Mere", length: in_cm(length) } }
+
+fn Model.details(self, lake: Lake) -> CoreDetails {
+  CoreDetails { ..core_of(@lengths[lake]), step: @sampling_steps[lake] }
+}
 
 fn Tally.grains(self) -> List<Int> { [@oak * 100, @grass * 100, @fern * 100] }
 
@@ -140,12 +146,18 @@ fn Model.play(edit self, step: Step) {
       if person is :head { @is_in_total[plant % 3] = is_in_total }
     }
     :set_length(person, lake, length) => {
-      change = Edit.of(core_of(@lengths[lake]), core_of(length))
+      change = Edit.of(@details(lake), CoreDetails { ..@details(lake), length: in_cm(length) })
       status = @client(person).post_call(Server.lake_cores.update(@core_ids[lake], change)).status()
       is_valid = @rows.all(row => row.lake != lake or row.tally.depth <= length)
         and @date_rows.all(row => row.lake != lake or row.find.depth <= length)
       expect status == status_for(person is :head, is_valid)
       if status == 200 { @lengths[lake] = length }
+    }
+    :set_sampling_step(person, lake, every_cm) => {
+      change = Edit.of(@details(lake), CoreDetails { ..@details(lake), step: every_cm })
+      status = @client(person).post_call(Server.lake_cores.update(@core_ids[lake], change)).status()
+      expect status == status_for(person is :head)
+      if person is :head { @sampling_steps[lake] = every_cm }
     }
     :date(person, change) => @play_date(person, change)
     :restart => {
@@ -250,13 +262,14 @@ fn Model.compare(self, lake: Lake) {
   expect diagram.levels == levels and diagram.minimum == @minimum
   expect diagram.zoning == zoning.divide(levels, diagram.plant_types, @minimum, none)
   expect diagram.sharpest_change
-    == sampling.sharpest_change(levels, diagram.plant_types, @minimum, 0.1)
+    == sampling.sharpest_change(levels, diagram.plant_types, @minimum, @sampling_steps[lake])
 
   summaries = @lab.bo.send(Server.diagrams.summaries())
   summary = summaries.first_where(it => it.core.id == id) else panic("each core is listed")
   expect summary.slide_count == pooled.size and summary.depth_count == levels.size
   expect summary.zone_count == diagram.zoning.zones.size and summary.by_group == diagram.by_group
   expect summary.sharpest_change == diagram.sharpest_change
+    and summary.core.details == @details(lake)
 
   bench = @lab.ann.send(Server.slides.bench(id))
   expect bench.slides == pooled.map(row => row.slide) and bench.minimum == @minimum
