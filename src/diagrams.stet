@@ -117,6 +117,14 @@ pub data Summary {
 }
 
 export query summaries(user: User, db: State) -> List<Summary> {
+  claim if succeeds {
+    every summary in result {
+      if summary.sharpest_change?.middle is some(depth) {
+        depth.units % summary.core.details.step.units == 0
+      }
+    }
+  }
+
   access.core_ids(db, user).map(id => {
     diagram = of_core(user, db, id, none)
     Summary {

@@ -25,6 +25,14 @@ export mutation update(
   id: Text,
   change: Edit<CoreDetails>,
 ) -> CoreDetails {
+  claim if succeeds {
+    (old db).cores.row(id) is some(was) and db.cores.row(id)?.details == change.over(was.details)
+  }
+
+  // So a new step moves no slide or date, and changes no other core.
+  claim db.cores.differs_only_at(old db.cores, id)
+  claim identical(db, State { ..old db, cores: db.cores })
+
   details = change.over(access.core(db, User.of_staff(head), id).details)
   if db.slides_in(id).map(slide => slide.depth).max() is some(deepest)
       and deepest > details.length {

@@ -88,6 +88,21 @@ pub fn thin_depths_never_decide(
     == sharpest_change(other, plant_types, minimum, step)
 }
 
+// Any two steps give the same least alike depths. This too is only here to be proved.
+pub fn the_step_never_picks_the_pair(
+  levels: [Level],
+  plant_types: [PlantType],
+  minimum: Minimum,
+  one: SamplingStep,
+  other: SamplingStep,
+) -> Bool {
+  claim result
+
+  first = sharpest_change(levels, plant_types, minimum, one)
+  second = sharpest_change(levels, plant_types, minimum, other)
+  first?.upper == second?.upper and first?.lower == second?.lower
+}
+
 // How much each depth but the last differs from the next.
 fn changes(levels: [Level], plant_types: [PlantType]) -> List<Int> {
   claim result.size == max(levels.size - 1, 0)
