@@ -1,7 +1,7 @@
 # Notes
 
 ## Open questions
-- What should the app advise when no multiple of the core's step lies between the two least alike depths, as between 30 and 32 cm with a step of 2 cm? The multiple that's nearest to halfway is then one of those two depths, or outside them, and may even be past the core's end. The ticket on sampling steps asks for the nearest multiple, but a suggested depth has always had to lie strictly between the two. That rule was kept, so the app names the two depths, says that there's no room, and suggests nothing. It doesn't go on to the next least alike pair.
+- What should the app advise when no multiple of the core's step lies between the two least alike depths, as between 30 and 32 cm with a step of 2 cm? The multiple that's nearest to halfway is then one of those two depths, or outside them, and may even be past the core's end. The ticket on sampling steps asks for the nearest multiple, but a suggested depth has always had to lie strictly between the two. That rule was kept, so the Diagram tab names the two depths and says that there's no room, and neither it nor the first screen suggests a depth. It doesn't go on to the next least alike pair.
 
 ## Rules that always hold
 Who may see and do what:
