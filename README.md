@@ -24,33 +24,43 @@ Open http://127.0.0.1:8080 and sign in with those, as the lab head. "Load a samp
 
 ## What's proved and what's tested
 
+**The proofs are about what the server saves and answers, and not about what the page sends, shows or draws.** On the page, only the arithmetic of a percentage, an average and an age is proved. REVIEWS.md has two bugs there, one of which draws the top and bottom zones too long. The proofs also take Stet's store and sign-in on trust, and don't rule out a call that crashes.
+
 | Proved | Only tested |
 |-|-|
-| No call to the server enters, changes or deletes a slide for any account but the caller's. | That people can correct and delete their own. |
-| A new sheet is accepted just when it lies within its core and counts only listed plant types, each once, and its analyst has fewer than 3,000 slides there and none with its tally's id. It's saved as it was entered, as is a correction that's accepted, and no other slide changes. | That the page sends what was tallied, gives each tally one id of its own, and corrects the slide when a tally is saved again. |
-| No call to the server takes anyone past 3,000 slides in a core. | That someone at the limit can still correct and delete, and keeps a tally that's refused. |
-| Deleting a slide removes that one, and changes no other. Removing a core takes only slides of that core that the head's page named. Setting a slide aside, or putting it back, replaces only the reason that the page named. | That the page names what it showed, and that a correction since then stops the decision. |
+| Nobody enters, changes or deletes a slide for someone else. | That people can correct and delete their own. |
+| A new slide is accepted exactly when it lies within its core, counts only listed plant types and each just once, isn't from a tally that's already saved, and its analyst has fewer than 3,000 slides there. It's saved as it was entered, and no other slide changes. | That the page sends what was tallied, and that saving a tally again corrects its slide and doesn't add another. |
+| A correction that's accepted saves what the analyst changed, and changes no other slide. | That a slide opens for correcting with its saved depth and counts, and keeps those that weren't changed. No test checks that it keeps its note. |
+| Nobody can go past 3,000 slides in a core. | That someone at the limit can still correct and delete, and keeps a tally that's refused. |
+| Deleting a slide removes that one, and changes no other. Removing a core takes only slides of that core that the head's page knew of. A head who sets a slide aside, or puts it back, never replaces a reason that their page didn't know of. | That a head has to press again if the slide has just been corrected. |
 | Only a lab head changes the plant types, the minimum, the cores, their steps or a date, or sets a slide aside or puts it back. | That a head can do those things, that only a head can make another, that visitors and those who have left see nothing, and that only a head sees email addresses. |
 | After any change, every slide lies within a core that exists, and counts only listed plant types. | That a head can still shorten a core, or remove a core or a plant type, when no slide is in the way. |
 | After any change, every date lies within a core that exists, no core has more than 200, and those in use are at different depths and get strictly older downward. | That the 200th is accepted, and that a core can still be shortened as far as its deepest date. |
-| An edit to a core that's accepted, such as a new step, is saved as it was entered. It changes no other core, and no slide, date, plant type or minimum. | That both forms refuse a step outside 0.1 to 10 cm and give that range, and that open pages follow a new one. That a core from an earlier release opens with 0.1 cm was tried by hand. |
-| A change to a date that's accepted is saved as it was entered, and no other date changes. A date is set aside, put back or removed only as the head's page named it. Removing a core takes its dates, each as the page named it, and no others. | That the page names what it showed, that another head's change stops a correction, that every change that keeps the rules is accepted, and which date a refusal names. |
-| Ages come from just that core's dates in use. A depth at one has its age, a depth between two is on their straight line to the nearest year with a half going to the older, and any other is undated. Deeper mud never gets a younger age. | That the page asks for the right depth's age, as at a zone's edge, and shows it. The years per centimeter, the chart of dates and the drawing by age. |
-| The server's diagram pools exactly that core's slides, less those set aside. Its zones and suggestion come from that pool, with the lab's saved plant types and minimum, so no date changes them. The suggestion uses that core's own step, which changes no share, zone or age, nor which two depths are least alike. A suggestion that's sent for the first screen is a multiple of the step that's sent with it. | The rest of the first screen's summaries, such as that they suggest the diagram's depth, and the count sheet's running total. |
-| Pooling gives one row for each depth that has a slide, in order, and no others. A row has the number of its slides and the sum of their grains, and its total has just the marked types, as do its sums for trees, herbs and the other groups. A percentage is grains over that total, to the nearest tenth. | That the tables, the CSV and the drawing show those figures. |
-| Laid end to end, the zones are exactly the depths that reach the minimum, and none is empty. Depths below the minimum make no difference to the zones or to the suggested depth. | |
-| Depths are compared by the square roots of their shares, over every plant type in the total and no other. Each merge joins the two neighboring groups that cost least by Ward's formula, and the shallower pair in a tie. The zones are the groups that are left when there are as many as were asked for, or as near as there can be. | That the formula, with its rounding, gives the spread that a merge adds. |
-| If no number is asked for, there's one zone, and one more for each split before the first that's no larger than its bar, either alone or together with the next. A bar is a piece of the broken stick, or 0.05 if that's larger. A core with no split over 0.05 is one zone. | The lengths of the stick's pieces. |
-| The suggestion is between the least alike neighbors among the depths that reach the minimum, and the shallower pair in a tie. There's such a pair whenever two neighbors differ. The depth is the multiple of the step that's nearest to exactly halfway, and the shallower in a tie. It's strictly between them, and there's one unless no multiple is. | The measure of unlikeness, which those claims share with the code. It's compared with another formula. |
+| An edit to a core that's accepted, such as a new step, is saved as it was entered. It changes no other core, and no slide, date, plant type or minimum. | That a new core is saved as it was entered, that both forms refuse a step outside 0.1 to 10 cm and give that range, and that open pages follow a new step. That a core from an earlier release opens with 0.1 cm was tried by hand. |
+| A change to a date that's accepted is saved as it was entered, and no other date changes. Removing a core takes its own dates, and no others. A date isn't set aside, put back or removed, even with its core, if it differs from what the head's page knew. | That another head's change stops a correction, that every change that keeps the rules is accepted, and which date a refusal names. |
+| Ages come from just that core's dates in use. A depth at a date has that date's age. A depth between two dates is on their straight line, to the nearest year, with a half going to the older. Any other is undated. Deeper mud never gets a younger age. | Which depth is taken as a zone's edge, the years per centimeter, the chart of dates and the drawing by age. |
+| A core's diagram is worked out from exactly its own slides, less those set aside, with the lab's plant types and minimum. Dates play no part in its zones or its suggestion. The suggestion uses that core's step, which changes no share, zone or age, nor which two depths are least alike. | The first screen's figures, and the count sheet's running total. |
+| Each depth that has a slide gets one row, in order, with the number of its slides and the sum of their grains. Its total counts only the types that are marked for it, as do its sums for trees, herbs and the other groups. A percentage is grains over that total, to the nearest tenth. | That the tables, the CSV and the drawing show those figures. |
+| Laid end to end, the zones are exactly the depths that reach the minimum, and none is empty. Depths below the minimum make no difference to which depths are in a zone, or to the suggested depth. | Where the line between two zones is drawn. No test checks where the top and bottom zones are drawn to end. |
+| Depths are compared by the square roots of their shares, over just the plant types in the total. Each merge joins the two neighboring groups that are most alike by Ward's formula, and the shallower pair in a tie. Merging stops at the number of zones that was asked for, or as near as it can. | That the formula, with its rounding, really measures how much variation a merge adds within groups. |
+| If no number of zones is asked for, merges are undone from the last until one fails the broken-stick test in NOTES.md. A core in which no merge adds more than 0.05 to the variation is one zone. | The lengths of the stick's pieces, which say how large each split has to be. |
+| Among the depths that reach the minimum, the suggestion goes between the two neighbors that are least alike, and the shallower pair in a tie. There's such a pair whenever two neighbors differ. The depth is the multiple of the step that's nearest to exactly halfway, and the shallower in a tie. It's strictly between the two, and is missing only if no multiple fits there. | The measure of how unlike two depths are, which is compared with another formula. That the first screen suggests the same depth as the diagram: it's only proved to be a multiple of the step. |
 | The average of a plant's shares is their exact average to the nearest tenth of a percent, except that one within a billionth below a half may go up. | That the page averages just a zone's own depths, and which plants it names. |
 
-The proofs are about calls that return, so they don't rule out a panic. They take Stet's store and sign-in on trust, and stop at the value that an export returns. What the claims about merging mean is in src/merging_spec.stet.
+What the claims about merging mean is in src/merging_spec.stet.
 
-Five rules are checked on every change, and aren't proved: that no two of an analyst's slides have one tally's id, that only a head sets someone else's name, that nobody is given a name that someone else has, that no two plant types share a name or a tally key, and that no invitation outlasts its recorded sender's time as a head. Recording the sender, and ending an older invitation that has none, are only tested. That a plant's name can't differ from another's just by its spacing is only tested. Slides and dates that another release saved are checked when this one starts.
+Five rules aren't proved, but are checked on every change:
+- No two of an analyst's slides come from one tally.
+- Only a head sets someone else's name.
+- Nobody is given a name that someone else has.
+- No two plant types share a name or a tally key. That extra spaces don't make a new name is only tested.
+- No invitation outlasts its sender's time as a head. Recording the sender, and ending an older invitation that has none, are only tested.
+
+Slides and dates that another release saved are checked when this one starts.
 
 Five slow models run on generated input. src/zoning.tests works out the zones from the method's definition, src/sampling.tests tries each depth that could be suggested, share/ages.tests counts out ages a year at a time, src/scenes/model.tests compares the server with plain lists of slides and dates, and src/scenes/invitations.tests with one of invitations.
 
-Of the page, only the arithmetic of a percentage, an average and an age is proved, and not which grains or depths it passes to them. The tests in src/scenes/ read its figures and drawings back, and try stale screens, races, lost replies and crashes. No test listens to the tally's sounds. test/large_core.py runs 1,000 depths, 120 plant types and 200 dates through the built server.
+The tests in src/scenes/ read the page's figures and drawings back, and try stale screens, races, lost replies and crashes. No test listens to the tally's sounds. test/large_core.py runs 1,000 depths, 120 plant types and 200 dates through the built server.
 
 ## Finding your way
 
