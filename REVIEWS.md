@@ -91,3 +91,9 @@ In each input, Oak and Grass are in the total, with the keys "o" and "g", and th
 - With 120 plant types and 3,000 depths, the Counts tab, the count sheet and 3,000 zones each took at most about 2 s. That core could be removed with 200 dates. The server summed up over 60 cores in 0.2 s.
 
 Not settled: the flood of requests in the review above didn't come in a scene that signed in again when its session ended, after 30 days. That scene ran out of time at day 36 of 40. Backups and a real mail relay weren't tried.
+
+### The gate can fail on a busy machine
+
+test/play.sh failed once in CI, with only this file changed: "screenshots.mjs stopped: Error: ENOTEMPTY: directory not empty, rmdir", for Chromium's temporary profile. That comes from Stet's own script, probably because it deletes the profile while Chromium is still writing there.
+
+To see it, keep 16 busy loops running on 8 cores, and repeat `stet test --scripts --only play.sh`. It failed that way in 5 of 40 runs, so it doesn't come from sharing anything with test/large_core.py. Without the load it passed 40 times alone, and 24 times beside that script.
