@@ -15,7 +15,7 @@ Who may see and do what:
 The counts:
 - Counts from one depth are added before percentages are taken.
 - One tally is never pooled twice, however often it's saved.
-- A depth below the lab's minimum never shapes the zones, or decides which two depths are least alike.
+- A depth below the lab's minimum never shapes the zones, or decides which two depths are least alike. It never moves a zone's edge, in the list or in either drawing.
 - Every zone is an unbroken run of the remaining depths, and each of those is in exactly one zone.
 - A suggested depth lies strictly between the two neighbors that are least alike.
 - Every suggested depth is a whole multiple of its core's sampling step.
@@ -75,4 +75,4 @@ Dates and ages:
 - An edge between zones is exactly halfway, by depth, between their nearest depths. The two outer edges are at the first and last depths that reach the minimum.
 - The years between the two least alike depths are the difference of their rounded ages.
 - With two dates in use, anyone can draw the diagram by age, which their address keeps and nobody else sees. With fewer, their view goes back to depth, and stays there until they switch again.
-- A drawing by age leaves out undated depths, and the page says how many. The zones, their numbers and the columns' scales stay those of the whole core. A zone that lies wholly above or below the drawn depths isn't drawn, nor is the band of greatest change if either of its depths is undated, and the tree keeps the forks that join drawn depths.
+- A drawing by age leaves out undated depths, and the page says how many. The zones, their numbers and the columns' scales stay those of the whole core. A zone is cut off where the drawing ends. One that lies wholly above or below the drawn depths isn't drawn, nor is the band of greatest change if either of its depths is undated, and the tree keeps the forks that join drawn depths.

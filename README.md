@@ -24,7 +24,7 @@ Open http://127.0.0.1:8080 and sign in with those, as the lab head. "Load a samp
 
 ## What's proved and what's tested
 
-**The proofs are about what the server saves and answers, and not about what the page sends, shows or draws.** On the page, only the arithmetic of a percentage, an average and an age is proved. REVIEWS.md has two bugs there, one of which draws the top and bottom zones too long. The proofs also take Stet's store and sign-in on trust, and don't rule out a call that crashes.
+**The proofs are about what the server saves and answers, and not about what the page sends, shows or draws.** On the page, only the arithmetic of a percentage, an average and an age is proved. REVIEWS.md has the bugs that have been found there, some of which are still open. The proofs also take Stet's store and sign-in on trust, and don't rule out a call that crashes.
 
 | Proved | Only tested |
 |-|-|
@@ -41,7 +41,7 @@ Open http://127.0.0.1:8080 and sign in with those, as the lab head. "Load a samp
 | Ages come from just that core's dates in use. A depth at a date has that date's age. A depth between two dates is on their straight line, to the nearest year, with a half going to the older. Any other is undated. Deeper mud never gets a younger age. | Which depth is taken as a zone's edge, the years per centimeter, the chart of dates and the drawing by age. |
 | A core's diagram is worked out from exactly its own slides, less those set aside, with the lab's plant types and minimum. Dates play no part in its zones or its suggestion. The suggestion uses that core's step, which changes no share, zone or age, nor which two depths are least alike. | The first screen's figures, and the count sheet's running total. |
 | Each depth that has a slide gets one row, in order, with the number of its slides and the sum of their grains. Its total counts only the types that are marked for it, as do its sums for trees, herbs and the other groups. A percentage is grains over that total, to the nearest tenth. | That the tables, the CSV and the drawing show those figures. |
-| Laid end to end, the zones are exactly the depths that reach the minimum, and none is empty. Depths below the minimum make no difference to which depths are in a zone, or to the suggested depth. | Where the line between two zones is drawn. No test checks where the top and bottom zones are drawn to end. |
+| Laid end to end, the zones are exactly the depths that reach the minimum, and none is empty. Depths below the minimum make no difference to which depths are in a zone, or to the suggested depth. | Where each zone is drawn to begin and end, by depth and by age. |
 | Depths are compared by the square roots of their shares, over just the plant types in the total. Each merge joins the two neighboring groups that are most alike by Ward's formula, and the shallower pair in a tie. Merging stops at the number of zones that was asked for, or as near as it can. | That the formula, with its rounding, really measures how much variation a merge adds within groups. |
 | If no number of zones is asked for, merges are undone from the last until one fails the broken-stick test in NOTES.md. A core in which no merge adds more than 0.05 to the variation is one zone. | The lengths of the stick's pieces, which say how large each split has to be. |
 | Among the depths that reach the minimum, the suggestion goes between the two neighbors that are least alike, and the shallower pair in a tie. There's such a pair whenever two neighbors differ. The depth is the multiple of the step that's nearest to exactly halfway, and the shallower in a tie. It's strictly between the two, and is missing only if no multiple fits there. | The measure of how unlike two depths are, which is compared with another formula. That the first screen suggests the same depth as the diagram: it's only proved to be a multiple of the step. |

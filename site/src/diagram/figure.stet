@@ -111,11 +111,10 @@ view Zones(at: Scales, zones: List<Zone>, drawn: List<Level>) {
   (first, last) = (depths.fine(drawn[0].depth), depths.fine(drawn[drawn.size - 1].depth))
 
   <Heading x={at.zones.left + 8.0}>"Zone"</Heading>
-  for i, zone in zones key i {
+  for i in 0..zones.size {
     edges = history.edges(zones, i)
     if edges.bottom < first or edges.top > last { continue }
-    above = if i > 0 { zones[i - 1].depths.last() } else { none }
-    band = at.axis.band(above, zone.depths, zones.get(i + 1)?.depths.first())
+    band = at.axis.band(edges.top, edges.bottom)
     height = band.bottom - band.top
 
     <g class="zone" class.shaded={i % 2 == 0}>

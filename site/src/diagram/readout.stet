@@ -10,8 +10,10 @@ pub view Readout(at: Scales, levels: List<Level>, chronology: Chronology, on.pic
 
   <g on.pointerleave={@pointed_at = none}>
     for i, level in levels key level.depth {
-      above = if i > 0 { levels[i - 1].depth } else { none }
-      band = at.axis.band(above, [level.depth], levels.get(i + 1)?.depth)
+      band = at.axis.band(
+        levels.get(i - 1).map(above => depths.halfway(above.depth, level.depth)),
+        levels.get(i + 1).map(below => depths.halfway(level.depth, below.depth)),
+      )
       <rect
         class="strip"
         role="presentation"

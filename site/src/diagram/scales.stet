@@ -64,11 +64,11 @@ pub fn Axis.y(self, depth: Depth) -> F64 {
 
 pub data Band { top: F64, bottom: F64 }
 
-// The height that a run of depths takes up. It reaches halfway, by depth, to its neighbors, or else
-// to the end of the axis.
-pub fn Axis.band(self, above: Depth?, run: [Depth], below: Depth?) -> Band {
-  upper = if above is some(depth) { @place(depths.halfway(depth, run[0])) } else { none }
-  lower = if below is some(depth) { @place(depths.halfway(run[run.size - 1], depth)) } else { none }
+// The height between two edges, cut off at the ends of the axis. It reaches the end if an edge is
+// missing or undated.
+pub fn Axis.band(self, top_edge: FineDepth?, bottom_edge: FineDepth?) -> Band {
+  upper = if top_edge is some(depth) { @place(depth) } else { none }
+  lower = if bottom_edge is some(depth) { @place(depth) } else { none }
   Band { top: max(top, upper else top), bottom: min(@bottom(), lower else @bottom()) }
 }
 
