@@ -1,6 +1,7 @@
 // Text that isn't a count stays in its field, and holds up that plant and the slide.
 import test_tabs { BrowserTab, css }
-import server/scenarios
+import server/scenarios { wait }
+import ../../share/records { Grains }
 import ../lab { Lab }
 import ../main { play }
 import ./counting { begin_slide, sheets, tally }
@@ -44,5 +45,106 @@ test "a tap doesn't replace a mistyped correction" with test_tabs {
     tab.type("Oak", "120")
     tab.click("Save slide")
     expect oaks_saved(lab) == [120]
+  })
+}
+
+table Plant | label: Str | tally_key: Str {
+  oak       | "Oak"      | "o"
+  grass     | "Grass"    | "g"
+}
+
+table Typing   | text: Str | grains: Grains? {
+  count        | "120"     | 120
+  grouped      | "1,200"   | 1200
+  blank        | ""        | 0
+  key_too_soon | "120o"    | none
+  fraction     | "2.5"     | none
+  negative     | "-3"      | none
+  too_many     | "100000"  | none
+}
+
+type Step = press(Plant) | tap(Plant) | type_in(Plant, Typing) | take_back | reload
+type Steps = List<Step> where it.size <= 8
+
+// A plain model of the sheet. A plant has no count while it has text that isn't one.
+data Model { counts: List<Int?>, texts: List<Text> = ["", ""], tallied: List<Plant> = [] }
+
+fn Model.follow(edit self, step: Step) {
+  match step {
+    :press(plant) | :tap(plant) => if @counts[Int(plant)] is some(grains) {
+      @counts[Int(plant)] = grains + 1
+      @tallied.push(plant)
+    }
+    :type_in(plant, typing) => {
+      @counts[Int(plant)] = typing.grains.map(grains => Int(grains))
+      @texts[Int(plant)] = typing.text
+      @tallied.retain(other => other != plant)
+    }
+    :take_back => if @tallied.pop() is some(plant) {
+      @counts[Int(plant)] = (@counts[Int(plant)] else never) - 1
+    }
+    :reload => @tallied.clear()
+  }
+}
+
+fn Model.shown(self, plant: Plant) -> Text {
+  grains = @counts[Int(plant)] else return @texts[Int(plant)]
+  if grains == 0 { "" } else { "{grains}" }
+}
+
+fn carry_out(tab: BrowserTab, step: Step) {
+  match step {
+    :press(plant) => tab.press(plant.tally_key)
+    :tap(plant) => tab.click("One more {plant.label}")
+    :type_in(plant, typing) => {
+      tab.type(plant.label, typing.text)
+      tab.press("enter")
+    }
+    :take_back => tab.press("backspace")
+    :reload => {
+      wait(2s)
+      tab.reload()
+    }
+  }
+}
+
+test "each field shows what was entered, and a slide is saved with just that or not at all" (
+  is_correction: Bool,
+  steps: Steps,
+) with test_tabs {
+  set_time_limit(5m)
+  play(() => {
+    lab = Lab()
+    var model = Model { counts: [if is_correction { 50 } else { 0 }, 0] }
+    screen: Text = if is_correction {
+      "slides/{lab.count(lab.ann, 10, oak: 50).id}"
+    } else {
+      "count?depth=10"
+    }
+
+    (tab, before) = (lab.ann.open_tab("/cores/{lab.core}/{screen}"), sheets(lab))
+
+    // So that even a short list of steps has a slip, with grains before it.
+    opening: List<Step> = [:press(:grass), :press(:oak), :type_in(:oak, :key_too_soon)]
+    for step in opening + steps {
+      carry_out(tab, step)
+      model.follow(step)
+      for plant in Plant.all {
+        expect tab.value(plant.label) == model.shown(plant)
+        expect has_message(tab, plant.label) == (model.counts[Int(plant)] is none)
+      }
+    }
+
+    tab.click("Save slide")
+    if model.counts is [some(oaks), some(grass)] {
+      [sheet] = sheets(lab) else panic("one slide")
+      saved = [lab.oak, lab.grass].map(id => {
+        sheet.counts.sum(count => if count.plant_id == id { count.grains } else { 0 })
+      })
+
+      expect saved == [oaks, grass]
+    } else {
+      expect sheets(lab) == before
+    }
   })
 }
