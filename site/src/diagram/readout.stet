@@ -10,9 +10,10 @@ pub view Readout(at: Scales, levels: List<Level>, chronology: Chronology, on.pic
 
   <g on.pointerleave={@pointed_at = none}>
     for i, level in levels key level.depth {
+      (above, below) = (levels.get(i - 1)?.depth, levels.get(i + 1)?.depth)
       band = at.axis.band(
-        levels.get(i - 1).map(above => depths.halfway(above.depth, level.depth)),
-        levels.get(i + 1).map(below => depths.halfway(level.depth, below.depth)),
+        above.map(depth => depths.halfway(depth, level.depth)),
+        below.map(depth => depths.halfway(level.depth, depth)),
       )
       <rect
         class="strip"
