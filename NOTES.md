@@ -15,6 +15,7 @@ Who may see and do what:
 The counts:
 - Counts from one depth are added before percentages are taken.
 - One tally is never pooled twice, however often it's saved.
+- A slide is saved only when its analyst asks, with the depth and counts that they entered for it.
 - A depth below the lab's minimum never shapes the zones, or decides which two depths are least alike. It never moves a zone's edge, in the list or in either drawing.
 - Every zone is an unbroken run of the remaining depths, and each of those is in exactly one zone.
 - A suggested depth lies strictly between the two neighbors that are least alike.
@@ -57,6 +58,7 @@ The ages:
 - A tally ends when the page says that it's saved, or when it's discarded. Separate tallies are separate slides, even with equal counts.
 - If a new slide's save has no answer after 45 seconds, the page says so, and the analyst can tally on.
 - Take back undoes only grains that were tallied since that plant's count was last changed in another way.
+- Text that isn't a count stays in its field, also after a reload, with a message once the analyst presses Enter or leaves it. Until it's corrected, no key, tap or Take back changes that plant's count, it adds nothing to the running total, and the slide can't be saved.
 - Enter in a field goes back to tallying, and doesn't save.
 - Disabling or demoting a head withdraws every unaccepted invitation that they sent, and restoring the head revives none. People who have already joined stay. An invitation that's sent again belongs to its latest sender.
 - An invitation from before senders were recorded ends when any head is disabled or demoted. Someone who has only been invited as a head isn't one yet, so changing their account ends nobody's invitation.

@@ -1,9 +1,11 @@
 // Text that isn't a count stays in its field, and holds up that plant and the slide.
+import calls { Seen }
 import test_tabs { BrowserTab, css }
 import server/scenarios { wait }
 import ../../share/records { Grains }
 import ../lab { Lab }
 import ../main { play }
+import ../plants
 import ./counting { begin_slide, sheets, tally }
 
 with scenarios
@@ -23,7 +25,7 @@ test "a plant's key doesn't replace its mistyped count" with test_tabs {
     tally(tab, "enter o o")
     expect tab.value("Oak") == "120o" and has_message(tab, "Oak")
     tab.click("Save slide")
-    expect sheets(lab).is_empty()
+    expect sheets(lab).is_empty() and tab.is_focused("Oak")
 
     tab.type("Oak", "120")
     tally(tab, "enter o o")
@@ -45,6 +47,20 @@ test "a tap doesn't replace a mistyped correction" with test_tabs {
     tab.type("Oak", "120")
     tab.click("Save slide")
     expect oaks_saved(lab) == [120]
+  })
+}
+
+test "a mistyped count can be dropped if the head removes its plant type" with test_tabs {
+  play(() => {
+    lab = Lab()
+    tab = begin_slide(lab, "10")
+    tab.type("Grass", "12g")
+    tally(tab, "enter o")
+    lab.head.send(Server.plants.remove(Seen.of(lab.head.send(Server.plants.list())[1])))
+    wait(3s)
+    tab.click("Drop that count")
+    tab.click("Save slide")
+    expect oaks_saved(lab) == [1]
   })
 }
 

@@ -2,15 +2,16 @@
 import icons { Icon }
 import ../../../share/records { Count }
 import ../../../src/plants { PlantType }
+import ./entries { Row }
 import ./tally { tally_counter }
 import ./tiles { Tiles }
 
 pub view Pad(
   plant_types: List<PlantType>,
-  counts: List<Count>,
+  rows: List<Row>,
   saved_counts: List<Count>?,
   counter: tally_counter,
-  on.type: Count,
+  on.type: Row,
 ) {
   <div id="pad" class="stack" tabindex="-1" on.keydown.enter={start_tallying(event)}>
     <div class="row">
@@ -32,11 +33,11 @@ pub view Pad(
     if plant_types.is_empty() {
       <p class="empty">"The lab head hasn't listed any plant types yet."</p>
     }
-    for count in counts
-        if count.grains > 0 and not plant_types.any(plant => plant.id == count.plant_id) {
+    for row in rows
+        if row.entry != :count(0) and not plant_types.any(plant => plant.id == row.plant_id) {
       <div class="alert warning row">
-        <p>"The lab head has removed a plant type of which you've counted {count.grains}."</p>
-        <button type="button" on.click={on.type(Count { ..count, grains: 0 })}>
+        <p>"The lab head has removed a plant type of which you've counted {row.entry.text()}."</p>
+        <button type="button" on.click={on.type(Row { ..row, entry: :count(0) })}>
           "Drop that count"
         </button>
       </div>
@@ -44,7 +45,7 @@ pub view Pad(
     <Tiles
       title="In the total"
       plant_types={plant_types.filter(plant => plant.is_in_total)}
-      counts={counts}
+      rows={rows}
       saved_counts={saved_counts}
       counter={counter}
       on.type={on.type(value)}
@@ -52,7 +53,7 @@ pub view Pad(
     <Tiles
       title="Outside the total"
       plant_types={plant_types.filter(plant => not plant.is_in_total)}
-      counts={counts}
+      rows={rows}
       saved_counts={saved_counts}
       counter={counter}
       on.type={on.type(value)}

@@ -5,16 +5,18 @@ import router
 import widgets/dialog
 import widgets/toasts
 import ../../../share/depths { Depth }
-import ../../../share/records { Count, Sheet }
+import ../../../share/records { Sheet }
 import ../../../src/plants { PlantType }
 import ../../../src/slides { Bench, Slide }
 import ../layout { Field }
 import ../sums
+import ./entries
 import ./pad { Pad }
 import ./progress { Progress }
 import ./saving { tally_saver }
 import ./sounds { SoundSwitch }
 import ./tally { tally_counter }
+import ./tiles
 
 // The grains in the total that a depth has from slides other than this one.
 fn pooled_at(bench: Bench, depth: Depth?, this_id: Text?) -> Int {
@@ -29,21 +31,14 @@ pub view SheetForm(title: Str, bench: Bench, saved: Slide? = none, suggested_dep
     if suggested_depth is some(depth) { sheet.depth.set(depth) }
   })
 
-  live counts: List<Count> = @draft.counts.value() else []
-  live counter = tally_counter(bench.plant_types, @counts, on.change: set_count(value))
+  live rows = entries.rows_of(@draft)
+  live counter = tally_counter(bench.plant_types, @rows, on.change: entries.put(edit @draft, value))
 
   live saver = tally_saver(bench.core.id, on.name: @draft.tally_id.set(value))
   live earlier_id: Text? = if @draft.tally_id.value() is some(id) {
     bench.tallied.get(id)
   } else {
     none
-  }
-
-  fn set_count(count: Count) {
-    match @counts.find_where(row => row.plant_id == count.plant_id) {
-      some(row) => @draft.counts[row].grains.set(count.grains)
-      none => @draft.counts.push(Draft.of(count))
-    }
   }
 
   <main class="flow" on.keydown={@counter.press(event)}>
@@ -71,16 +66,16 @@ pub view SheetForm(title: Str, bench: Bench, saved: Slide? = none, suggested_dep
         <SlideFields sheet={edit @draft} needs_depth={saved is none and suggested_depth is none}/>
         <Pad
           plant_types={bench.plant_types}
-          counts={@counts}
+          rows={@rows}
           saved_counts={@saved_sheet?.counts}
           counter={@counter}
-          on.type={set_count(value)}
+          on.type={entries.put(edit @draft, value)}
         />
-        <CountFields sheet={edit @draft} plant_types={bench.plant_types}/>
+        <div hidden><CountFields sheet={edit @draft} plant_types={bench.plant_types}/></div>
       </div>
       <div class="card stack finish">
         <Progress
-          on_this_slide={sums.in_total(@counts, bench.plant_types)}
+          on_this_slide={sums.in_total(entries.counts(@rows), bench.plant_types)}
           on_others={pooled_at(bench, @draft.depth.value(), saved?.id else @earlier_id)}
           minimum={bench.minimum}
         />
@@ -95,7 +90,7 @@ pub view SheetForm(title: Str, bench: Bench, saved: Slide? = none, suggested_dep
           <drafts.Autosave name="sheet"/>
         </div>
         <div class="row">
-          <button class="primary">"Save slide"</button>
+          <button class="primary" on.click={tiles.focus_a_mistyped_count()}>"Save slide"</button>
           <button
             type="button"
             class="ghost"
@@ -130,10 +125,8 @@ view SlideFields(edit sheet: Draft<Sheet?>, needs_depth: Bool) {
 
 // A draft that isn't on its sheet is listed by its tied fields, and the tiles aren't tied to it.
 view CountFields(edit sheet: Draft<Sheet?>, plant_types: List<PlantType>) {
-  live counts: List<Count> = @sheet.counts.value() else []
-
-  for i, count in @counts {
-    name = plant_types.first_where(plant => plant.id == count.plant_id)?.details.name
+  for i, row in entries.rows_of(@sheet) {
+    name = plant_types.first_where(plant => plant.id == row.plant_id)?.details.name
     <input hidden aria-label={name else "A removed type"} value={edit @sheet.counts[i].grains}/>
   }
 }
