@@ -136,6 +136,47 @@ test "a tally that's discarded leaves its slide, and the next is another" with t
   })
 }
 
+fn is_called_saved(tab: BrowserTab) -> Bool {
+  tab.screen().contains("This tally has been saved before.")
+}
+
+fn is_called_unsaved(tab: BrowserTab) -> Bool { tab.screen().contains("hasn't been saved") }
+
+test "a saved tally that began at the suggested depth isn't called unsaved" with test_tabs {
+  play(() => {
+    lab = Lab()
+    lab.count(lab.ann, 40, oak: 285, grass: 15)
+    lab.count(lab.ann, 51, oak: 15, grass: 285)
+    tab = lab.ann.open_tab("/cores/{lab.core}")
+    tab.click("Sample at 45.5 cm next")
+    tally(tab, "o o o")
+    save_unheard(tab, :every_reply)
+    tab.click("Cores")
+    tab.click("Open your unsaved tally")
+    expect is_called_saved(tab) and not is_called_unsaved(tab)
+
+    tab.click("Continue here")
+    tally(tab, "o o")
+    save(tab)
+    expect oaks_saved(lab) == [300, 300, 5] and sheets(lab)[2].depth == 45.5
+  })
+}
+
+test "a tally that began at a thin depth is called unsaved only if it is" with test_tabs {
+  play(() => {
+    lab = Lab()
+    lab.count(lab.ann, 20, oak: 1)
+    tab = lab.ann.open_tab("/cores/{lab.core}")
+    tab.click("Add a slide at 20 cm")
+    tally(tab, "o o o")
+    is_saved = each(true, false)
+    save_unheard(tab, if is_saved { :every_reply } else { :request })
+    tab.click("Tarn")
+    tab.click("Count a slide")
+    expect is_called_saved(tab) == is_saved and is_called_unsaved(tab) != is_saved
+  })
+}
+
 type Step = count | save_unheard(Loss) | reload | leave_and_return | delete_its_slide | finish
 type Steps = List<Step> where it.size <= 6
 
