@@ -177,6 +177,49 @@ test "a tally that began at a thin depth is called unsaved only if it is" with t
   })
 }
 
+type WayBack = reload | back | link | count_a_slide | its_depth | another_depth | new_tab | only_tab
+
+fn come_back(lab: Lab, tab: BrowserTab, way: WayBack) -> BrowserTab {
+  sheet = "/cores/{lab.core}/count"
+  if way is :back | :link { tab.click("Cores") }
+  if way is :only_tab { tab.close() }
+  match way {
+    :reload => tab.reload()
+    :back => tab.back()
+    :link => tab.click("Open your unsaved tally")
+    :count_a_slide => tab.visit(sheet)
+    :its_depth => tab.visit("{sheet}?depth=10")
+    :another_depth => tab.visit("{sheet}?depth=20")
+    :new_tab | :only_tab => return lab.ann.open_tab(sheet)
+  }
+
+  tab
+}
+
+test "however a tally began and is come back to, the sheet says truly whether it's saved"
+    with test_tabs {
+  set_time_limit(5m)
+  play(() => {
+    lab = Lab()
+    (is_typed, is_saved) = (each(false, true), each(true, false))
+    first = if is_typed {
+      begin_slide(lab, "10")
+    } else {
+      lab.ann.open_tab("/cores/{lab.core}/count?depth=10")
+    }
+
+    tally(first, "o o o")
+    save_unheard(first, if is_saved { :every_reply } else { :request })
+    tab = come_back(lab, first, WayBack.all[each(0..WayBack.all.size)])
+    expect is_called_saved(tab) == is_saved and is_called_unsaved(tab) != is_saved
+
+    if tab.is_visible("Continue here") { tab.click("Continue here") }
+    tab.click("One more Oak")
+    save(tab)
+    expect oaks_saved(lab) == [4] and sheets(lab)[0].depth == 10
+  })
+}
+
 type Step = count | save_unheard(Loss) | reload | leave_and_return | delete_its_slide | finish
 type Steps = List<Step> where it.size <= 6
 
