@@ -196,27 +196,74 @@ fn come_back(lab: Lab, tab: BrowserTab, way: WayBack) -> BrowserTab {
   tab
 }
 
+fn check_what_is_said(way: WayBack, is_typed: Bool, is_saved: Bool) {
+  lab = Lab()
+  first = if is_typed {
+    begin_slide(lab, "10")
+  } else {
+    lab.ann.open_tab("/cores/{lab.core}/count?depth=10")
+  }
+
+  tally(first, "o o o")
+  save_unheard(first, if is_saved { :every_reply } else { :request })
+  tab = come_back(lab, first, way)
+  expect is_called_saved(tab) == is_saved and is_called_unsaved(tab) != is_saved
+
+  if tab.is_visible("Continue here") { tab.click("Continue here") }
+  tab.click("One more Oak")
+  save(tab)
+  expect oaks_saved(lab) == [4] and sheets(lab)[0].depth == 10
+}
+
 test "however a tally began and is come back to, the sheet says truly whether it's saved"
     with test_tabs {
-  set_time_limit(5m)
+  set_time_limit(2m)
+  ways = WayBack.all.filter(way => way != :new_tab)
+  play(() => check_what_is_said(ways[each(0..ways.size)], each(false, true), each(true, false)))
+}
+
+// This way back needs Chromium, which would slow the others down.
+test "a second tab says truly whether the first one's tally is saved" with test_tabs {
+  set_time_limit(2m)
+  play(() => check_what_is_said(:new_tab, each(false, true), each(true, false)))
+}
+
+test "of the tallies that wait beside a sheet, each is told truly and can be continued"
+    with test_tabs {
+  set_time_limit(2m)
   play(() => {
     lab = Lab()
-    (is_typed, is_saved) = (each(false, true), each(true, false))
-    first = if is_typed {
-      begin_slide(lab, "10")
-    } else {
-      lab.ann.open_tab("/cores/{lab.core}/count?depth=10")
+    sheet = "/cores/{lab.core}/count"
+    tab = lab.ann.open_tab(sheet)
+    for oaks in 1..=3 {
+      tab.visit("{sheet}?depth={oaks}")
+      tally(tab, "o ".repeat(oaks))
+      if oaks == 2 { save_unheard(tab) } else { wait(2s) }
     }
 
-    tally(first, "o o o")
-    save_unheard(first, if is_saved { :every_reply } else { :request })
-    tab = come_back(lab, first, WayBack.all[each(0..WayBack.all.size)])
-    expect is_called_saved(tab) == is_saved and is_called_unsaved(tab) != is_saved
+    tab.visit(sheet)
+    told = tab.texts(css(".waiting")).map(text => text.contains("has been saved before"))
+    listed = tab.texts(css(".waiting dd"))
+    expect listed.sorted() == ["1", "2", "3"] and told == listed.map(oaks => oaks == "2")
 
-    if tab.is_visible("Continue here") { tab.click("Continue here") }
-    tab.click("One more Oak")
-    save(tab)
-    expect oaks_saved(lab) == [4] and sheets(lab)[0].depth == 10
+    oaks = each("1", "2", "3")
+    tab.click(
+      css(
+        ":nth-child({(listed.find(oaks) else never) + 1} of .waiting) button",
+        text: "Continue here",
+      )
+    )
+    expect tab.value("Oak") == oaks and tab.value("Depth in cm") == "{oaks}.0"
+  })
+}
+
+test "a saved tally that waits can be discarded, which leaves its slide" with test_tabs {
+  play(() => {
+    lab = Lab()
+    tab = come_back(lab, unheard_three_oaks(lab), :another_depth)
+    tab.click("Discard")
+    tab.click("Discard it")
+    expect not is_called_saved(tab) and oaks_saved(lab) == [3]
   })
 }
 

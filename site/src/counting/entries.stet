@@ -39,7 +39,8 @@ pub fn counts(rows: [Row]) -> List<Count> {
 }
 
 pub fn put(edit sheet: Draft<Sheet?>, row: Row) {
-  at = sheet.counts.find_where(other => other.plant_id.text() == row.plant_id) else sheet.counts.size
+  at = sheet.counts.find_where(other => other.plant_id.text() == row.plant_id)
+    else sheet.counts.size
   if at == sheet.counts.size {
     sheet.counts.push(Draft.of(Count { plant_id: row.plant_id, grains: 0 }))
   }

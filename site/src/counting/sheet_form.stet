@@ -2,7 +2,6 @@
 import drafts
 import editing { Draft }
 import router
-import widgets/dialog
 import widgets/toasts
 import ../../../share/depths { Depth }
 import ../../../share/records { Sheet }
@@ -17,6 +16,7 @@ import ./saving { tally_saver }
 import ./sounds { SoundSwitch }
 import ./tally { tally_counter }
 import ./tiles
+import ./waiting { WaitingTallies, confirm_discard }
 
 // The grains in the total that a depth has from slides other than this one.
 fn pooled_at(bench: Bench, depth: Depth?, this_id: Text?) -> Int {
@@ -40,6 +40,9 @@ pub view SheetForm(title: Str, bench: Bench, saved: Slide? = none, suggested_dep
   } else {
     none
   }
+
+  live has_a_sent_tally =
+    @earlier_id is not none or waiting.tallies.any(draft => waiting.tally_id(draft) is not none)
 
   <main class="flow" on.keydown={@counter.press(event)}>
     <title>{title}</title>
@@ -86,9 +89,10 @@ pub view SheetForm(title: Str, bench: Bench, saved: Slide? = none, suggested_dep
           </p>
         }
         // This would say that such a tally hasn't been saved.
-        <div class="draft-status" hidden={@earlier_id is not none}>
+        <div class="draft-status" hidden={@has_a_sent_tally}>
           <drafts.Autosave name="sheet"/>
         </div>
+        if @has_a_sent_tally { <WaitingTallies bench={bench}/> }
         <div class="row">
           <button class="primary" on.click={tiles.focus_a_mistyped_count()}>"Save slide"</button>
           <button
@@ -129,13 +133,5 @@ view CountFields(edit sheet: Draft<Sheet?>, plant_types: List<PlantType>) {
     name = plant_types.first_where(plant => plant.id == row.plant_id)?.details.name
     <input hidden aria-label={name else "A removed type"} value={edit @sheet.counts[i].grains}/>
   }
-}
-
-fn confirm_discard() -> Bool {
-  await dialog.confirm(
-    "Discard what you haven't saved?",
-    accept: "Discard it",
-    decline: "Keep counting",
-    is_destructive: true,
-  )
+  <input hidden aria-label={waiting.id_label} value={edit @sheet.tally_id}/>
 }
