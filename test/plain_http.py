@@ -2,6 +2,7 @@
 """Counts in several tabs over plain HTTP, where a browser has no locks to tell one tab's drafts from another's."""
 import json
 import os
+import random
 import subprocess
 import uuid
 
@@ -71,6 +72,36 @@ def a_reloaded_tab_keeps_its_tally(lab):
     assert lab.slides() == [(10, 8, 0), (20, 0, 2)]
 
 
+def each_tab_keeps_its_own_through_any_steps(lab):
+    """Half of the tallies are given their depth by the address, as from a button."""
+    generator, sheets, saved = random.Random(1), {}, []
+    for depth in range(1, 41):
+        step = generator.choice(["open", "tally", "reload", "leave", "save"] if len(sheets) > 1 else ["open"])
+        if step == "open":
+            tab = lab.open(f"count?depth={depth}" if depth % 2 else "count")
+            tally(tab, "g", depth=None if depth % 2 else depth)
+            sheets[tab] = [depth, 0, 1]
+        else:
+            tab = generator.choice(list(sheets))
+        if step == "tally":
+            tally(tab, "o")
+            sheets[tab][1] += 1
+        elif step == "reload":
+            tab.reload()
+        elif step == "leave":
+            tab.click("Cores")
+            wait_for(True, lambda: tab.has("Open your unsaved tally"))
+            tab.run("history.back()")
+        elif step == "save":
+            save(tab)
+            saved.append(tuple(sheets.pop(tab)))
+        for tab, sheet in sheets.items():
+            expect_sheet(tab, *sheet)
+    for tab in sheets:
+        save(tab)
+    assert lab.slides() == sorted(saved + [tuple(sheet) for sheet in sheets.values()])
+
+
 def check(lab, *cases):
     for case in cases:
         lab.add_core()
@@ -85,6 +116,6 @@ with open("server.log", "w") as log, subprocess.Popen(
         assert server.stdout.readline().startswith(b"ready")
         with Chromium(HOST) as browser:
             check(Lab(browser, "localhost"), a_reloaded_tab_keeps_its_tally)
-            check(Lab(browser, HOST), a_reloaded_tab_keeps_its_tally)
+            check(Lab(browser, HOST), each_tab_keeps_its_own_through_any_steps, a_reloaded_tab_keeps_its_tally)
     finally:
         server.terminate()
