@@ -4,12 +4,13 @@ import editing { Draft }
 import router
 import widgets/toasts
 import ../../../share/depths { Depth }
-import ../../../share/records { Sheet }
+import ../../../share/records { Count, Sheet }
 import ../../../src/plants { PlantType }
 import ../../../src/slides { Bench, Slide }
 import ../layout { Field }
 import ../sums
 import ./entries
+import ./keeping { tally_keeper }
 import ./pad { Pad }
 import ./progress { Progress }
 import ./saving { tally_saver }
@@ -27,8 +28,14 @@ fn pooled_at(bench: Bench, depth: Depth?, this_id: Text?) -> Int {
 
 pub view SheetForm(title: Str, bench: Bench, saved: Slide? = none, suggested_depth: Depth? = none) {
   live saved_sheet = saved?.sheet
+  live keeper = tally_keeper(saved?.id else bench.core.id)
   var draft = Draft.of(@saved_sheet).preset((edit sheet) => {
     if suggested_depth is some(depth) { sheet.depth.set(depth) }
+
+    // A row with no grains is neither shown nor saved.
+    if saved is none and @keeper.mark is some(mark) {
+      sheet.counts.push(Draft.of(Count { plant_id: mark, grains: 0 }))
+    }
   })
 
   live rows = entries.rows_of(@draft)
@@ -131,6 +138,7 @@ view SlideFields(edit sheet: Draft<Sheet?>, needs_depth: Bool) {
 view CountFields(edit sheet: Draft<Sheet?>, plant_types: List<PlantType>) {
   for i, row in entries.rows_of(@sheet) {
     name = plant_types.first_where(plant => plant.id == row.plant_id)?.details.name
+    if name is none and row.entry == :count(0) { continue }
     <input hidden aria-label={name else "A removed type"} value={edit @sheet.counts[i].grains}/>
   }
   <input hidden aria-label={waiting.id_label} value={edit @sheet.tally_id}/>

@@ -7,9 +7,11 @@ import ../../../src/slides { Bench }
 // Only a draft's fields can be read while it waits, so the tally's id has a hidden one.
 pub const id_label = "Tally number"
 
-pub live tallies = drafts.all.filter(draft => {
+pub live tallies = drafts.all.filter(is_waiting)
+
+pub fn is_waiting(draft: Summary) -> Bool {
   draft.has_form and (draft.can_continue or not draft.unshown.is_empty())
-})
+}
 
 // A tally has no id until it's first sent.
 pub fn tally_id(draft: Summary) -> Int? {
