@@ -54,6 +54,7 @@ The ages:
 - A slide that's set aside stays so when its analyst corrects it.
 - A plant type that hasn't been found in a core has no column in its diagram, but is in its tables.
 - A tally isn't pooled until it's saved. Until then it's kept on that device, and comes back after a reload. The first screen links to it, and its counts can still be read if its core or its slide has been removed, along with its depth if that was typed.
+- Each tab keeps its own tally, and lists the others', which "Continue here" moves. README.md has the limits of that on plain HTTP.
 - Once an earlier try has been saved, saving that tally again corrects that slide, also after a reload. The sheet says so however the tally began, even if it's only listed there, as one from another tab or another depth's button is. If the slide has since been deleted, the tally is saved as a new one. If it has since been corrected on another sheet, the analyst is told, and has to press again.
 - A tally ends when the page says that it's saved, or when it's discarded. Separate tallies are separate slides, even with equal counts.
 - If a new slide's save has no answer after 45 seconds, the page says so, and the analyst can tally on.

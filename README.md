@@ -60,7 +60,7 @@ Slides and dates that another release saved are checked when this one starts.
 
 Five slow models run on generated input. src/zoning.tests works out the zones from the method's definition, src/sampling.tests tries each depth that could be suggested, share/ages.tests counts out ages a year at a time, src/scenes/model.tests compares the server with plain lists of slides and dates, and src/scenes/invitations.tests with one of invitations.
 
-The tests in src/scenes/ read the page's figures and drawings back, and try stale screens, races, lost replies and crashes. No test listens to the tally's sounds. test/large_core.py runs 1,000 depths, 120 plant types and 200 dates through the built server.
+The tests in src/scenes/ read the page's figures and drawings back, and try stale screens, races, lost replies and crashes. No test listens to the tally's sounds. test/large_core.py runs 1,000 depths, 120 plant types and 200 dates through the built server. test/plain_http.py counts in several of Chromium's tabs over plain HTTP.
 
 ## Finding your way
 
@@ -78,7 +78,11 @@ Stet's pages are experimental, and `stet doc KNOWN.pages` lists their known bugs
 
 For a hosting service, run `stet release --verify --target x86_64-linux-gnu` and then `stet deploy docker`, which adds a Dockerfile and out/backup. Ship everything in out/, and give it these settings. `stet doc DEPLOY BACKUPS` has the rest.
 - HOST=0.0.0.0 serves other machines, and PORT is 8080 by default. HOSTS lists the names that people call it by, separated by commas, such as notes.example.com or a router's nas.lan or nas.fritz.box. The server refuses any other, apart from an address or a local name such as localhost.
-- STET_BEHIND_PROXY=https says that a proxy in front of it handles TLS. With no proxy, as on a local network, set it to `none`. Passwords and cookies then travel unencrypted.
+- STET_BEHIND_PROXY=https says that a proxy in front of it handles TLS. With no proxy, as on a local network, set it to `none`. Passwords and cookies then travel unencrypted, and the count sheet has the limits below.
 - DATA is the folder that it saves in, which has to be on a disk that lasts. After the first start, set DATA_THERE=1, so that it won't start empty if that disk is missing. Back it up with `out/backup --from FOLDER --to NEW_FOLDER`, and never with cp.
 - ADMIN_EMAIL and ADMIN_PASSWORD add a lab head. Use an address that's yours, since its mail can reset the password. If no head can sign in, a new address adds another.
 - SMTP is the mail relay's HOST:PORT, and SMTP_LOGIN is user:password@HOST if it needs a login. MAIL_FROM is the sender's address, and SITE_URL is where a mail's links lead.
+
+**On plain HTTP, other than on localhost, a browser can't tell which tallies its other tabs are using.** Each tab still keeps its own through a reload, but:
+- A closed tab's tally for a new slide doesn't come back by itself. The sheet lists it, with "Continue here".
+- A tally can move unasked if you duplicate a tab, or have one slide open for correcting in two tabs. A sheet whose tally has been taken, or may be another tab's, says so. It takes no grains and saves nothing until you confirm which tally you're on.

@@ -101,8 +101,9 @@ class Tab:
     def close(self):
         self.browser.send("Target.closeTarget", targetId=self.id)
 
-    def control(self, label):
+    def control(self, label, beside=""):
         return f"""[...document.querySelectorAll('input, button, a')].find(control => control.checkVisibility()
+            && (control.previousElementSibling?.textContent ?? '').includes({json.dumps(beside)})
             && (control.ariaLabel ?? (control.labels?.[0] ?? control).innerText).trim() == {json.dumps(label)})"""
 
     def has(self, label):
@@ -114,11 +115,11 @@ class Tab:
     def shows(self, text):
         return self.run(f"document.body.innerText.includes({json.dumps(text)})")
 
-    def click(self, label):
+    def click(self, label, beside=""):
         """This doesn't use the pointer, since the page drops a quick click on a control that has just come."""
         self.send("Page.bringToFront")
-        wait_for(True, lambda: self.has(label))
-        self.run(f"(control => {{ control.focus(); control.click() }})({self.control(label)})")
+        wait_for(True, lambda: self.run(f"!!{self.control(label, beside)}"))
+        self.run(f"(control => {{ control.focus(); control.click() }})({self.control(label, beside)})")
 
     def press(self, keys):
         self.send("Page.bringToFront")

@@ -10,6 +10,7 @@ from chromium import Chromium, wait_for
 
 HOST = "lab.example"
 HEAD = {"email": "head@example.com", "password": "a-long-password"}
+TAKEN, SWAPPED = "Another tab has taken the tally", "This tally may have come from another tab"
 
 
 class Lab:
@@ -49,6 +50,12 @@ def tally(tab, keys, depth=None):
     tab.press(keys)
 
 
+def settle(tab):
+    """A tab notes which draft is its own a few milliseconds after it has one. Only a script could leave sooner."""
+    is_noted = "Object.values(sessionStorage).some(id => Object.keys(localStorage).some(key => key.endsWith('/' + id)))"
+    wait_for(True, lambda: tab.run(f"isSecureContext || {is_noted}"))
+
+
 def expect_sheet(tab, depth, oaks, grass):
     labels = ["Depth in cm", "Oak", "Grass"]
     wait_for([depth, oaks, grass], lambda: [float(tab.value(label) or 0) for label in labels])
@@ -64,6 +71,7 @@ def a_reloaded_tab_keeps_its_tally(lab):
     first, second = lab.open(), lab.open()
     tally(first, "ooooo", depth=10)
     tally(second, "gg", depth=20)
+    settle(first)
     first.reload()
     expect_sheet(first, 10, 5, 0)
     tally(first, "ooo")
@@ -97,9 +105,87 @@ def each_tab_keeps_its_own_through_any_steps(lab):
             saved.append(tuple(sheets.pop(tab)))
         for tab, sheet in sheets.items():
             expect_sheet(tab, *sheet)
+            settle(tab)
     for tab in sheets:
         save(tab)
     assert lab.slides() == sorted(saved + [tuple(sheet) for sheet in sheets.values()])
+
+
+def expect_stopped(lab, tab, message, sheet):
+    wait_for(True, lambda: tab.shows(message))
+    slides = lab.slides()
+    tally(tab, "oo")
+    tab.click("Save slide")
+    expect_sheet(tab, *sheet)
+    assert tab.has("Save slide") and lab.slides() == slides
+
+
+def a_tab_whose_tally_is_taken_stops(lab):
+    first = lab.open("count?depth=10")
+    tally(first, "ooo")
+    settle(first)
+    second = first.duplicate()
+    expect_sheet(second, 10, 3, 0)
+    expect_stopped(lab, first, TAKEN, (10, 0, 0))
+
+    settle(second)
+    first.click("Continue here")
+    expect_stopped(lab, second, TAKEN, (10, 0, 0))
+    wait_for(False, lambda: first.has("Begin another tally"))
+    second.click("Begin another tally")
+    tally(first, "o")
+    tally(second, "g")
+    settle(first)
+    first.reload()
+    expect_sheet(first, 10, 4, 0)
+    save(first)
+    save(second)
+    assert lab.slides() == [(10, 0, 1), (10, 4, 0)]
+
+
+def a_correction_from_another_tab_has_to_be_confirmed(lab):
+    sheet = {"depth": 10, "counts": [{"plant_id": lab.plants[0], "grains": 50}]}
+    screen = f"slides/{lab.call('slides/add', core_id=lab.core, sheet=sheet)}"
+    first = lab.open(screen)
+    for oaks in [51, 52]:
+        tally(first, "o")
+        settle(first)
+        first.reload()
+        expect_sheet(first, 10, oaks, 0)
+        settle(first)
+
+    second = lab.open(screen)
+    expect_stopped(lab, second, SWAPPED, (10, 52, 0))
+    expect_stopped(lab, first, TAKEN, (10, 50, 0))
+    first.close()
+    second.reload()
+    expect_stopped(lab, second, SWAPPED, (10, 52, 0))
+    second.click("Go on with this tally")
+    tally(second, "g")
+    save(second)
+    assert lab.slides() == [(10, 52, 1)]
+
+
+def a_sheet_stops_if_its_earlier_tally_replaces_one_that_is_taken(lab):
+    closed = lab.open()
+    tally(closed, "oo", depth=10)
+    settle(closed)
+    closed.close()
+    first = lab.open()
+    tally(first, "g", depth=20)
+    settle(first)
+    first.click("Continue here")
+    expect_sheet(first, 10, 2, 0)
+    settle(first)
+
+    second = lab.open()
+    second.click("Continue here", beside="Oak")
+    expect_sheet(second, 10, 2, 0)
+    expect_stopped(lab, first, SWAPPED, (20, 0, 1))
+    first.click("Go on with this tally")
+    save(first)
+    save(second)
+    assert lab.slides() == [(10, 2, 0), (20, 0, 1)]
 
 
 def check(lab, *cases):
@@ -116,6 +202,13 @@ with open("server.log", "w") as log, subprocess.Popen(
         assert server.stdout.readline().startswith(b"ready")
         with Chromium(HOST) as browser:
             check(Lab(browser, "localhost"), a_reloaded_tab_keeps_its_tally)
-            check(Lab(browser, HOST), each_tab_keeps_its_own_through_any_steps, a_reloaded_tab_keeps_its_tally)
+            check(
+                Lab(browser, HOST),
+                a_reloaded_tab_keeps_its_tally,
+                each_tab_keeps_its_own_through_any_steps,
+                a_tab_whose_tally_is_taken_stops,
+                a_correction_from_another_tab_has_to_be_confirmed,
+                a_sheet_stops_if_its_earlier_tally_replaces_one_that_is_taken,
+            )
     finally:
         server.terminate()

@@ -1,4 +1,5 @@
 form { max-width: none }
+[inert] { opacity: 0.6 }
 
 /* A refusal goes at the top, since the form's end may be far below the Save button. */
 form > :global(:is(.form-error, .field-error)) { grid-column: 1 / -1; order: -1; max-width: none }

@@ -10,7 +10,7 @@ import ../../../src/slides { Bench, Slide }
 import ../layout { Field }
 import ../sums
 import ./entries
-import ./keeping { tally_keeper }
+import ./keeping { TallyInDoubt, tally_keeper }
 import ./pad { Pad }
 import ./progress { Progress }
 import ./saving { tally_saver }
@@ -51,12 +51,13 @@ pub view SheetForm(title: Str, bench: Bench, saved: Slide? = none, suggested_dep
   live has_a_sent_tally =
     @earlier_id is not none or waiting.tallies.any(draft => waiting.tally_id(draft) is not none)
 
-  <main class="flow" on.keydown={@counter.press(event)}>
+  <main class="flow" on.keydown={if not @keeper.is_unsure { @counter.press(event) }}>
     <title>{title}</title>
     <hgroup>
       <h1>{title}</h1>
       <p>"From "<a href="/cores/{bench.core.id}">{bench.core.details.name}</a></p>
     </hgroup>
+    <TallyInDoubt keeper={@keeper}/>
     <form
       class="with-aside"
       edits={edit @draft}
@@ -72,7 +73,7 @@ pub view SheetForm(title: Str, bench: Bench, saved: Slide? = none, suggested_dep
         router.push("/cores/{bench.core.id}")
       }
     >
-      <div class="stack">
+      <div class="stack" inert={@keeper.is_unsure}>
         <SlideFields sheet={edit @draft} needs_depth={saved is none and suggested_depth is none}/>
         <Pad
           plant_types={bench.plant_types}
@@ -96,12 +97,23 @@ pub view SheetForm(title: Str, bench: Bench, saved: Slide? = none, suggested_dep
           </p>
         }
         // This would say that such a tally hasn't been saved.
-        <div class="draft-status" hidden={@has_a_sent_tally}>
+        <div
+          class="draft-status"
+          role="presentation"
+          hidden={@has_a_sent_tally}
+          on.click={@keeper.notice_a_choice(event)}
+        >
           <drafts.Autosave name="sheet"/>
         </div>
         if @has_a_sent_tally { <WaitingTallies bench={bench}/> }
         <div class="row">
-          <button class="primary" on.click={tiles.focus_a_mistyped_count()}>"Save slide"</button>
+          <button
+            class="primary"
+            disabled={@keeper.is_unsure}
+            on.click={tiles.focus_a_mistyped_count()}
+          >
+            "Save slide"
+          </button>
           <button
             type="button"
             class="ghost"

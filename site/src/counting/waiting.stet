@@ -7,6 +7,8 @@ import ../../../src/slides { Bench }
 // Only a draft's fields can be read while it waits, so the tally's id has a hidden one.
 pub const id_label = "Tally number"
 
+pub const continue_label = "Continue here"  // As Autosave has it.
+
 pub live tallies = drafts.all.filter(is_waiting)
 
 pub fn is_waiting(draft: Summary) -> Bool {
@@ -45,7 +47,7 @@ pub view WaitingTallies(bench: Bench) {
               Window.focus("pad")
             }
           >
-            "Continue here"
+            {continue_label}
           </button>
         }
         <button type="button" on.click={if await confirm_discard() { drafts.discard(draft) }}>
@@ -61,7 +63,7 @@ fn continue_with(draft: Summary) {
   var ahead = @tallies.filter(other => other.can_continue).find_where(other => other.id == draft.id)
     else return
   for i, (label, _) in Window.find(".draft-status button", "") {
-    if label != "Continue here" { continue }
+    if label != continue_label { continue }
     if ahead == 0 { return Window.click_match(".draft-status button", i) }
     ahead -= 1
   }
