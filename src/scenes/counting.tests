@@ -2,7 +2,7 @@
 import calls { Edit }
 import test_tabs { BrowserTab, css }
 import server/scenarios { wait }
-import ../../share/records { Sheet }
+import ../../share/records { Count, Sheet }
 import ../lab { Lab }
 import ../main { play }
 import ../slides
@@ -193,6 +193,20 @@ test "Enter on the sound switch doesn't save the slide" with test_tabs {
     tab = begin_slide(lab, "12")
     tab.press_in("Tick at each grain, and chime at the minimum", "enter")
     expect sheets(lab).is_empty()
+  })
+}
+
+test "Shift+Enter after a label doesn't save a slide with no grains" with test_tabs {
+  play(() => {
+    lab = Lab()
+    tab = begin_slide(lab, "10")
+    tab.type("Slide label", "HT-A")
+    tally(tab, "shift+enter")
+    expect sheets(lab).is_empty()
+    tally(tab, "o")
+    tab.click("Save slide")
+    [sheet] = sheets(lab) else panic("one slide")
+    expect sheet.label == "HT-A" and sheet.counts == [Count { plant_id: lab.oak, grains: 1 }]
   })
 }
 
