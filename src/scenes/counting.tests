@@ -211,9 +211,10 @@ test "Shift+Enter after a label doesn't save a slide with no grains" with test_t
 }
 
 // This finds the fields by the Tab key, so it covers any that are added later.
-test "Enter in any field goes back to tallying" with test_tabs {
+test "Enter in any field goes back to tallying, whatever keys are held" with test_tabs {
   play(() => {
     lab = Lab()
+    held = each("", "shift+") + each("", "ctrl+", "alt+", "meta+", "ctrl+alt+")
     tab = begin_slide(lab, "12")
     var field_count = 0
     for stop in 0..100 {
@@ -221,7 +222,7 @@ test "Enter in any field goes back to tallying" with test_tabs {
       tally(tab, "tab ".repeat(stop))
       if tab.is_focused("Cancel") { break }
       if tab.count(css("input:focus")) == 0 { continue }
-      tally(tab, "enter o")
+      tally(tab, "{held}enter o")
       field_count += 1
       expect sheets(lab).is_empty() and tab.value("Oak") == "{field_count}"
     }
