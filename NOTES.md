@@ -60,7 +60,7 @@ The ages:
 - If a new slide's save has no answer after 45 seconds, the page says so, and the analyst can tally on.
 - Take back undoes only grains that were tallied since that plant's count was last changed in another way.
 - Text that isn't a count stays in its field, also after a reload, with a message once the analyst presses Enter or leaves it. Until it's corrected, no key, tap or Take back changes that plant's count, it adds nothing to the running total, and the slide can't be saved.
-- Enter in a field goes back to tallying, and doesn't save.
+- Enter in a field or on the sound switch goes back to tallying, and never saves, whatever other keys are held.
 - Disabling or demoting a head withdraws every unaccepted invitation that they sent, and restoring the head revives none. People who have already joined stay. An invitation that's sent again belongs to its latest sender.
 - An invitation from before senders were recorded ends when any head is disabled or demoted. Someone who has only been invited as a head isn't one yet, so changing their account ends nobody's invitation.
 - Everyone can change their own name, and their old slides then show the new one. Letters that merely look alike, such as a Latin and a Cyrillic a, make two different names.

@@ -13,7 +13,7 @@ pub view Pad(
   counter: tally_counter,
   on.type: Row,
 ) {
-  <div id="pad" class="stack" tabindex="-1" on.keydown.enter={start_tallying(event)}>
+  <div id="pad" class="stack" tabindex="-1" on.keydown={if event.in_text_field { tally_at_enter(event) }}>
     <div class="row">
       <p class="muted keys-on">
         "Press a plant's key or tap its name for each grain, or type in its count."
@@ -61,9 +61,10 @@ pub view Pad(
   </div>
 }
 
-// Enter in a field would otherwise save a slide that has only just been begun.
-pub fn start_tallying(event: KeyEvent) {
-  if not event.in_text_field { return }
+// Enter in a field would otherwise save a slide that has only just been begun. `on.keydown.enter`
+// won't do, since it isn't run while Shift is held.
+pub fn tally_at_enter(event: KeyEvent) {
+  if event.key != "Enter" { return }
   event.prevent_default()
   Window.focus("pad")
 }

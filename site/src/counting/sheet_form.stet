@@ -90,7 +90,7 @@ pub view SheetForm(title: Str, bench: Bench, saved: Slide? = none, suggested_dep
           on_others={pooled_at(bench, @draft.depth.value(), saved?.id else @earlier_id)}
           minimum={bench.minimum}
         />
-        <div on.keydown.enter.prevent={Window.focus("pad")}><SoundSwitch/></div>
+        <div on.keydown={pad.tally_at_enter(event)}><SoundSwitch/></div>
         if @earlier_id is not none {
           <p class="alert" role="status">
             "This tally has been saved before. Saving it again corrects that slide. For another slide, cancel this first."
@@ -132,7 +132,7 @@ pub view SheetForm(title: Str, bench: Bench, saved: Slide? = none, suggested_dep
 }
 
 view SlideFields(edit sheet: Draft<Sheet?>, needs_depth: Bool) {
-  <div class="slide-fields" on.keydown.enter={pad.start_tallying(event)}>
+  <div class="slide-fields" on.keydown={pad.tally_at_enter(event)}>
     <Field
       label="Depth in cm"
       inputmode="decimal"
