@@ -1,8 +1,5 @@
 # Notes
 
-## Open questions
-- What should the app advise when no multiple of the core's step lies between the two least alike depths, as between 30 and 32 cm with a step of 2 cm? The multiple that's nearest to halfway is then one of those two depths, or outside them, and may even be past the core's end. The ticket on sampling steps asks for the nearest multiple, but a suggested depth has always had to lie strictly between the two. That rule was kept, so the Diagram tab names the two depths and says that there's no room, and neither it nor the first screen suggests a depth. It doesn't go on to the next least alike pair.
-
 ## Rules that always hold
 Who may see and do what:
 - A visitor sees nothing of the lab's work. People get in only by a lab head's invitation.
@@ -46,7 +43,7 @@ The ages:
 - A head who sets a slide aside or puts it back has to press again if it has just been corrected, or another head has decided on it.
 - If two pairs of depths are equally alike, or equally unlike, the shallower pair is taken. Unlikeness runs from 0 to 2, and is compared to the nearest billionth, so two depths don't differ if theirs rounds to 0.
 - A core's sampling step is from 0.1 to 10 cm, to one decimal place. It's 0.1 cm until a head sets another, and any other is shown beside the length on the core's page. It's only for advice, so slides and dates can be at any depth in the core.
-- The suggested depth is the whole multiple of the step, counted from 0 cm, that's nearest to exactly halfway, and the shallower in a tie. None is suggested if no multiple lies strictly between the two depths, or while no two depths differ. If it already has slides below the minimum, the Diagram tab asks for the grains that it lacks.
+- The suggested depth is the whole multiple of the step, counted from 0 cm, that's nearest to exactly halfway, and the shallower in a tie. None is suggested if no multiple lies strictly between the two depths, or while no two depths differ, and the Diagram tab says why. It doesn't go on to the next least alike pair. If it already has slides below the minimum, the Diagram tab asks for the grains that it lacks.
 - A lab head can load a sample core while the lab has no plant types or cores. Its slides are in that head's name, and one of its dates is set aside.
 - Zones are numbered from the oldest. A plant's share of a zone is the average of its shares at that zone's depths, each of which weighs the same. It's rounded once, after averaging, to the nearest tenth of a percent, and a half goes up, as may an average that's within a billionth of one. So it may not be the average of the rounded shares in the table.
 - A depth below the minimum is drawn as rings, which the curves don't pass through. A share beyond its column's end is an arrowhead at that edge instead, and the tables keep the true share.
