@@ -13,7 +13,12 @@ pub view Pad(
   counter: tally_counter,
   on.type: Row,
 ) {
-  <div id="pad" class="stack" tabindex="-1" on.keydown={if event.in_text_field { tally_at_enter(event) }}>
+  <div
+    id="pad"
+    class="stack"
+    tabindex="-1"
+    on.keydown={if event.in_text_field { tally_at_enter(event) }}
+  >
     <div class="row">
       <p class="muted keys-on">
         "Press a plant's key or tap its name for each grain, or type in its count."
