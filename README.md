@@ -29,7 +29,7 @@ Open http://127.0.0.1:8080 and sign in with those, as the lab head. "Load a samp
 | Proved | Only tested |
 |-|-|
 | Nobody enters, changes or deletes a slide for someone else. | That people can correct and delete their own. |
-| A new slide is accepted exactly when it lies within its core, counts only listed plant types and each just once, isn't from a tally that's already saved, and its analyst has fewer than 3,000 slides there. It's saved as it was entered, and no other slide changes. | That the page sends what was tallied, and that saving a tally again corrects its slide and doesn't add another. |
+| A new slide is accepted exactly when it lies within its core, counts only listed plant types and each just once, isn't from a tally that's already saved, and its analyst has fewer than 3,000 slides there. It's saved as it was entered, and no other slide changes. | That the page sends what was tallied, and only when asked, and nothing while a count is mistyped. That each tab keeps its own tally, that the sheet says whether a tally has been saved, and that saving it again corrects its slide and doesn't add another. |
 | A correction that's accepted saves what the analyst changed, and changes no other slide. | That a slide opens for correcting with its saved depth and counts, and keeps those that weren't changed. No test checks that it keeps its note. |
 | Nobody can go past 3,000 slides in a core. | That someone at the limit can still correct and delete, and keeps a tally that's refused. |
 | Deleting a slide removes that one, and changes no other. Removing a core takes only slides of that core that the head's page knew of. A head who sets a slide aside, or puts it back, never replaces a reason that their page didn't know of. | That a head has to press again if the slide has just been corrected. |
@@ -58,7 +58,7 @@ Five rules aren't proved, but are checked on every change:
 
 Slides and dates that another release saved are checked when this one starts.
 
-Five slow models run on generated input. src/zoning.tests works out the zones from the method's definition, src/sampling.tests tries each depth that could be suggested, share/ages.tests counts out ages a year at a time, src/scenes/model.tests compares the server with plain lists of slides and dates, and src/scenes/invitations.tests with one of invitations.
+Six slow models run on generated input. src/zoning.tests works out the zones from the method's definition, src/sampling.tests tries each depth that could be suggested, share/ages.tests counts out ages a year at a time, src/scenes/model.tests compares the server with plain lists of slides and dates, src/scenes/invitations.tests with one of invitations, and src/scenes/mistyping.tests follows what the count sheet's fields should hold.
 
 The tests in src/scenes/ read the page's figures and drawings back, and try stale screens, races, lost replies and crashes. No test listens to the tally's sounds. test/large_core.py runs 1,000 depths, 120 plant types and 200 dates through the built server. test/plain_http.py counts in several of Chromium's tabs over plain HTTP.
 
