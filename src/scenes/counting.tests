@@ -230,3 +230,52 @@ test "Enter in any field goes back to tallying, whatever keys are held" with tes
     expect field_count == tab.count(css("input:not([hidden])"))
   })
 }
+
+test "a correction keeps the slide's label and note, and shows what a count was" with test_tabs {
+  play(() => {
+    lab = Lab()
+    tab = begin_slide(lab, "10")
+    tab.type("Slide label", "HT-A")
+    tab.type("Note", "Folded grains.")
+    tab.type("Oak", "50")
+    for label in ["Save slide", "Slides", "ann's slide from 10 cm", "Correct"] { tab.click(label) }
+    expect tab.value("Slide label") == "HT-A" and tab.value("Note") == "Folded grains."
+
+    tab.click("One more Oak")
+    expect tab.has_text(css(".tiles li", showing: "Oak"), "was 50")
+    tab.click("Save slide")
+    counts: List<Count> = [Count { plant_id: lab.oak, grains: 51 }]
+    expect sheets(lab) == [Sheet { depth: 10, counts, label: "HT-A", note: "Folded grains." }]
+  })
+}
+
+test "an analyst who cancels and then keeps counting loses nothing" with test_tabs {
+  play(() => {
+    lab = Lab()
+    tab = begin_slide(lab, "10")
+    tally(tab, "o o o")
+    tab.click("Cancel")
+    tab.click("Keep counting")
+    expect tab.value("Oak") == "3" and sheets(lab).is_empty()
+
+    tally(tab, "o")
+    tab.click("Save slide")
+    expect sheets(lab) == [Sheet { depth: 10, counts: [Count { plant_id: lab.oak, grains: 4 }] }]
+  })
+}
+
+test "an opened depth leads to a sheet that adds to its slides" with test_tabs {
+  play(() => {
+    lab = Lab()
+    lab.count(lab.bo, 12.5, oak: 100)
+    tab = lab.ann.open_tab("/cores/{lab.core}?tab=counts")
+    tab.click("12.5 cm")
+    expect tab.texts(css("dialog .badge")) == ["Too few grains"]
+
+    tab.click("Count a slide from this depth")
+    expect tab.value("Depth in cm") == "12.5"
+    tally(tab, "o")
+    expect tab.texts(css(".progress small"))
+      == ["Other slides from this depth add 100. It takes 199 more to shape the zones."]
+  })
+}

@@ -97,6 +97,23 @@ test "an age or an error that's out of range or not whole is refused" with test_
   })
 }
 
+test "a date below the core is refused beside its depth, and Cancel forgets it" with test_tabs {
+  play(() => {
+    lab = Lab()
+    tab = dates_tab(lab, lab.head)
+    begin_date(tab, "100.1", "500")
+    tab.click("Add")
+    expect tab.texts(css("div:has(> label)", showing: "This core ends at 100 cm."))
+      == ["Depth in cm This core ends at 100 cm."]
+    expect tab.value("Age in cal BP") == "500"
+
+    tab.click("Cancel")
+    expect tab.count(css("dialog")) == 0 and lab.saved_dates().is_empty()
+    tab.click("Add a date")
+    expect tab.value("Depth in cm") == ""
+  })
+}
+
 test "a date that another head's has got in the way of stays in its form, and can be set aside"
     with test_tabs {
   play(() => {

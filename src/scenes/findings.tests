@@ -66,6 +66,34 @@ test "someone tries more zones, which the address keeps and nobody else sees" wi
   })
 }
 
+test "the drawing, the list, an opened depth and a download all number zones from the oldest"
+    with test_tabs {
+  play(() => {
+    lab = Lab()
+    lab.count(lab.ann, 10, oak: 300)
+    lab.count(lab.ann, 20, oak: 150, grass: 150)
+    lab.count(lab.ann, 30, grass: 300, fern: 30)
+    lab.count(lab.ann, 40, fern: 3)
+    tab = lab.ann.open_tab("/cores/{lab.core}")
+    while not tab.is_visible("3 zones") { tab.click("More zones") }
+    expect tab.texts(css("g.zone text")) == ["3", "2", "1"]
+    expect tab.texts(css(".zone-number")) == ["Zone 3", "Zone 2", "Zone 1"]
+
+    for label in ["Counts", "10 cm"] { tab.click(label) }
+    expect tab.texts(css("dialog .badge")) == ["Zone 3"]
+
+    for label in ["Close", "Download CSV"] { tab.click(label) }
+    [file] = tab.downloads() else panic("one was asked for")
+    expect file.name == "Tarn percentages.csv"
+    expect file.text().lines()[1..] == [
+      "10,3,1,300,100.0,0.0,0.0",
+      "20,2,1,300,50.0,50.0,0.0",
+      "30,1,1,300,0.0,100.0,10.0",
+      "40,,1,0,,,",
+    ]
+  })
+}
+
 test "a short episode is told as a zone, and the page says how that was found" with test_tabs {
   play(() => {
     lab = Lab()

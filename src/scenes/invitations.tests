@@ -1,5 +1,6 @@
 // An invitation is only as good as the lab head who sent it.
 import tasks
+import test_tabs { BrowserTab, css, open_tab }
 import server/scenarios { TestClient, anonymous, checkpoint }
 import ../account { mailed_code, signed_in }
 import ../main { play }
@@ -27,6 +28,35 @@ fn joins_by(code: Str) -> Bool {
 
 fn names_listed(head: TestClient) -> List<Text> {
   head.send(Server.people.list()).map(person => person.name)
+}
+
+fn invite_cy_by_form(office: BrowserTab) -> Text {
+  since = checkpoint()
+  office.type("Their name", "Cy")
+  office.type("Their email", "cy@example.com")
+  office.click("Invite")
+  mailed_code("Cy", since)
+}
+
+test "a visitor is told to ask for an invitation" with test_tabs {
+  play(() => {
+    tab = open_tab("/")
+    expect tab.is_visible("New here? Ask your lab head for an invitation.")
+    expect not tab.is_visible("Create an account")
+  })
+}
+
+test "a head withdraws an invitation, which ends its link, and sends another" with test_tabs {
+  play(() => {
+    office = signed_in("head").open_tab("/people")
+    withdrawn = invite_cy_by_form(office)
+    expect office.has_text(css("main li", showing: "cy@example.com"), "Invited")
+
+    office.click("Change cy@example.com")
+    office.click("Withdraw the invitation")
+    expect not office.has_text(css("main ul"), "Cy") and not joins_by(withdrawn)
+    expect joins_by(invite_cy_by_form(office))
+  })
 }
 
 test "disabling or demoting a head withdraws the invitations that are still theirs" {

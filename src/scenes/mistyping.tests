@@ -34,6 +34,23 @@ test "a plant's key doesn't replace its mistyped count" with test_tabs {
   })
 }
 
+test "a mistyped count adds nothing to the running total until it's corrected" with test_tabs {
+  play(() => {
+    tab = begin_slide(Lab(), "10")
+    tally(tab, "o o o g g")
+    expect tab.is_visible("5 in the total")
+
+    tab.type("Oak", "120o")
+    tally(tab, "enter")
+    expect tab.is_visible("2 in the total")
+    expect tab.is_visible("It takes 298 more to shape the zones.")
+
+    tab.type("Oak", "120")
+    expect tab.is_visible("122 in the total")
+    expect tab.is_visible("It takes 178 more to shape the zones.")
+  })
+}
+
 test "a tap doesn't replace a mistyped correction" with test_tabs {
   play(() => {
     lab = Lab()

@@ -66,6 +66,18 @@ test "a head changes the step, which outlasts another edit and a restart" with t
   })
 }
 
+test "an edit to a core that's canceled isn't saved or kept" with test_tabs {
+  play(() => {
+    lab = Lab()
+    tab = begin_editing(lab)
+    tab.type("Name", "Mere")
+    tab.click("Cancel")
+    expect tab.texts(css("h1")) == ["Tarn"] and lab.core_details().name == "Tarn"
+    for label in ["Change the core", "Edit"] { tab.click(label) }
+    expect tab.value("Name") == "Tarn"
+  })
+}
+
 test "both forms refuse any other step, and give the range" with test_tabs {
   play(() => {
     (lab, typed) = (Lab(), each("0", "-1", "−1", "0.25", "10.1", "thin", ""))
