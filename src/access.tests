@@ -5,7 +5,7 @@ import server/two_worlds
 import ../share/botany { PlantDetails }
 import ./account { joined, signed_in }
 import ./diagrams
-import ./lab { Lab }
+import ./helpers/lab { Lab }
 import ./main { play }
 import ./people { invited }
 import ./plants

@@ -3,38 +3,13 @@ import test_tabs
 import server/scenarios { anonymous, kill, start }
 import ../share/depths { Depth }
 import ../share/records { CoreDetails }
-import ./lab { Lab }
+import ./helpers/example_cores { with_dates }
+import ./helpers/lab { Lab, ages_in_use, seen_at }
 import ./lake_cores
 import ./main { play }
 import ./people { invited }
 
 with scenarios
-
-// Oak wood lies over grassland, and 50 cm is below the minimum.
-pub fn undated_tarn() -> Lab {
-  lab = Lab()
-  for depth in [0, 100, 300] { lab.count(lab.ann, Depth.units(depth), oak: 285, grass: 15) }
-  for depth in [600, 900, 950] { lab.count(lab.ann, Depth.units(depth), oak: 15, grass: 285) }
-  lab.count(lab.ann, 50, oak: 10)
-  lab
-}
-
-// A centimeter is 50 years down to 40 cm, and 100 from there to 90 cm.
-pub fn with_dates(take lab: Lab) -> Lab {
-  lab.date(40, 1930, error: 40)
-  lab.date(0, -70)
-  lab.date(90, 6930, error: 60)
-  lab
-}
-
-pub fn seen_at(lab: Lab, depth: Depth) -> Seen<Date> {
-  Seen.of(lab.saved_dates().first_where(date => date.details.depth == depth) else panic("no date"))
-}
-
-pub fn ages_in_use(lab: Lab) -> List<Int> {
-  lab.saved_dates()
-    .filter_map(date => if date.details.is_in_use() { date.details.age } else { none })
-}
 
 fn correct(lab: Lab, date: Date, details: DateDetails) {
   _ = lab.head.send(Server.dates.update(lab.core, date.id, Edit.of(date.details, details)))

@@ -1,31 +1,13 @@
 import calls { Edit }
 import server/scenarios
-import ./lab { Lab }
-import ./main { play }
-import ../share/depths
-import ./lake_cores
 import ../share/records { CoreDetails }
+import ./helpers/example_cores { cleared_wood }
+import ./helpers/lab { outline }
+import ./lake_cores
+import ./main { play }
 import ./slides
 
 with scenarios
-
-// Grassland lies over oak wood. At 20 cm it takes both analysts' slides to reach the minimum of
-// 300, and 30 cm is below it, though it has plenty of ferns.
-pub fn cleared_wood() -> Lab {
-  lab = Lab()
-  lab.count(lab.ann, 80, oak: 400, grass: 100, fern: 100)
-  lab.count(lab.ann, 0, oak: 30, grass: 270)
-  lab.count(lab.ann, 20, oak: 60, grass: 90, fern: 8)
-  lab.count(lab.bo, 20, oak: 20, grass: 230)
-  lab.count(lab.bo, 30, oak: 100, fern: 250)
-  lab.count(lab.bo, 60, oak: 270, grass: 30, fern: 30)
-  lab
-}
-
-pub fn outline(lab: Lab) -> Text {
-  zones = lab.head.send(Server.diagrams.of_core(lab.core, 2)).zoning.zones
-  zones.map(zone => zone.depths.map(depths.number).join(" ")).join(" | ")
-}
 
 test "the diagram follows the head's minimum and total" {
   play(() => {

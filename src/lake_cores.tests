@@ -1,7 +1,7 @@
 import test_tabs { css }
 import server/scenarios
 import ./account { joined, signed_in }
-import ./lab { Lab }
+import ./helpers/lab { Lab }
 import ./main { play }
 import ./slides
 

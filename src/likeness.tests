@@ -1,5 +1,5 @@
 // The claims about zones and suggestions take this measure as given, so it's checked here.
-import ./pooling { level, three_types }
+import ./helpers/pooled_counts { level, three_types }
 
 test "unlikeness runs from 0 for the same shares to 2 for no plant in common" {
   expect unlikeness(level(1, 30, 70), level(2, 90, 210, fern: 400), three_types) == 0

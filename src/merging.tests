@@ -1,4 +1,4 @@
-import ./pooling { level, three_types }
+import ./helpers/pooled_counts { level, three_types }
 
 fn on_a_line(positions: [F64]) -> List<Merge> {
   merge_neighbors(positions.map(x => List.filled(1, x)))

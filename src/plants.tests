@@ -1,7 +1,7 @@
 import test_tabs { css }
 import server/scenarios { TestClient, anonymous, wait }
 import ./account { joined, signed_in }
-import ./lab { Lab }
+import ./helpers/lab { Lab }
 import ./main { play }
 
 test "a new lab has no plant types, and a visitor can't ask" with scenarios {

@@ -1,8 +1,8 @@
 import calls { Edit }
 import test_tabs { css }
 import server/scenarios
-import ./diagrams { cleared_wood, outline }
-import ./lab { Lab }
+import ./helpers/example_cores { cleared_wood }
+import ./helpers/lab { Lab, outline }
 import ./main { play }
 
 with scenarios

@@ -1,4 +1,4 @@
-import ./pooling { level, three_types }
+import ./helpers/pooled_counts { level, three_types }
 
 fn sharpest(levels: [Level], step: SamplingStep = 0.1) -> Gap? {
   sharpest_change(levels, three_types, 100, step)

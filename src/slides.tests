@@ -1,5 +1,5 @@
 import server/scenarios { anonymous }
-import ./lab { Lab }
+import ./helpers/lab { Lab }
 import ./main { play }
 
 with scenarios

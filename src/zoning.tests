@@ -1,5 +1,5 @@
 import random
-import ./pooling { level, three_types }
+import ./helpers/pooled_counts { level, three_types }
 import ./sampling
 
 fn outline(levels: [Level], minimum: Int = 100, wanted_count: Int? = none) -> Text {

@@ -3,11 +3,12 @@ import calls { Edit }
 import test_tabs { BrowserTab, css }
 import server/scenarios { becomes_true, wait }
 import ../../share/depths { Depth }
-import ../dates { seen_at, undated_tarn, with_dates }
-import ../lab { Lab }
+import ../dates
+import ../helpers/core_screen { both_downloads, edges, rows }
+import ../helpers/example_cores { undated_tarn, with_dates }
+import ../helpers/lab { Lab, seen_at }
 import ../main { play }
 import ../slides
-import ./tables { rows }
 
 with scenarios
 
@@ -18,12 +19,6 @@ fn second_cells(lines: [Text], separator: u8) -> List<Text> {
 }
 
 fn ages_shown(tab: BrowserTab) -> Text { second_cells(rows(tab), '|').join(" ") }
-
-pub fn both_downloads(tab: BrowserTab) -> List<Text> {
-  for label in ["Percentages", "Download CSV", "Grains", "Download CSV"] { tab.click(label) }
-  files = tab.downloads()
-  files[files.size - 2..].map(file => file.text())
-}
 
 test "the Counts tab and both downloads have ages just while a date is in use" with test_tabs {
   play(() => {
@@ -58,10 +53,6 @@ test "a date shapes no age until it's put back" with test_tabs {
     lab.head.send(Server.dates.put_back(seen_at(lab, 60)))
     expect becomes_true(5s, () => ages_shown(tab) == "-70 192 715 1,238 1,500 6,930 undated")
   })
-}
-
-pub fn edges(tab: BrowserTab) -> Text {
-  tab.texts(css(".edges dd")).join("|").replace(" cal BP", "")
 }
 
 test "each zone's edges have ages, which follow the slides and the number of zones" with test_tabs {

@@ -3,25 +3,12 @@ import calls { Edit }
 import test_tabs { BrowserTab, css }
 import server/scenarios { wait }
 import ../../share/records { Count, Sheet }
-import ../lab { Lab }
+import ../helpers/count_sheet { begin_slide, tally }
+import ../helpers/lab { Lab, sheets }
 import ../main { play }
 import ../slides
 
 with scenarios
-
-pub fn begin_slide(lab: Lab, depth: Str) -> BrowserTab {
-  tab = lab.ann.open_tab("/cores/{lab.core}")
-  tab.click("Count a slide")
-  tab.type("Depth in cm", depth)
-  tab.press_in("Depth in cm", "enter")
-  tab
-}
-
-pub fn tally(tab: BrowserTab, keys: Str) {
-  for key in keys.words() { tab.press(key) }
-}
-
-pub fn sheets(lab: Lab) -> List<Sheet> { lab.saved_slides().map(slide => slide.sheet) }
 
 test "an analyst counts by keys, taps and typing, and takes back slips" with test_tabs {
   play(() => {

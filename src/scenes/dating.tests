@@ -3,13 +3,14 @@ import test_tabs { BrowserTab, css }
 import server/scenarios { TestClient, becomes_true, wait }
 import ../../share/dating { DateDetails }
 import ../../share/records { CoreDetails }
-import ../dates { ages_in_use, with_dates }
-import ../lab { Lab }
+import ../dates
+import ../helpers/core_screen { rows }
+import ../helpers/drawings { number, points }
+import ../helpers/example_cores { with_dates }
+import ../helpers/lab { Lab, ages_in_use }
 import ../lake_cores
 import ../main { play }
 import ../people { invited }
-import ./drawing { number, points }
-import ./tables { rows }
 
 with scenarios
 

@@ -1,7 +1,7 @@
 // A lab head decides by what's on their screen, which may be out of date.
 import test_tabs { BrowserTab }
 import server/scenarios { TestClient, wait }
-import ../lab { Lab }
+import ../helpers/lab { Lab }
 import ../main { play }
 import ../people { invited }
 import ../slides

@@ -1,16 +1,13 @@
 // These read the drawing back as a person would, by measuring it against its own rulers and labels.
 import test_tabs { BrowserTab, css }
 import server/scenarios
-import ../diagrams { cleared_wood }
-import ../lab { Lab }
+import ../helpers/core_screen { rows }
+import ../helpers/drawings { number, points }
+import ../helpers/example_cores { cleared_wood }
+import ../helpers/lab { Lab }
 import ../main { play }
-import ./tables { rows }
 
 with scenarios
-
-pub fn number(tab: BrowserTab, target: Str, attribute: Str) -> F64 {
-  tab.attribute(target, attribute)?.to_float() else panic("{target} has no {attribute}")
-}
 
 fn depth_at(tab: BrowserTab, y: F64) -> Text {
   [top, bottom] =
@@ -23,13 +20,6 @@ fn amount_at(tab: BrowserTab, column: Str, x: F64) -> Text {
   (left, right) = (number(tab, ruler, "x1"), number(tab, ruler, "x2"))
   most = tab.texts(css("{column} .most"))[0].replace("%", "").to_float() else panic("not a number")
   ((x - left) / (right - left) * most).abs().to_fixed(0)
-}
-
-pub fn points(text: Str) -> List<(F64, F64)> {
-  text.words().list().filter_map(point => {
-    (x, y) = point.cut(',')
-    some((try x.to_float(), try y?.to_float()))
-  })
 }
 
 // Each corner of a silhouette as "depth:percent", but for the two that close it.

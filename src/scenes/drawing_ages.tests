@@ -1,10 +1,11 @@
 // These measure the diagram of a core that has dates against its own labels.
 import test_tabs { BrowserTab, css }
 import server/scenarios { wait }
-import ../dates { seen_at, undated_tarn, with_dates }
-import ../lab { Lab }
+import ../dates
+import ../helpers/drawings { number, points }
+import ../helpers/example_cores { undated_tarn, with_dates }
+import ../helpers/lab { Lab, seen_at }
 import ../main { play }
-import ./drawing { number, points }
 
 with scenarios
 

@@ -3,8 +3,8 @@ import calls { Seen }
 import test_tabs { css }
 import server/scenarios
 import ../../share/depths { Depth }
-import ../diagrams { cleared_wood }
-import ../lab { Lab }
+import ../helpers/example_cores { cleared_wood }
+import ../helpers/lab { Lab }
 import ../main { play }
 import ../plants
 import ../slides

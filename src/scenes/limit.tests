@@ -4,12 +4,12 @@ import tasks
 import test_tabs { css }
 import server/scenarios
 import ../../share/records { CoreDetails, Sheet, tally_saved }
-import ../lab { Lab }
+import ../helpers/count_sheet { tally }
+import ../helpers/lab { Lab }
 import ../lake_cores
 import ../main { play }
 import ../review { Standing }
 import ../slides
-import ./counting { tally }
 
 with scenarios
 

@@ -3,10 +3,10 @@ import calls { Seen }
 import test_tabs { BrowserTab, css }
 import server/scenarios { wait }
 import ../../share/records { Grains }
-import ../lab { Lab }
+import ../helpers/count_sheet { begin_slide, tally }
+import ../helpers/lab { Lab, sheets }
 import ../main { play }
 import ../plants
-import ./counting { begin_slide, sheets, tally }
 
 with scenarios
 

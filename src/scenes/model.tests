@@ -9,7 +9,7 @@ import ../../share/levels { Level }
 import ../../share/records { CoreDetails, Sheet }
 import ../dates { Date }
 import ../diagrams
-import ../lab { Lab }
+import ../helpers/lab { Lab }
 import ../lake_cores
 import ../main { play }
 import ../plants

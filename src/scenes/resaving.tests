@@ -5,11 +5,11 @@ import test_tabs { BrowserTab, css }
 import server/scenarios { wait }
 import ../../share/records { Count }
 import ../diagrams
-import ../lab { Lab }
+import ../helpers/count_sheet { begin_slide, tally }
+import ../helpers/lab { Lab, sheets }
 import ../main { play }
 import ../review { Standing }
 import ../slides
-import ./counting { begin_slide, sheets, tally }
 
 with scenarios
 

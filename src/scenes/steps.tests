@@ -5,14 +5,14 @@ import test_tabs { BrowserTab, css }
 import server/scenarios { becomes_true, kill, start }
 import ../../share/depths { Depth, SamplingStep }
 import ../../share/records { CoreDetails }
-import ../dates { with_dates }
 import ../diagrams
-import ../lab { Lab }
+import ../helpers/core_screen { both_downloads, edges }
+import ../helpers/example_cores { with_dates }
+import ../helpers/lab { Lab }
 import ../lake_cores
 import ../main { play }
 import ../people { invited }
 import ../slides
-import ./ages { both_downloads, edges }
 
 with scenarios
 

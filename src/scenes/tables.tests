@@ -2,16 +2,11 @@
 import csv
 import test_tabs { BrowserTab, css }
 import server/scenarios
-import ../diagrams { cleared_wood }
+import ../helpers/core_screen { rows }
+import ../helpers/example_cores { cleared_wood }
 import ../main { play }
 
 with scenarios
-
-pub fn rows(tab: BrowserTab, within: Str = "main") -> List<Text> {
-  cells = tab.texts(css("{within} tbody tr > *"))
-  width = tab.count(css("{within} thead th"))
-  List.filled_by(cells.size / width, row => cells[row * width..(row + 1) * width].join("|"))
-}
 
 test "the counts are pooled by depth, as percentages or as grains" with test_tabs {
   play(() => {

@@ -6,14 +6,15 @@ import server/scenarios { becomes_true, kill, start, wait }
 import ../../share/botany { PlantDetails }
 import ../../share/records { CoreDetails, Sheet }
 import ../account
-import ../diagrams { cleared_wood, outline }
-import ../lab { Lab }
+import ../diagrams
+import ../helpers/count_sheet { begin_slide, tally }
+import ../helpers/example_cores { cleared_wood }
+import ../helpers/lab { Lab, outline, sheets }
 import ../lake_cores
 import ../main { play }
 import ../people { invited }
 import ../plants
 import ../slides
-import ./counting { begin_slide, sheets, tally }
 
 with scenarios
 

@@ -2,11 +2,11 @@
 import calls { Seen }
 import test_tabs { BrowserTab, css }
 import server/scenarios { wait }
-import ../lab { Lab }
+import ../helpers/count_sheet { begin_slide, tally }
+import ../helpers/lab { Lab }
 import ../lake_cores
 import ../main { play }
 import ../slides
-import ./counting { begin_slide, tally }
 
 with scenarios
 

@@ -3,9 +3,9 @@ import test_tabs { BrowserTab, css }
 import server/scenarios
 import ../../share/depths { Depth }
 import ../diagrams
-import ../lab { Lab }
+import ../helpers/drawings { number }
+import ../helpers/lab { Lab }
 import ../main { play }
-import ./drawing { number }
 
 with scenarios
 

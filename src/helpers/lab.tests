@@ -1,15 +1,16 @@
-// A small lab for scenes to start from.
+// A small lab for scenes to start from, and ways to ask its server what has been saved.
 import calls { Edit, Seen }
 import server/scenarios { TestClient }
-import ../share/botany { PlantDetails }
-import ../share/dating { Age, AgeError, DateDetails }
-import ../share/depths { Depth, SamplingStep }
-import ../share/records { CoreDetails, Count, Grains, Reason, Sheet }
-import ./account { joined, signed_in }
-import ./dates { Date }
-import ./lake_cores { Contents }
-import ./plants
-import ./slides { Slide }
+import ../../share/botany { PlantDetails }
+import ../../share/dating { Age, AgeError, DateDetails }
+import ../../share/depths { Depth, SamplingStep }
+import ../../share/records { CoreDetails, Count, Grains, Reason, Sheet }
+import ../account { joined, signed_in }
+import ../dates { Date }
+import ../diagrams
+import ../lake_cores { Contents }
+import ../plants
+import ../slides { Slide }
 
 // Ann and Bo are analysts, the core is 100 cm long, and Fern is outside the total.
 pub data Lab {
@@ -91,4 +92,21 @@ pub fn Lab.set_step(self, step: SamplingStep) {
 
 pub fn Lab.core_as_seen(self) -> Seen<Contents> {
   Seen.of(@head.send(Server.lake_cores.contents(@core)))
+}
+
+pub fn sheets(lab: Lab) -> List<Sheet> { lab.saved_slides().map(slide => slide.sheet) }
+
+pub fn seen_at(lab: Lab, depth: Depth) -> Seen<Date> {
+  Seen.of(lab.saved_dates().first_where(date => date.details.depth == depth) else panic("no date"))
+}
+
+pub fn ages_in_use(lab: Lab) -> List<Int> {
+  lab.saved_dates()
+    .filter_map(date => if date.details.is_in_use() { date.details.age } else { none })
+}
+
+// The depths in each of two zones, as in "0 20 | 60 80".
+pub fn outline(lab: Lab) -> Text {
+  zones = lab.head.send(Server.diagrams.of_core(lab.core, 2)).zoning.zones
+  zones.map(zone => zone.depths.map(depths.number).join(" ")).join(" | ")
 }
