@@ -5,7 +5,7 @@ import ../../share/dating { DateDetails }
 import ../../share/records { CoreDetails }
 import ../dates
 import ../helpers/core_screen { rows }
-import ../helpers/drawings { number, points }
+import ../helpers/drawings { number, points, reading, rounded }
 import ../helpers/example_cores { with_dates }
 import ../helpers/lab { Lab, ages_in_use }
 import ../lake_cores
@@ -161,19 +161,12 @@ test "a head who acts on a date that another has just changed has to press again
   })
 }
 
-// Reads a coordinate of the chart against two of its labels.
-fn measure(tab: BrowserTab, at: F64, scale: Str, coordinate: Str, label: Int) -> Text {
-  [start, end] = [0, label].map(amount => {
-    number(tab, css(".{scale}-labels text", text: amount.with_commas()), coordinate)
-  }) else never
-
-  "{((at - start) / (end - start) * F64(label)).round().to_int() else never}"
+fn age_at(tab: BrowserTab, x: F64) -> Text {
+  "{rounded(reading(tab, "age", x, ["0", "6,000"], along: "x"))}"
 }
 
-fn age_at(tab: BrowserTab, x: F64) -> Text { measure(tab, x, "age", "x", 6000) }
-
 fn point_at(tab: BrowserTab, x: F64, y: F64) -> Text {
-  "{measure(tab, y, "depth", "y", 100)}:{age_at(tab, x)}"
+  "{rounded(reading(tab, "depth", y, ["0", "100"]))}:{age_at(tab, x)}"
 }
 
 test "the chart joins the dates in use, marks one that's set aside, and has error bars"

@@ -2,18 +2,14 @@
 import test_tabs { BrowserTab, css }
 import server/scenarios
 import ../helpers/core_screen { rows }
-import ../helpers/drawings { number, points }
+import ../helpers/drawings { number, points, reading }
 import ../helpers/example_cores { cleared_wood }
 import ../helpers/lab { Lab }
 import ../main { play }
 
 with scenarios
 
-fn depth_at(tab: BrowserTab, y: F64) -> Text {
-  [top, bottom] =
-    ["0", "80"].map(label => number(tab, css(".depth-labels text", text: label), "y")) else never
-  ((y - top) / (bottom - top) * 80.0).to_fixed(0)
-}
+fn depth_at(tab: BrowserTab, y: F64) -> Text { reading(tab, "depth", y, ["0", "80"]).to_fixed(0) }
 
 fn amount_at(tab: BrowserTab, column: Str, x: F64) -> Text {
   ruler = css("{column} .ruler")

@@ -2,20 +2,12 @@
 import test_tabs { BrowserTab, css }
 import server/scenarios { wait }
 import ../dates
-import ../helpers/drawings { number, points }
+import ../helpers/drawings { label_place, labels, number, points, reading, rounded }
 import ../helpers/example_cores { undated_tarn, with_dates }
 import ../helpers/lab { Lab, seen_at }
 import ../main { play }
 
 with scenarios
-
-fn y_of(tab: BrowserTab, scale: Str, label: Str) -> F64 {
-  number(tab, css(".{scale}-labels text", text: label), "y")
-}
-
-fn labels(tab: BrowserTab, scale: Str) -> Text {
-  tab.texts(css(".{scale}-labels text:not(.heading)")).join(" ")
-}
 
 test "a scale of ages stands beside the depths, and the readout has the age" with test_tabs {
   play(() => {
@@ -25,9 +17,10 @@ test "a scale of ages stands beside the depths, and the readout has the age" wit
 
     _ = with_dates(lab)
     wait(3s)
-    expect labels(tab, "depth") == "0 10 20 30 40 50 60 70 80 90 100"
-    expect labels(tab, "age") == "-70 430 930 1,430 1,930 2,930 3,930 4,930 5,930 6,930 undated"
-    expect y_of(tab, "age", "2,930") == y_of(tab, "depth", "50")
+    expect labels(tab, "depth").join(" ") == "0 10 20 30 40 50 60 70 80 90 100"
+    expect labels(tab, "age").join(" ")
+      == "-70 430 930 1,430 1,930 2,930 3,930 4,930 5,930 6,930 undated"
+    expect label_place(tab, "age", "2,930") == label_place(tab, "depth", "50")
 
     tab.hover(css(".strip:nth-child(4)"))
     expect tab.texts(css(".readout text")) == ["2,930", "50 cm", "100.0", "0.0", "10"]
@@ -43,11 +36,11 @@ test "the scale has the first and last dates, even between its labeled depths" w
     lab.count(lab.ann, 13, oak: 300)
     lab.date(11.5, 700)
     tab = lab.ann.open_tab("/cores/{lab.core}")
-    expect labels(tab, "age") == "undated undated 700 undated undated"
+    expect labels(tab, "age").join(" ") == "undated undated 700 undated undated"
 
     lab.date(21.5, 800)
     tab.reload()
-    expect labels(tab, "age") == "undated undated 700 705 715"
+    expect labels(tab, "age").join(" ") == "undated undated 700 705 715"
   })
 }
 
@@ -59,8 +52,7 @@ fn stretch(tab: BrowserTab) -> Text {
 
 // To the nearest ten years, in a drawing by age.
 fn age_at(tab: BrowserTab, y: F64) -> Int {
-  (top, bottom) = (y_of(tab, "age", "0"), y_of(tab, "age", "1,000"))
-  10 * (((y - top) / (bottom - top) * 100.0).round().to_int() else never)
+  10 * rounded(reading(tab, "age", y, ["0", "1,000"]) / 10.0)
 }
 
 fn tree_ages(tab: BrowserTab) -> List<Int> {
@@ -81,8 +73,8 @@ test "someone draws by age, so that equal spans of time are equally tall" with t
     expect left_out(tab) == "1 undated depth is left out of this drawing."
     expect tab.texts(css(".extent > *")) == ["0–30 cm", "3 depths", "60–95 cm", "3 depths"]
 
-    expect labels(tab, "depth") == "0 10 30 50 60 90" and tab.count(css(".sample")) == 6
-    expect age_at(tab, y_of(tab, "depth", "50")) == 2930
+    expect labels(tab, "depth").join(" ") == "0 10 30 50 60 90" and tab.count(css(".sample")) == 6
+    expect age_at(tab, label_place(tab, "depth", "50")) == 2930
     expect age_at(tab, number(tab, css(".plant.group-trees .ring"), "cy")) == 2930
     expect age_at(tab, number(tab, css("g.zone line"), "y1")) == 2430
     (top, height) =
@@ -111,7 +103,7 @@ test "a drawing by age loses depths as dates are set aside, and then goes back t
     lab.head.send(Server.dates.set_aside(seen_at(lab, 40), "Odd."))
     wait(3s)
     expect stretch(tab) == "3.00" and left_out(tab) == "" and not tab.is_visible("By age")
-    expect labels(tab, "age") == "-70" + " undated".repeat(10)
+    expect labels(tab, "age").join(" ") == "-70" + " undated".repeat(10)
 
     lab.head.send(Server.dates.put_back(seen_at(lab, 40)))
     wait(3s)
@@ -130,7 +122,7 @@ test "a drawing by age may leave out the top of the core, or all of it" with tes
 
     lab.date(100, 4500)
     wait(3s)
-    expect labels(tab, "depth") == "60 90 95"
+    expect labels(tab, "depth").join(" ") == "60 90 95"
     expect tab.texts(css("g.zone")) == ["1"] and tab.count(css("g.zone line")) == 0
     expect points((tab.attribute(css(".tree"), "d") else "").replace("M", "")).size == 8
   })

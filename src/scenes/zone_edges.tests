@@ -3,24 +3,11 @@ import test_tabs { BrowserTab, css }
 import server/scenarios
 import ../../share/depths { Depth }
 import ../diagrams
-import ../helpers/drawings { number }
+import ../helpers/drawings { labels, number, reading, rounded }
 import ../helpers/lab { Lab }
 import ../main { play }
 
 with scenarios
-
-// The depth or the age at a height, to the nearest whole number.
-fn reading(tab: BrowserTab, scale: Str, y: F64) -> Int {
-  labels = ".{scale}-labels text:not(.heading)"
-  [(first, top), (second, below)] = tab.texts(css(labels))[..2].map(
-    label => (
-      label.replace(",", "").to_float() else panic("not a number"),
-      number(tab, css(labels, text: label), "y"),
-    )
-  ) else never
-
-  (first + (y - top) / (below - top) * (second - first)).round().to_int() else never
-}
 
 // Each zone's number, top and bottom. The number has to be inside its band.
 fn bands(tab: BrowserTab, scale: Str) -> List<(Text, Int, Int)> {
@@ -30,7 +17,8 @@ fn bands(tab: BrowserTab, scale: Str) -> List<(Text, Int, Int)> {
     bottom = top + number(tab, css("{zone} > rect"), "height")
     label = tab.texts(css("{zone} > text")).join("")
     expect label.is_empty() or top < number(tab, css("{zone} > text"), "y") < bottom
-    (label, reading(tab, scale, top), reading(tab, scale, bottom))
+    edges = [top, bottom].map(y => rounded(reading(tab, scale, y, labels(tab, scale)[..2])))
+    (label, edges[0], edges[1])
   })
 }
 
