@@ -96,6 +96,23 @@ pub fn Lab.core_as_seen(self) -> Seen<Contents> {
 
 pub fn sheets(lab: Lab) -> List<Sheet> { lab.saved_slides().map(slide => slide.sheet) }
 
+// Each slide's oaks, grass and ferns.
+pub fn grains_saved(lab: Lab) -> List<(Int, Int, Int)> {
+  sheets(lab).map(sheet => (grains(sheet, lab.oak), grains(sheet, lab.grass), grains(sheet, lab.fern)))
+}
+
+fn grains(sheet: Sheet, plant_id: Str) -> Int {
+  sheet.counts.sum(count => if count.plant_id == plant_id { count.grains } else { 0 })
+}
+
+// Each slide's oaks. The test fails if a slide has anything else.
+pub fn oaks_saved(lab: Lab) -> List<Int> {
+  grains_saved(lab).map(((oaks, grass, ferns)) => {
+    expect grass == 0 and ferns == 0
+    oaks
+  })
+}
+
 pub fn seen_at(lab: Lab, depth: Depth) -> Seen<Date> {
   Seen.of(lab.saved_dates().first_where(date => date.details.depth == depth) else panic("no date"))
 }

@@ -4,7 +4,7 @@ import test_tabs { BrowserTab, css }
 import server/scenarios { wait }
 import ../../share/records { Grains }
 import ../helpers/count_sheet { begin_slide, tally }
-import ../helpers/lab { Lab, sheets }
+import ../helpers/lab { Lab, grains_saved, oaks_saved, sheets }
 import ../main { play }
 import ../plants
 
@@ -13,8 +13,6 @@ with scenarios
 fn has_message(tab: BrowserTab, plant: Str) -> Bool {
   tab.has_text(css(".tiles li", showing: plant), "Enter a whole number from 0 to 99,999.")
 }
-
-fn oaks_saved(lab: Lab) -> List<Int> { sheets(lab).map(sheet => sheet.counts[0].grains) }
 
 test "a plant's key doesn't replace its mistyped count" with test_tabs {
   play(() => {
@@ -170,12 +168,7 @@ test "each field shows what was entered, and a slide is saved with just that or 
 
     tab.click("Save slide")
     if model.counts is [some(oaks), some(grass)] {
-      [sheet] = sheets(lab) else panic("one slide")
-      saved = [lab.oak, lab.grass].map(id => {
-        sheet.counts.sum(count => if count.plant_id == id { count.grains } else { 0 })
-      })
-
-      expect saved == [oaks, grass]
+      expect grains_saved(lab) == [(oaks, grass, 0)]
     } else {
       expect sheets(lab) == before
     }

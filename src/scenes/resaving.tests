@@ -6,7 +6,7 @@ import server/scenarios { wait }
 import ../../share/records { Count }
 import ../diagrams
 import ../helpers/count_sheet { begin_slide, tally }
-import ../helpers/lab { Lab, sheets }
+import ../helpers/lab { Lab, grains_saved, oaks_saved, sheets }
 import ../main { play }
 import ../review { Standing }
 import ../slides
@@ -158,7 +158,8 @@ test "a saved tally that began at the suggested depth isn't called unsaved" with
     tab.click("Continue here")
     tally(tab, "o o")
     save(tab)
-    expect oaks_saved(lab) == [300, 300, 5] and sheets(lab)[2].depth == 45.5
+    expect grains_saved(lab) == [(285, 15, 0), (15, 285, 0), (5, 0, 0)]
+    expect sheets(lab)[2].depth == 45.5
   })
 }
 
@@ -269,10 +270,6 @@ test "a saved tally that waits can be discarded, which leaves its slide" with te
 
 type Step = count | save_unheard(Loss) | reload | leave_and_return | delete_its_slide | finish
 type Steps = List<Step> where it.size <= 6
-
-fn oaks_saved(lab: Lab) -> List<Int> {
-  sheets(lab).map(sheet => sheet.counts.sum(count => count.grains))
-}
 
 test "whatever comes between its saves, each tally ends as one slide" (steps: Steps)
     with test_tabs {
