@@ -3,14 +3,14 @@
 import json
 import os
 import random
-import subprocess
 import time
 import urllib.request
 import uuid
 
+from built_server import HEAD, running_server
+
 DEPTHS, PLANT_TYPES, DATES = 1000, 120, 200
 ZONE_TOPS = [0, 150, 400, 820]
-HEAD = {"email": "head@example.com", "password": "a-long-password"}
 
 browser = urllib.request.build_opener(urllib.request.ProxyHandler({}), urllib.request.HTTPCookieProcessor())
 
@@ -71,17 +71,10 @@ def check_removal(core):
     assert call("diagrams/summaries") == []
 
 
-settings = {"ADMIN_EMAIL": HEAD["email"], "ADMIN_PASSWORD": HEAD["password"]}
-with open("server.log", "w") as log, subprocess.Popen(
-    [os.environ["PROGRAM"]], env=os.environ | settings, stdout=subprocess.PIPE, stderr=log
-) as server:
-    try:
-        assert server.stdout.readline().startswith(b"ready")
-        call("account/sign_in", **HEAD)
-        core = enter_core()
-        enter_dates(core)
-        check_diagram(core)
-        check_step(core)
-        check_removal(core)
-    finally:
-        server.terminate()
+with running_server():
+    call("account/sign_in", **HEAD)
+    core = enter_core()
+    enter_dates(core)
+    check_diagram(core)
+    check_step(core)
+    check_removal(core)

@@ -3,13 +3,12 @@
 import json
 import os
 import random
-import subprocess
 import uuid
 
+from built_server import HEAD, running_server
 from chromium import Chromium, wait_for
 
 HOST = "lab.example"
-HEAD = {"email": "head@example.com", "password": "a-long-password"}
 TAKEN, SWAPPED = "Another tab has taken the tally", "This tally may have come from another tab"
 
 
@@ -194,21 +193,13 @@ def check(lab, *cases):
         case(lab)
 
 
-settings = {"ADMIN_EMAIL": HEAD["email"], "ADMIN_PASSWORD": HEAD["password"], "HOSTS": HOST, "STET_BEHIND_PROXY": "none"}
-with open("server.log", "w") as log, subprocess.Popen(
-    [os.environ["PROGRAM"]], env=os.environ | settings, stdout=subprocess.PIPE, stderr=log
-) as server:
-    try:
-        assert server.stdout.readline().startswith(b"ready")
-        with Chromium(HOST) as browser:
-            check(Lab(browser, "localhost"), a_reloaded_tab_keeps_its_tally)
-            check(
-                Lab(browser, HOST),
-                a_reloaded_tab_keeps_its_tally,
-                each_tab_keeps_its_own_through_any_steps,
-                a_tab_whose_tally_is_taken_stops,
-                a_correction_from_another_tab_has_to_be_confirmed,
-                a_sheet_stops_if_its_earlier_tally_replaces_one_that_is_taken,
-            )
-    finally:
-        server.terminate()
+with running_server(HOSTS=HOST, STET_BEHIND_PROXY="none"), Chromium(HOST) as browser:
+    check(Lab(browser, "localhost"), a_reloaded_tab_keeps_its_tally)
+    check(
+        Lab(browser, HOST),
+        a_reloaded_tab_keeps_its_tally,
+        each_tab_keeps_its_own_through_any_steps,
+        a_tab_whose_tally_is_taken_stops,
+        a_correction_from_another_tab_has_to_be_confirmed,
+        a_sheet_stops_if_its_earlier_tally_replaces_one_that_is_taken,
+    )
