@@ -10,14 +10,14 @@ import ../../../src/slides { Bench, Slide }
 import ../layout { Field }
 import ../sums
 import ./entries
-import ./keeping { TallyInDoubt, tally_keeper }
+import ./other_tallies { OtherTallies, confirm_discard }
 import ./pad { Pad }
+import ./plain_http { TallyInDoubt, tally_keeper }
 import ./progress { Progress }
-import ./saving { tally_saver }
+import ./save_once { tally_saver }
 import ./sounds { SoundSwitch }
 import ./tally { tally_counter }
 import ./tiles
-import ./waiting { WaitingTallies, confirm_discard }
 
 // The grains in the total that a depth has from slides other than this one.
 fn pooled_at(bench: Bench, depth: Depth?, this_id: Text?) -> Int {
@@ -49,7 +49,7 @@ pub view SheetForm(title: Str, bench: Bench, saved: Slide? = none, suggested_dep
   }
 
   live has_a_sent_tally =
-    @earlier_id is not none or waiting.tallies.any(draft => waiting.tally_id(draft) is not none)
+    @earlier_id is not none or other_tallies.tallies.any(draft => other_tallies.tally_id(draft) is not none)
 
   <main class="flow" on.keydown={if not @keeper.is_unsure { @counter.press(event) }}>
     <title>{title}</title>
@@ -105,7 +105,7 @@ pub view SheetForm(title: Str, bench: Bench, saved: Slide? = none, suggested_dep
         >
           <drafts.Autosave name="sheet"/>
         </div>
-        if @has_a_sent_tally { <WaitingTallies bench={bench}/> }
+        if @has_a_sent_tally { <OtherTallies bench={bench}/> }
         <div class="row">
           <button
             class="primary"
@@ -153,5 +153,5 @@ view CountFields(edit sheet: Draft<Sheet?>, plant_types: List<PlantType>) {
     if name is none and row.entry == :count(0) { continue }
     <input hidden aria-label={name else "A removed type"} value={edit @sheet.counts[i].grains}/>
   }
-  <input hidden aria-label={waiting.id_label} value={edit @sheet.tally_id}/>
+  <input hidden aria-label={other_tallies.id_label} value={edit @sheet.tally_id}/>
 }

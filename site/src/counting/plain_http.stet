@@ -4,7 +4,7 @@
 import browser
 import drafts { Summary }
 import page
-import ./waiting
+import ./other_tallies
 
 pub table Doubt | message: Str | answer: Str {
   taken         | "Another tab has taken the tally that was on this sheet. Continue it here, or begin another." | "Begin another tally"
@@ -92,7 +92,7 @@ pub helper tally_keeper(sheet_id: Text) {
   pub fn notice_a_choice(event: PointerEvent) {
     if not @is_plain_http { return }
     label = browser.event_of(event.handle)?.target?.as<HTMLElement>()?.text_content
-    @is_chosen = label == waiting.continue_label
+    @is_chosen = label == other_tallies.continue_label
   }
 
   pub fn confirm() {
@@ -113,6 +113,6 @@ pub view TallyInDoubt(keeper: tally_keeper) {
 // Until the page has read them, all drafts are `:editing`, with no new edits.
 fn is_on_this_sheet(draft: Summary) -> Bool {
   draft.has_form
-    and not waiting.is_waiting(draft)
+    and not other_tallies.is_waiting(draft)
     and (draft.has_new_edits or draft.status is not :editing)
 }

@@ -20,7 +20,7 @@ pub fn tally_id(draft: Summary) -> Int? {
   draft.unshown.last_where(field => field.label == id_label)?.text.to_int()
 }
 
-pub view WaitingTallies(bench: Bench) {
+pub view OtherTallies(bench: Bench) {
   for draft in @tallies key draft.id {
     <div class="stack waiting">
       if tally_id(draft) is some(id) and bench.tallied.has(id) {
