@@ -23,10 +23,12 @@ pub fn label_place(tab: BrowserTab, scale: Str, label: Str, along: Str = "y") ->
 
 // The depth or the age at a coordinate, on the straight line through two of the scale's labels.
 pub fn reading(tab: BrowserTab, scale: Str, at: F64, by_labels: [Str], along: Str = "y") -> F64 {
-  [(first, start), (second, end)] = by_labels.map(label => (
-    label.replace(",", "").to_float() else panic("not a number"),
-    label_place(tab, scale, label, along),
-  )) else panic("it takes two labels")
+  [(first, start), (second, end)] = by_labels.map(
+    label => (
+      label.replace(",", "").to_float() else panic("not a number"),
+      label_place(tab, scale, label, along),
+    )
+  ) else panic("it takes two labels")
 
   first + (at - start) / (end - start) * (second - first)
 }

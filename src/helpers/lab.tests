@@ -98,7 +98,8 @@ pub fn sheets(lab: Lab) -> List<Sheet> { lab.saved_slides().map(slide => slide.s
 
 // Each slide's oaks, grass and ferns.
 pub fn grains_saved(lab: Lab) -> List<(Int, Int, Int)> {
-  sheets(lab).map(sheet => (grains(sheet, lab.oak), grains(sheet, lab.grass), grains(sheet, lab.fern)))
+  sheets(lab)
+    .map(sheet => (grains(sheet, lab.oak), grains(sheet, lab.grass), grains(sheet, lab.fern)))
 }
 
 fn grains(sheet: Sheet, plant_id: Str) -> Int {

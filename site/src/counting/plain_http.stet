@@ -4,7 +4,7 @@
 import browser
 import drafts { Summary }
 import page
-import ./other_tallies
+import ./autosave
 
 pub table Doubt | message: Str | answer: Str {
   taken         | "Another tab has taken the tally that was on this sheet. Continue it here, or begin another." | "Begin another tally"
@@ -28,7 +28,7 @@ pub helper tally_keeper(sheet_id: Text) {
   pub var doubt: Doubt? = none
   pub live is_unsure = @doubt is not none
 
-  live own = drafts.all.first_where(is_on_this_sheet)
+  live own = drafts.all.first_where(autosave.is_on_the_sheet)
   live ids = drafts.all.filter(draft => draft.has_form).map(draft => draft.id)
   var ids_beside_own: List<Text>? = none  // As they were while this sheet last had a tally.
 
@@ -89,10 +89,8 @@ pub helper tally_keeper(sheet_id: Text) {
     @left_id is some(id) and (draft.id == id or not @ids.has(id))
   }
 
-  pub fn notice_a_choice(event: PointerEvent) {
-    if not @is_plain_http { return }
-    label = browser.event_of(event.handle)?.target?.as<HTMLElement>()?.text_content
-    @is_chosen = label == other_tallies.continue_label
+  pub fn notice_a_choice(click: PointerEvent) {
+    if @is_plain_http { @is_chosen = autosave.is_on_continue(click) }
   }
 
   pub fn confirm() {
@@ -108,11 +106,4 @@ pub view TallyInDoubt(keeper: tally_keeper) {
     <p role="alert">{doubt.message}" Until then, this sheet takes no grains."</p>
     <button type="button" on.click={keeper.confirm()}>{doubt.answer}</button>
   </div>
-}
-
-// Until the page has read them, all drafts are `:editing`, with no new edits.
-fn is_on_this_sheet(draft: Summary) -> Bool {
-  draft.has_form
-    and not other_tallies.is_waiting(draft)
-    and (draft.has_new_edits or draft.status is not :editing)
 }

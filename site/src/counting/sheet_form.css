@@ -7,7 +7,8 @@ form > :global(:is(.form-error, .field-error)) { grid-column: 1 / -1; order: -1;
 .slide-fields { display: grid; grid-template-columns: 1fr 1fr; gap: 1rem; align-items: start }
 .slide-fields > :global(:last-child) { grid-column: span 2 }
 
-.draft-status:not([hidden]) { display: contents }
+/* So that it leaves no gap while it has nothing to say. */
+.autosave:not([hidden]) { display: contents }
 
 @media (min-width: 60rem) {
   .slide-fields { grid-template-columns: repeat(4, 1fr) }

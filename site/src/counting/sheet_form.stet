@@ -9,6 +9,7 @@ import ../../../src/plants { PlantType }
 import ../../../src/slides { Bench, Slide }
 import ../layout { Field }
 import ../sums
+import ./autosave
 import ./entries
 import ./other_tallies { OtherTallies, confirm_discard }
 import ./pad { Pad }
@@ -31,11 +32,7 @@ pub view SheetForm(title: Str, bench: Bench, saved: Slide? = none, suggested_dep
   live keeper = tally_keeper(saved?.id else bench.core.id)
   var draft = Draft.of(@saved_sheet).preset((edit sheet) => {
     if suggested_depth is some(depth) { sheet.depth.set(depth) }
-
-    // A row with no grains is neither shown nor saved.
-    if saved is none and @keeper.mark is some(mark) {
-      sheet.counts.push(Draft.of(Count { plant_id: mark, grains: 0 }))
-    }
+    if saved is none and @keeper.mark is some(mark) { autosave.add_mark(edit sheet, mark) }
   })
 
   live rows = entries.rows_of(@draft)
@@ -49,7 +46,7 @@ pub view SheetForm(title: Str, bench: Bench, saved: Slide? = none, suggested_dep
   }
 
   live has_a_sent_tally =
-    @earlier_id is not none or other_tallies.tallies.any(draft => other_tallies.tally_id(draft) is not none)
+    @earlier_id is not none or autosave.waiting.any(kept => autosave.tally_id(kept) is not none)
 
   <main class="flow" on.keydown={if not @keeper.is_unsure { @counter.press(event) }}>
     <title>{title}</title>
@@ -82,7 +79,7 @@ pub view SheetForm(title: Str, bench: Bench, saved: Slide? = none, suggested_dep
           counter={@counter}
           on.type={entries.put(edit @draft, value)}
         />
-        <div hidden><CountFields sheet={edit @draft} plant_types={bench.plant_types}/></div>
+        <autosave.HiddenFields sheet={edit @draft} plant_types={bench.plant_types}/>
       </div>
       <div class="card stack finish">
         <Progress
@@ -98,7 +95,8 @@ pub view SheetForm(title: Str, bench: Bench, saved: Slide? = none, suggested_dep
         }
         // This would say that such a tally hasn't been saved.
         <div
-          class="draft-status"
+          id={autosave.wrapper_id}
+          class="autosave"
           role="presentation"
           hidden={@has_a_sent_tally}
           on.click={@keeper.notice_a_choice(event)}
@@ -144,14 +142,4 @@ view SlideFields(edit sheet: Draft<Sheet?>, needs_depth: Bool) {
     <Field label="Slide label" value={edit @sheet.label} autocomplete="off"/>
     <Field label="Note" value={edit @sheet.note} autocomplete="off"/>
   </div>
-}
-
-// A draft that isn't on its sheet is listed by its tied fields, and the tiles aren't tied to it.
-view CountFields(edit sheet: Draft<Sheet?>, plant_types: List<PlantType>) {
-  for i, row in entries.rows_of(@sheet) {
-    name = plant_types.first_where(plant => plant.id == row.plant_id)?.details.name
-    if name is none and row.entry == :count(0) { continue }
-    <input hidden aria-label={name else "A removed type"} value={edit @sheet.counts[i].grains}/>
-  }
-  <input hidden aria-label={other_tallies.id_label} value={edit @sheet.tally_id}/>
 }
