@@ -1,6 +1,5 @@
 // All that the count sheet relies on in drafts.Autosave beyond its guide, `stet doc FORMS.draft`.
-// Check each of these after upgrading Stet. src/scenes/resaving.tests and test/plain_http.py try
-// them.
+// Check each part after upgrading Stet, with src/scenes/resaving.tests and test/plain_http.py.
 import browser
 import drafts { Field, Summary }
 import editing { Draft }
@@ -49,7 +48,7 @@ const continue_label = "Continue here"  // As Autosave has it.
 pub const wrapper_id = "autosave"
 
 // Autosave doesn't report this press, so it's known by the button's label.
-pub fn is_on_continue(click: PointerEvent) -> Bool {
+fn is_on_continue(click: PointerEvent) -> Bool {
   browser.event_of(click.handle)?.target?.as<HTMLElement>()?.text_content == continue_label
 }
 
@@ -77,7 +76,68 @@ pub fn add_mark(edit preset: Draft<Sheet?>, mark: Text) {
   preset.counts.push(Draft.of(Count { plant_id: mark, grains: 0 }))
 }
 
+live on_the_sheet = drafts.all.first_where(is_on_the_sheet)
+live draft_ids = drafts.all.filter(tally => tally.has_form).map(tally => tally.id)
+
 // Until the page has read them, all drafts are `:editing`, with no new edits.
-pub fn is_on_the_sheet(tally: Summary) -> Bool {
+fn is_on_the_sheet(tally: Summary) -> Bool {
   tally.has_form and not is_waiting(tally) and (tally.has_new_edits or tally.status is not :editing)
+}
+
+// Autosave fills an empty sheet by itself, as it opens and whenever its tally has gone. So as each
+// tally comes onto the sheet, `on.arrive` says whether it's this tab's own: one that was just
+// begun, chosen with "Continue here", or left here before a reload or a link.
+pub helper arrival_watch(sheet_id: Text, is_on: Bool, on.arrive: Bool) {
+  // The draft that this tab last had here, unless it has ended or gone to another tab.
+  var left_id = drafts.all
+    .map(tally => tally.id)
+    .first_where(id => id == Storage.get(:session, "tally/{sheet_id}"))
+
+  var is_chosen = false
+
+  task watch {
+    run while is_on
+    restart on @on_the_sheet?.id
+
+    tally = @on_the_sheet else return
+    is_own = tally.status is :editing or @is_chosen or was_left(tally)
+    (@left_id, @is_chosen) = (none, false)
+    if is_own { remember_as_own() }
+    on.arrive(is_own)
+  }
+
+  // A draft gets a new id as a sheet takes it up, so it's known by its old one having gone.
+  fn was_left(tally: Summary) -> Bool {
+    @left_id is some(id) and (tally.id == id or not @draft_ids.has(id))
+  }
+
+  pub fn remember_as_own() {
+    if @on_the_sheet is some(tally) { _ = Storage.set(:session, "tally/{sheet_id}", tally.id) }
+  }
+
+  pub fn notice_a_choice(click: PointerEvent) {
+    if is_on { @is_chosen = is_on_continue(click) }
+  }
+}
+
+// This tab can hear that a draft's old id has gone before it hears of the new one. An id that comes
+// later than this is taken for another tally's.
+const wait_for_new_id = 2s
+
+// Autosave doesn't say that another tab has taken the sheet's tally. A tally also goes when it's
+// cleared or discarded, but only one that's taken turns up again, with a new id.
+pub helper taking_watch(is_on: Bool, on.taken) {
+  var known_ids: List<Text>? = none  // As they were while this sheet last had a tally.
+
+  task watch {
+    run while is_on
+    restart on @on_the_sheet is none, @draft_ids
+
+    if @on_the_sheet is not none {
+      @known_ids = @draft_ids
+    } else if @known_ids is some(known) {
+      if @draft_ids.all(id => known.has(id)) { await sleep(wait_for_new_id) } else { on.taken() }
+      @known_ids = none
+    }
+  }
 }

@@ -13,7 +13,7 @@ import ./autosave
 import ./entries
 import ./other_tallies { OtherTallies, confirm_discard }
 import ./pad { Pad }
-import ./plain_http { TallyInDoubt, tally_keeper }
+import ./plain_http { TallyInDoubt, tab_guard }
 import ./progress { Progress }
 import ./save_once { tally_saver }
 import ./sounds { SoundSwitch }
@@ -29,10 +29,10 @@ fn pooled_at(bench: Bench, depth: Depth?, this_id: Text?) -> Int {
 
 pub view SheetForm(title: Str, bench: Bench, saved: Slide? = none, suggested_depth: Depth? = none) {
   live saved_sheet = saved?.sheet
-  live keeper = tally_keeper(saved?.id else bench.core.id)
+  live guard = tab_guard(saved?.id else bench.core.id)
   var draft = Draft.of(@saved_sheet).preset((edit sheet) => {
     if suggested_depth is some(depth) { sheet.depth.set(depth) }
-    if saved is none and @keeper.mark is some(mark) { autosave.add_mark(edit sheet, mark) }
+    if saved is none and @guard.mark is some(mark) { autosave.add_mark(edit sheet, mark) }
   })
 
   live rows = entries.rows_of(@draft)
@@ -48,13 +48,13 @@ pub view SheetForm(title: Str, bench: Bench, saved: Slide? = none, suggested_dep
   live has_a_sent_tally =
     @earlier_id is not none or autosave.waiting.any(kept => autosave.tally_id(kept) is not none)
 
-  <main class="flow" on.keydown={if not @keeper.is_unsure { @counter.press(event) }}>
+  <main class="flow" on.keydown={if not @guard.is_unsure { @counter.press(event) }}>
     <title>{title}</title>
     <hgroup>
       <h1>{title}</h1>
       <p>"From "<a href="/cores/{bench.core.id}">{bench.core.details.name}</a></p>
     </hgroup>
-    <TallyInDoubt keeper={@keeper}/>
+    <TallyInDoubt guard={@guard}/>
     <form
       class="with-aside"
       edits={edit @draft}
@@ -70,7 +70,7 @@ pub view SheetForm(title: Str, bench: Bench, saved: Slide? = none, suggested_dep
         router.push("/cores/{bench.core.id}")
       }
     >
-      <div class="stack" inert={@keeper.is_unsure}>
+      <div class="stack" inert={@guard.is_unsure}>
         <SlideFields sheet={edit @draft} needs_depth={saved is none and suggested_depth is none}/>
         <Pad
           plant_types={bench.plant_types}
@@ -99,7 +99,7 @@ pub view SheetForm(title: Str, bench: Bench, saved: Slide? = none, suggested_dep
           class="autosave"
           role="presentation"
           hidden={@has_a_sent_tally}
-          on.click={@keeper.notice_a_choice(event)}
+          on.click={@guard.notice_a_choice(event)}
         >
           <drafts.Autosave name="sheet"/>
         </div>
@@ -107,7 +107,7 @@ pub view SheetForm(title: Str, bench: Bench, saved: Slide? = none, suggested_dep
         <div class="row">
           <button
             class="primary"
-            disabled={@keeper.is_unsure}
+            disabled={@guard.is_unsure}
             on.click={tiles.focus_a_mistyped_count()}
           >
             "Save slide"
