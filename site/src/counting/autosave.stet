@@ -5,7 +5,7 @@ import drafts { Field, Summary }
 import editing { Draft }
 import ../../../share/records { Count, Sheet }
 import ../../../src/plants { PlantType }
-import ./entries
+import ./entries { Row }
 
 // ## Reading a tally that isn't on the sheet
 
@@ -22,7 +22,7 @@ const id_label = "Tally number"
 // its draft. The tiles aren't tied to it, and its id isn't shown, so these stand in for them.
 pub view HiddenFields(edit sheet: Draft<Sheet?>, plant_types: List<PlantType>) {
   <div hidden>
-    for i, row in entries.rows_of(@sheet) {
+    for i, row in @sheet.counts.map(count => Row(count)) {
       name = plant_types.first_where(plant => plant.id == row.plant_id)?.details.name
       if name is none and row.entry == :count(0) { continue }  // A tab's mark, or a dropped count.
       <input hidden aria-label={name else "A removed type"} value={edit @sheet.counts[i].grains}/>

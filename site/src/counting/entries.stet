@@ -18,15 +18,21 @@ pub fn Entry.text(self) -> Text {
 
 pub data Row { key plant_id: Text, entry: Entry }
 
-pub fn rows_of(sheet: Draft<Sheet?>) -> List<Row> {
-  sheet.counts.map(row => Row {
-    plant_id: row.plant_id.text(),
-    entry: if row.grains.value() is some(grains) {
+pub fn Row.new(count: Draft<Count>) -> Row {
+  Row {
+    plant_id: count.plant_id.text(),
+    entry: if count.grains.value() is some(grains) {
       :count(grains)
     } else {
-      :mistyped(row.grains.text())
+      :mistyped(count.grains.text())
     },
-  })
+  }
+}
+
+// A row with no grains means the same as no row, so it's left out. That includes a tab's mark (see
+// autosave.stet), which is no plant's.
+pub fn rows_of(sheet: Draft<Sheet?>) -> List<Row> {
+  sheet.counts.map(count => Row(count)).filter(row => row.entry != :count(0))
 }
 
 pub fn of_plant(rows: [Row], plant_id: Str) -> Entry {

@@ -38,8 +38,7 @@ pub view Pad(
     if plant_types.is_empty() {
       <p class="empty">"The lab head hasn't listed any plant types yet."</p>
     }
-    for row in rows
-        if row.entry != :count(0) and not plant_types.any(plant => plant.id == row.plant_id) {
+    for row in rows if not plant_types.any(plant => plant.id == row.plant_id) {
       <div class="alert warning row">
         <p>"The lab head has removed a plant type of which you've counted {row.entry.text()}."</p>
         <button type="button" on.click={on.type(Row { ..row, entry: :count(0) })}>
