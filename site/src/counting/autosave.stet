@@ -36,6 +36,8 @@ pub fn tally_id(tally: Summary) -> Int? {
   tally.unshown.last_where(field => field.label == id_label)?.text.to_int()
 }
 
+pub live has_a_sent_tally_waiting = @waiting.any(tally => tally_id(tally) is not none)
+
 pub fn entered_fields(tally: Summary) -> List<Field> {
   tally.unshown.filter(field => field.label != id_label)
 }

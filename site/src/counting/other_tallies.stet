@@ -4,11 +4,12 @@ import drafts
 import widgets/dialog
 import ../../../src/slides { Bench }
 import ./autosave
+import ./save_once
 
 pub view OtherTallies(bench: Bench) {
   for tally in autosave.waiting key tally.id {
     <div class="stack waiting">
-      if autosave.tally_id(tally) is some(id) and bench.tallied.has(id) {
+      if save_once.earlier_slide_id(bench, autosave.tally_id(tally)) is not none {
         <p class="alert" role="status">
           "This tally has been saved before. Don't enter it again. To correct its slide, continue it here."
         </p>

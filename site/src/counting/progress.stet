@@ -1,7 +1,21 @@
+import ../../../share/depths { Depth }
+import ../../../src/slides { Bench }
+import ../sums
+import ./entries { Row }
 import ./sounds
 
 // How near a depth is to the minimum, with this slide's grains and those that are already in.
-pub view Progress(on_this_slide: Int, on_others: Int, minimum: Int) {
+// `slide_id` is this slide's, if it's one of those.
+pub view Progress(bench: Bench, rows: List<Row>, depth: Depth?, slide_id: Text?) {
+  on_this_slide = sums.in_total(entries.counts(rows), bench.plant_types)
+  on_others = bench.slides
+    .filter(other => other.sheet.depth == depth and other.id != slide_id)
+    .sum(other => sums.in_total(other.sheet.counts, bench.plant_types))
+
+  <Meter on_this_slide={on_this_slide} on_others={on_others} minimum={bench.minimum}/>
+}
+
+view Meter(on_this_slide: Int, on_others: Int, minimum: Int) {
   live pooled = on_this_slide + on_others
 
   task chime {

@@ -1,7 +1,7 @@
 // Saves the tally of a new slide, so that it's one slide however often it's saved.
 import calls { CallError, Edit }
 import ../../../share/records { Sheet, tally_saved }
-import ../../../src/slides { EarlierTry, Slide }
+import ../../../src/slides { Bench, EarlierTry, Slide }
 
 // The form would otherwise take no grains until an outage was over.
 const patience = 45s
@@ -64,4 +64,13 @@ pub helper tally_saver(core_id: Text, on.name: Int) {
       () => await Server.slides.update(earlier.slide.id, change),
     )
   }
+}
+
+// The slide that an earlier try has saved this tally as.
+pub fn earlier_slide_id(bench: Bench, tally_id: Int?) -> Text? { bench.tallied.get(try tally_id) }
+
+pub view SavedBefore() {
+  <p class="alert" role="status">
+    "This tally has been saved before. Saving it again corrects that slide. For another slide, cancel this first."
+  </p>
 }

@@ -4,60 +4,45 @@ import editing { Draft }
 import router
 import widgets/toasts
 import ../../../share/depths { Depth }
-import ../../../share/records { Count, Sheet }
-import ../../../src/plants { PlantType }
+import ../../../share/records { Sheet }
+import ../../../src/lake_cores { Core }
 import ../../../src/slides { Bench, Slide }
 import ../layout { Field }
-import ../sums
 import ./autosave
 import ./entries
 import ./other_tallies { OtherTallies, confirm_discard }
 import ./pad { Pad }
 import ./plain_http { TallyInDoubt, tab_guard }
 import ./progress { Progress }
-import ./save_once { tally_saver }
+import ./save_once { SavedBefore, tally_saver }
 import ./sounds { SoundSwitch }
 import ./tally { tally_counter }
 import ./tiles
 
-// The grains in the total that a depth has from slides other than this one.
-fn pooled_at(bench: Bench, depth: Depth?, this_id: Text?) -> Int {
-  bench.slides
-    .filter(other => other.sheet.depth == depth and other.id != this_id)
-    .sum(other => sums.in_total(other.sheet.counts, bench.plant_types))
-}
-
 pub view SheetForm(title: Str, bench: Bench, saved: Slide? = none, suggested_depth: Depth? = none) {
   live saved_sheet = saved?.sheet
   live guard = tab_guard(saved?.id else bench.core.id)
-  var draft = Draft.of(@saved_sheet).preset((edit sheet) => {
-    if suggested_depth is some(depth) { sheet.depth.set(depth) }
-    if saved is none and @guard.mark is some(mark) { autosave.add_mark(edit sheet, mark) }
+  var sheet = Draft.of(@saved_sheet).preset((edit preset) => {
+    if suggested_depth is some(depth) { preset.depth.set(depth) }
+    if saved is none and @guard.mark is some(mark) { autosave.add_mark(edit preset, mark) }
   })
 
-  live rows = entries.rows_of(@draft)
-  live counter = tally_counter(bench.plant_types, @rows, on.change: entries.put(edit @draft, value))
+  live rows = entries.rows_of(@sheet)
+  live counter = tally_counter(bench.plant_types, @rows, on.change: entries.put(edit @sheet, value))
+  live saver = tally_saver(bench.core.id, on.name: @sheet.tally_id.set(value))
+  live earlier_id = save_once.earlier_slide_id(bench, @sheet.tally_id.value())
 
-  live saver = tally_saver(bench.core.id, on.name: @draft.tally_id.set(value))
-  live earlier_id: Text? = if @draft.tally_id.value() is some(id) {
-    bench.tallied.get(id)
-  } else {
-    none
-  }
+  // Autosave doesn't see how a new slide is saved, and would call such a tally unsaved.
+  live has_a_sent_tally = @earlier_id is not none or autosave.has_a_sent_tally_waiting
 
-  live has_a_sent_tally =
-    @earlier_id is not none or autosave.waiting.any(kept => autosave.tally_id(kept) is not none)
+  fn leave() { router.push("/cores/{bench.core.id}") }
 
   <main class="flow" on.keydown={if not @guard.is_unsure { @counter.press(event) }}>
-    <title>{title}</title>
-    <hgroup>
-      <h1>{title}</h1>
-      <p>"From "<a href="/cores/{bench.core.id}">{bench.core.details.name}</a></p>
-    </hgroup>
+    <Heading title={title} core={bench.core}/>
     <TallyInDoubt guard={@guard}/>
     <form
       class="with-aside"
-      edits={edit @draft}
+      edits={edit @sheet}
       key={saved?.id}
       on.submit={
         if saved is some(slide) {
@@ -67,33 +52,29 @@ pub view SheetForm(title: Str, bench: Bench, saved: Slide? = none, suggested_dep
           form.reset()
         }
         toasts.show("Your slide has been saved.", kind: :success)
-        router.push("/cores/{bench.core.id}")
+        leave()
       }
     >
       <div class="stack" inert={@guard.is_unsure}>
-        <SlideFields sheet={edit @draft} needs_depth={saved is none and suggested_depth is none}/>
+        <SlideFields sheet={edit @sheet} needs_depth={saved is none and suggested_depth is none}/>
         <Pad
           plant_types={bench.plant_types}
           rows={@rows}
           saved_counts={@saved_sheet?.counts}
           counter={@counter}
-          on.type={entries.put(edit @draft, value)}
+          on.type={entries.put(edit @sheet, value)}
         />
-        <autosave.HiddenFields sheet={edit @draft} plant_types={bench.plant_types}/>
+        <autosave.HiddenFields sheet={edit @sheet} plant_types={bench.plant_types}/>
       </div>
       <div class="card stack finish">
         <Progress
-          on_this_slide={sums.in_total(entries.counts(@rows), bench.plant_types)}
-          on_others={pooled_at(bench, @draft.depth.value(), saved?.id else @earlier_id)}
-          minimum={bench.minimum}
+          bench={bench}
+          rows={@rows}
+          depth={@sheet.depth.value()}
+          slide_id={saved?.id else @earlier_id}
         />
         <div on.keydown={pad.tally_at_enter(event)}><SoundSwitch/></div>
-        if @earlier_id is not none {
-          <p class="alert" role="status">
-            "This tally has been saved before. Saving it again corrects that slide. For another slide, cancel this first."
-          </p>
-        }
-        // This would say that such a tally hasn't been saved.
+        if @earlier_id is not none { <SavedBefore/> }
         <div
           id={autosave.wrapper_id}
           class="autosave"
@@ -105,20 +86,14 @@ pub view SheetForm(title: Str, bench: Bench, saved: Slide? = none, suggested_dep
         </div>
         if @has_a_sent_tally { <OtherTallies bench={bench}/> }
         <div class="row">
-          <button
-            class="primary"
-            disabled={@guard.is_unsure}
-            on.click={tiles.focus_a_mistyped_count()}
-          >
-            "Save slide"
-          </button>
+          <SaveButton disabled={@guard.is_unsure}/>
           <button
             type="button"
             class="ghost"
             on.click={
               if not await confirm_discard() { return }
               form.reset()
-              router.push("/cores/{bench.core.id}")
+              leave()
             }
           >
             "Cancel"
@@ -127,6 +102,14 @@ pub view SheetForm(title: Str, bench: Bench, saved: Slide? = none, suggested_dep
       </div>
     </form>
   </main>
+}
+
+view Heading(title: Str, core: Core) {
+  <title>{title}</title>
+  <hgroup>
+    <h1>{title}</h1>
+    <p>"From "<a href="/cores/{core.id}">{core.details.name}</a></p>
+  </hgroup>
 }
 
 view SlideFields(edit sheet: Draft<Sheet?>, needs_depth: Bool) {
@@ -142,4 +125,8 @@ view SlideFields(edit sheet: Draft<Sheet?>, needs_depth: Bool) {
     <Field label="Slide label" value={edit @sheet.label} autocomplete="off"/>
     <Field label="Note" value={edit @sheet.note} autocomplete="off"/>
   </div>
+}
+
+view SaveButton(...button) {
+  <button class="primary" on.click={tiles.focus_a_mistyped_count()} ...>"Save slide"</button>
 }
