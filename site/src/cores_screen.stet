@@ -10,6 +10,7 @@ import ../../src/sample
 import ./core_forms { NewCoreDialog }
 import ./diagram/columns { GroupStack }
 import ./diagram/scales { Column, Axis }
+import ./diagram/span { Span }
 import ./shell { Shell }
 
 view CoresScreen() at "/" in Shell {
@@ -77,11 +78,11 @@ view CoreCard(summary: Summary) {
 
 // The whole length of the core, which is bare mud wherever it hasn't been counted.
 view Thumbnail(summary: Summary) {
-  axis = Axis { first: 0, last: max(1, summary.core.details.length.units), step: 1, height: 100.0 }
+  millimeters = Span { first: 0, last: max(1, summary.core.details.length.units), length: 100.0 }
 
   <svg class="thumbnail" viewBox="0 0 100 100" preserveAspectRatio="none" aria-hidden="true">
     <GroupStack
-      axis={axis}
+      axis={Axis.by_depth(millimeters)}
       column={Column { left: 0.0, width: 100.0, most: 100 }}
       by_group={summary.by_group}
     />

@@ -4,7 +4,8 @@ import ../../../share/dating { DateDetails }
 import ../../../share/depths { Depth }
 import ../../../src/dates { Date }
 import ../diagram/marks
-import ../diagram/scales { Axis }
+import ../diagram/scales
+import ../diagram/span { Span }
 
 const width = 340.0
 const height = 380.0
@@ -12,8 +13,7 @@ const height = 380.0
 pub view DateChart(length: Depth, all_dates: List<Date>) {
   live plot = Plot(length, all_dates.map(date => date.details))
   live ties = Chronology(all_dates.map(date => date.details)).ties
-  live line =
-    @ties.map(tie => "{@plot.x(tie.age).to_fixed(2)},{@plot.down.y(tie.depth).to_fixed(2)}")
+  live line = @ties.map(tie => "{@plot.x(tie.age).to_fixed(2)},{@plot.y(tie.depth).to_fixed(2)}")
 
   <figure class="card">
     <svg
@@ -23,7 +23,7 @@ pub view DateChart(length: Depth, all_dates: List<Date>) {
     >
       <g class="age-labels">
         <text class="heading" x={width / 2.0} y="-32">{ages.heading}</text>
-        for age in @plot.across.steps() {
+        for age in @plot.years.ticks {
           <text x={@plot.x(age)} y="-12">{ages.number(age)}</text>
           <line class="grid" x1={@plot.x(age)} x2={@plot.x(age)} y1="0" y2={height}/>
         }
@@ -32,7 +32,7 @@ pub view DateChart(length: Depth, all_dates: List<Date>) {
         <text class="heading" transform="translate(-56 {height / 2.0}) rotate(-90)">
           "Depth (cm)"
         </text>
-        for i, mark in marks.of_depths(@plot.down, []) key i {
+        for i, mark in marks.of_millimeters(@plot.millimeters) key i {
           <text x="-10" y={mark.y}>{mark.text}</text>
           <line class="grid" x1="0" x2={width} y1={mark.y} y2={mark.y}/>
         }
@@ -49,7 +49,7 @@ pub view DateChart(length: Depth, all_dates: List<Date>) {
 }
 
 view DateMark(plot: Plot, date: DateDetails) {
-  (x, y) = (plot.x(date.age), plot.down.y(date.depth))
+  (x, y) = (plot.x(date.age), plot.y(date.depth))
 
   <g class={if date.is_in_use() { "in-use" } else { "set-aside" }}>
     if date.error is some(error) {
@@ -66,21 +66,19 @@ view DateMark(plot: Plot, date: DateDetails) {
 }
 
 // It has room for the whole core, and for every error bar.
-data Plot { down: Axis, across: Axis }
+data Plot { millimeters: Span, years: Span }
 
 fn Plot.new(length: Depth, dates: [DateDetails]) -> Plot {
   youngest = dates.map(date => date.age - (date.error else 0)).min() else 0
   oldest = max(youngest + 1, dates.map(date => date.age + (date.error else 0)).max() else 0)
   last = max(10, length.units)
   Plot {
-    down: Axis { first: 0, last, step: scales.round_up(max(10, last.ceil_div(10))), height },
-    across: Axis {
-      first: youngest,
-      last: oldest,
-      step: scales.round_up((oldest - youngest).ceil_div(5)),
-      height: width,
-    },
+    millimeters: Span { first: 0, last, length: height }.with_ticks(scales.depth_step(last)),
+    years: Span { first: youngest, last: oldest, length: width }.with_ticks(
+      span.round_up((oldest - youngest).ceil_div(5))
+    ),
   }
 }
 
-fn Plot.x(self, age: Int) -> F64 { @across.y_of(F64(age)) }
+fn Plot.x(self, age: Int) -> F64 { @years.place(F64(age)) }
+fn Plot.y(self, depth: Depth) -> F64 { @millimeters.place(F64(depth.units)) }

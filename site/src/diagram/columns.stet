@@ -27,7 +27,7 @@ pub view Mud(axis: Axis, levels: List<Level>, minimum: Int) {
     x={scales.core_x}
     y={scales.top - 6.0}
     width={scales.core_width}
-    height={axis.height + 12.0}
+    height={axis.height() + 12.0}
     rx="5"
   />
   for level in levels key level.depth {

@@ -9,7 +9,7 @@ import ../../../src/sampling { Gap }
 import ../../../src/zoning { Zone }
 import ../history
 import ./columns { GroupStack, Heading, Labels, Mud, PlantCurve, Ruler, Totals }
-import ./marks
+import ./marks { Marks }
 import ./readout { Readout }
 import ./scales { Scales }
 import ./shapes
@@ -60,14 +60,10 @@ view Columns(at: Scales, diagram: Diagram, drawn: List<Level>) {
   live thin = drawn.filter(level => not level.reaches(diagram.minimum))
   live by_group = diagram.by_group.filter(level => at.axis.draws(level.depth))
   live merged = diagram.levels.filter(level => level.reaches(diagram.minimum))
+  live labels = Marks(at.axis, drawn, diagram.chronology)
 
   if diagram.chronology.has_dates() {
-    <Labels
-      class="age-labels"
-      x={scales.ages_x}
-      heading={ages.heading}
-      marks={marks.of_ages(at.axis, diagram.chronology)}
-    />
+    <Labels class="age-labels" x={scales.ages_x} heading={ages.heading} marks={@labels.ages}/>
     <line
       class="age-rule"
       x1={scales.ages_x}
@@ -76,12 +72,7 @@ view Columns(at: Scales, diagram: Diagram, drawn: List<Level>) {
       y2={at.axis.bottom()}
     />
   }
-  <Labels
-    class="depth-labels"
-    x={scales.core_x}
-    heading="Depth (cm)"
-    marks={marks.of_depths(at.axis, drawn)}
-  />
+  <Labels class="depth-labels" x={scales.core_x} heading="Depth (cm)" marks={@labels.depths}/>
   <Mud axis={at.axis} levels={drawn} minimum={diagram.minimum}/>
   <g class="summary">
     <GroupStack axis={at.axis} column={at.summary} by_group={@by_group}/>

@@ -3,18 +3,14 @@
 import ../../../share/ages { Chronology }
 import ../../../share/depths { Depth }
 import ../../../share/levels { Level }
-import ./scales { Scales }
+import ./scales { Axis, Band, Scales }
 
 pub view Readout(at: Scales, levels: List<Level>, chronology: Chronology, on.pick: Depth) {
   var pointed_at: Depth? = none
 
   <g on.pointerleave={@pointed_at = none}>
     for i, level in levels key level.depth {
-      (above, below) = (levels.get(i - 1)?.depth, levels.get(i + 1)?.depth)
-      band = at.axis.band(
-        above.map(depth => depths.halfway(depth, level.depth)),
-        below.map(depth => depths.halfway(level.depth, depth)),
-      )
+      band = strip(at.axis, levels, i)
       <rect
         class="strip"
         role="presentation"
@@ -30,6 +26,19 @@ pub view Readout(at: Scales, levels: List<Level>, chronology: Chronology, on.pic
       <Figures at={at} level={level} chronology={chronology}/>
     }
   </g>
+}
+
+// A depth's strip reaches halfway to each neighbor, or to the end of the axis where it has none.
+fn strip(axis: Axis, drawn: [Level], at: Int) -> Band {
+  depth = drawn[at].depth
+  Band {
+    top: if at > 0 { axis.y_halfway(drawn[at - 1].depth, depth) } else { scales.top },
+    bottom: if at < drawn.size - 1 {
+      axis.y_halfway(depth, drawn[at + 1].depth)
+    } else {
+      axis.bottom()
+    },
+  }
 }
 
 view Figures(at: Scales, level: Level, chronology: Chronology) {

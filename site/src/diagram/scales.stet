@@ -2,6 +2,7 @@
 import ../../../share/ages { Chronology }
 import ../../../share/depths { Depth, FineDepth }
 import ../../../share/levels { Level, Percent }
+import ./span { Span, round_up }
 
 pub const top = 0.0  // The slanted headings go above this.
 pub const ages_x = 0.0
@@ -14,46 +15,48 @@ const room_for_plants = 880.0
 const narrowest_column = 26.0
 const least_width_of_a_percent = 1.8
 
-// The axis that runs down the page, from `first` to `last`, with a label at each multiple of
-// `step`. Those are millimeters, or years if it's drawn by age.
-pub data Axis { first: Int, last: Int, step: Int, height: F64, by_age: Chronology? = none }
+// The axis that runs down the page, and gives each depth its place.
+pub type Axis = by_depth(millimeters: Span) | by_age(years: Span, chronology: Chronology)
 
 // The axis covers the part of the core that has been counted, so that a short section fills it.
-pub fn Axis.new(levels: [Level]) -> Axis {
+pub fn Axis.of_depths(levels: [Level]) -> Axis {
   shallowest = levels.first()?.depth.units else 0
   deepest = levels.last()?.depth.units else 0
-  step = round_up(max(10, (deepest - shallowest).ceil_div(10)))
+  step = depth_step(deepest - shallowest)
   first = shallowest / step * step
   last = max(first + step, deepest.ceil_div(step) * step)
-  Axis { first, last, step, height: height_for(levels.size) }
+  :by_depth(Span { first, last, start: top, length: height_for(levels.size) }.with_ticks(step))
 }
+
+// The millimeters between labels, so that there are about ten, each at a whole centimeter.
+pub fn depth_step(millimeters: Int) -> Int { round_up(max(10, millimeters.ceil_div(10))) }
 
 // This isn't rounded out to a step, which could begin it centuries from now.
 pub fn Axis.of_ages(levels: [Level], chronology: Chronology) -> Axis {
-  years = levels.filter_map(level => chronology.unrounded_age(depths.fine(level.depth)))
-  first = (years.first() else 0.0).floor().to_int() else never
-  last = max(first + 1, (years.last() else 0.0).ceil().to_int() else never)
-  step = round_up((last - first).ceil_div(10))
-  Axis { first, last, step, height: height_for(years.size), by_age: chronology }
+  dated = levels.filter_map(level => chronology.unrounded_age(depths.fine(level.depth)))
+  first = (dated.first() else 0.0).floor().to_int() else never
+  last = max(first + 1, (dated.last() else 0.0).ceil().to_int() else never)
+  years = Span { first, last, start: top, length: height_for(dated.size) }
+  :by_age(years.with_ticks(round_up((last - first).ceil_div(10))), chronology)
 }
 
 fn height_for(depth_count: Int) -> F64 { F64((depth_count * 6).clamp(500, 1500)) }
 
-pub fn Axis.steps(self) -> List<Int> {
-  start = @first.ceil_div(@step) * @step
-  List.filled_by((@last - start) / @step + 1, i => start + i * @step)
+pub fn Axis.height(self) -> F64 {
+  match self {
+    :by_depth(millimeters) => millimeters.length
+    :by_age(years, _) => years.length
+  }
 }
 
-pub fn Axis.bottom(self) -> F64 { top + @height }
-
-pub fn Axis.y_of(self, amount: F64) -> F64 {
-  top + @height * (amount - F64(@first)) / F64(@last - @first)
-}
+pub fn Axis.bottom(self) -> F64 { top + @height() }
 
 // An undated depth has no place in a drawing by age.
 pub fn Axis.place(self, depth: FineDepth) -> F64? {
-  chronology = @by_age else return @y_of(F64(depth.units) / 10.0)
-  @y_of(try chronology.unrounded_age(depth))
+  match self {
+    :by_depth(millimeters) => millimeters.place(F64(depth.units) / 10.0)
+    :by_age(years, chronology) => years.place(try chronology.unrounded_age(depth))
+  }
 }
 
 pub fn Axis.draws(self, depth: Depth) -> Bool { @place(depths.fine(depth)) is not none }
@@ -62,21 +65,18 @@ pub fn Axis.y(self, depth: Depth) -> F64 {
   @place(depths.fine(depth)) else panic("this depth is left out of the drawing")
 }
 
-pub data Band { top: F64, bottom: F64 }
-
-// The height between two edges, cut off at the ends of the axis. It reaches the end if an edge is
-// missing or undated.
-pub fn Axis.band(self, top_edge: FineDepth?, bottom_edge: FineDepth?) -> Band {
-  upper = if top_edge is some(depth) { @place(depth) } else { none }
-  lower = if bottom_edge is some(depth) { @place(depth) } else { none }
-  Band { top: max(top, upper else top), bottom: min(@bottom(), lower else @bottom()) }
+pub fn Axis.y_halfway(self, upper: Depth, lower: Depth) -> F64 {
+  @place(depths.halfway(upper, lower)) else panic("what's between two drawn depths is drawn")
 }
 
-// The first of 1, 2, 5, 10, 20, 50 and so on that's at least `number`.
-pub fn round_up(number: Int) -> Int {
-  var power = 1
-  while 5 * power < number { power *= 10 }
-  if number <= power { power } else if number <= 2 * power { 2 * power } else { 5 * power }
+pub data Band { top: F64, bottom: F64 }
+
+// The height between two edges, cut off at the ends of the axis. An undated edge is beyond its end.
+pub fn Axis.band(self, top_edge: FineDepth, bottom_edge: FineDepth) -> Band {
+  Band {
+    top: max(top, @place(top_edge) else top),
+    bottom: min(@bottom(), @place(bottom_edge) else @bottom()),
+  }
 }
 
 // A column's axis runs from 0 at its left to `most` at its right.
@@ -109,7 +109,12 @@ pub fn Scales.new(
   totals = Column { left: next_left + gutter, width: 50.0, most: most_grains }
   zones = Column { left: totals.right() + gutter, width: 30.0, most: 1 }
   tree = Column { left: zones.right() + gutter, width: 110.0, most: 1 }
-  axis = if by_age is some(chronology) { Axis.of_ages(levels, chronology) } else { Axis(levels) }
+  axis = if by_age is some(chronology) {
+    Axis.of_ages(levels, chronology)
+  } else {
+    Axis.of_depths(levels)
+  }
+
   Scales { axis, summary, plants, totals, zones, tree }
 }
 

@@ -6,9 +6,10 @@ fn at(depth: Depth, take grains: List<Int> = []) -> Level {
 }
 
 test "every depth is on the axis, which has a handful of labels" (depths: List<Depth>) {
-  axis = Axis(depths.sorted().map(depth => at(depth)))
+  axis = Axis.of_depths(depths.sorted().map(depth => at(depth)))
   expect depths.all(depth => top <= axis.y(depth) <= axis.bottom())
-  expect 1 <= (axis.last - axis.first) / axis.step <= 11
+  :by_depth(millimeters) = axis else panic("it's by depth")
+  expect 2 <= millimeters.ticks.size <= 12
 }
 
 test "columns share one scale, but a share that's far over 100% doesn't crowd out the rest" {
@@ -58,5 +59,6 @@ test "every dated depth is on an axis of ages, which has a handful of labels" (
     expect not axis.draws(depth) or top <= axis.y(depth) <= axis.bottom()
   }
 
-  expect 1 <= axis.steps().size <= 11 and axis.steps().all(age => axis.first <= age <= axis.last)
+  :by_age(span, _) = axis else panic("it's by age")
+  expect 1 <= span.ticks.size <= 11 and span.ticks.all(age => span.first <= age <= span.last)
 }
