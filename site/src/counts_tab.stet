@@ -8,8 +8,8 @@ import ../../share/ages
 import ../../share/depths { Depth, cm }
 import ../../share/levels { Level }
 import ../../src/diagrams { Diagram }
-import ./history
 import ./plant_name { starred_name }
+import ./zone_facts
 
 table Unit    | label: Str {
   percentages | "Percentages"
@@ -80,7 +80,7 @@ fn DepthRow.new(diagram: Diagram, level: Level, unit: Unit) -> DepthRow {
   DepthRow {
     depth: level.depth,
     age: diagram.chronology.age(depths.fine(level.depth)),
-    zone: history.zone_number(diagram, level.depth),
+    zone: zone_facts.number_at_depth(diagram.zoning.zones, level.depth),
     slide_count: level.slide_count,
     total: level.total,
     figures: level.grains.map(grains => match unit {

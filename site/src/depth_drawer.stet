@@ -8,10 +8,10 @@ import ../../share/depths { Depth, cm }
 import ../../share/levels { Level }
 import ../../src/diagrams { Diagram }
 import ../../src/slides { ListedSlide }
-import ./history
 import ./plant_name { starred_name }
 import ./slide_menu { SlideMenu }
 import ./sums
+import ./zone_facts
 
 pub view DepthDrawer(
   core_id: Str,
@@ -29,7 +29,7 @@ pub view DepthDrawer(
         if diagram.chronology.has_dates() {
           <span class="age">{ages.cal_bp(diagram.chronology.age(depths.fine(depth)))}</span>
         }
-        match history.zone_number(diagram, depth) {
+        match zone_facts.number_at_depth(diagram.zoning.zones, depth) {
           some(number) => <span class="badge primary">"Zone {number}"</span>
           none => <span class="badge warning">"Too few grains"</span>
         }

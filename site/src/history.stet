@@ -1,10 +1,9 @@
 // Puts the vegetation of some depths into words.
 import ../../share/averages
-import ../../share/depths { Depth, FineDepth }
+import ../../share/depths { Depth }
 import ../../share/levels { Percent }
 import ../../src/diagrams { Diagram }
 import ../../src/plants { PlantType }
-import ../../src/zoning { Zone }
 
 pub data Share { plant: PlantType, percent: Percent }
 
@@ -48,21 +47,3 @@ pub fn change(diagram: Diagram, older: [Depth], newer: [Depth]) -> Text {
 }
 
 data Shift { name: Text, from: Percent, to: Percent }
-
-// Zones are numbered from the oldest, which is at the bottom.
-pub fn zone_number(diagram: Diagram, depth: Depth) -> Int? {
-  zones = diagram.zoning.zones
-  zones.size - (try zones.find_where(zone => zone.depths.has(depth)))
-}
-
-pub data Edges { top: FineDepth, bottom: FineDepth }
-
-// A zone reaches halfway to each neighbor. Where it has none, it ends at its own last depth.
-pub fn edges(zones: [Zone], at: Int) -> Edges {
-  run = zones[at].depths
-  (first, last) = (run[0], run[run.size - 1])
-  Edges {
-    top: depths.halfway(zones.get(at - 1)?.depths.last() else first, first),
-    bottom: depths.halfway(last, zones.get(at + 1)?.depths.first() else last),
-  }
-}

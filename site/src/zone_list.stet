@@ -4,7 +4,8 @@ import ../../share/ages
 import ../../share/depths { cm }
 import ../../src/diagrams { Diagram }
 import ../../src/zoning { Zone, Zoning }
-import ./history { Edges }
+import ./history
+import ./zone_facts { Edges }
 
 pub view ZoneCount(zoning: Zoning, edit wanted: Int?) {
   count = zoning.zones.size
@@ -53,9 +54,9 @@ pub view ZoneList(diagram: Diagram) {
       for i, zone in zones key i {
         <ZoneRow
           diagram={diagram}
-          number={zones.size - i}
+          number={zone_facts.number(zones, i)}
           zone={zone}
-          edges={history.edges(zones, i)}
+          edges={zone_facts.edges(zones, i)}
           older={copy zones.get(i + 1)}
         />
       }

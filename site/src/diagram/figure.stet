@@ -7,7 +7,7 @@ import ../../../share/levels { Level }
 import ../../../src/diagrams { Diagram }
 import ../../../src/sampling { Gap }
 import ../../../src/zoning { Zone }
-import ../history
+import ../zone_facts
 import ./columns { GroupStack, Heading, Labels, Mud, PlantCurve, Ruler, Totals }
 import ./marks { Marks }
 import ./readout { Readout }
@@ -97,13 +97,12 @@ view Columns(at: Scales, diagram: Diagram, drawn: List<Level>) {
   <path class="tree" d={shapes.tree(@merged, diagram.zoning.merges, at.axis, at.tree)}/>
 }
 
-// Zones are numbered from the oldest, which is at the bottom.
 view Zones(at: Scales, zones: List<Zone>, drawn: List<Level>) {
   (first, last) = (depths.fine(drawn[0].depth), depths.fine(drawn[drawn.size - 1].depth))
 
   <Heading x={at.zones.left + 8.0}>"Zone"</Heading>
   for i in 0..zones.size {
-    edges = history.edges(zones, i)
+    edges = zone_facts.edges(zones, i)
     if edges.bottom < first or edges.top > last { continue }
     band = at.axis.band(edges.top, edges.bottom)
     height = band.bottom - band.top
@@ -111,7 +110,7 @@ view Zones(at: Scales, zones: List<Zone>, drawn: List<Level>) {
     <g class="zone" class.shaded={i % 2 == 0}>
       <rect x={at.zones.left} y={band.top} width={at.zones.width} height={height}/>
       if height >= 11.0 {
-        <text x={at.zones.x(0.5)} y={band.top + height / 2.0}>"{zones.size - i}"</text>
+        <text x={at.zones.x(0.5)} y={band.top + height / 2.0}>"{zone_facts.number(zones, i)}"</text>
       }
       if i > 0 and edges.top >= first {
         <line x1={at.summary.left} x2={at.zones.right()} y1={band.top} y2={band.top}/>
