@@ -5,6 +5,7 @@ import ../share/dating { DateDetails }
 import ../share/depths { cm }
 import ../share/records { Reason }
 import ./access
+import ./lake_cores
 import ./state { CoreDates, State, max_dates }
 
 pub data Date { key id: Text, core_id: Text, details: DateDetails }
@@ -135,10 +136,7 @@ fn save(edit db: State, head: Staff, date: Date) {
   claim succeeds == fits(old db, date)
 
   Date { id, core_id, details } = date
-  length = access.core(db, User.of_staff(head), core_id).details.length
-  if details.depth > length {
-    fail calls.invalid("This core ends at {cm(length)}.", field: "depth")
-  }
+  lake_cores.check_depth(db, User.of_staff(head), core_id, details.depth)
 
   var dates = db.dates_in(core_id)
   _ = dates.swap_remove(id)

@@ -1,7 +1,7 @@
 // The lab's cores. Everyone sees them, and a lab head adds, changes and removes them.
 import calls { Edit, Seen }
 import server/backend { Staff, Tx, User }
-import ../share/depths { cm }
+import ../share/depths { Depth, cm }
 import ../share/records { CoreDetails }
 import ./access
 import ./dates { Date }
@@ -12,6 +12,14 @@ pub data Core { key id: Text, details: CoreDetails }
 export query one(user: User, db: State, id: Text) -> Core { shown(id, access.core(db, user, id)) }
 
 fn shown(id: Str, saved: state.Core) -> Core { Core { id, details: saved.details } }
+
+// Refuses a slide or a date that wouldn't lie within its core.
+pub fn check_depth(db: State, user: User, core_id: Str, depth: Depth) {
+  length = access.core(db, user, core_id).details.length
+  if depth > length {
+    fail calls.invalid("This core ends at {cm(length)}.", field: "depth")
+  }
+}
 
 export mutation add(_: Staff, edit db: State, edit tx: Tx, details: CoreDetails) -> Text {
   id = tx.new_id()

@@ -1,7 +1,6 @@
 // The slides that analysts have counted. Everyone reads them, and each person changes their own.
 import calls { Edit, Seen }
 import server/backend { Tx, User }
-import ../share/depths { cm }
 import ../share/records { Count, Grains, Sheet, tally_saved }
 import ./access
 import ./account
@@ -101,7 +100,7 @@ export mutation add(user: User, edit db: State, edit tx: Tx, core_id: Text, shee
     )
   }
 
-  check_depth(db, user, core_id, sheet)
+  lake_cores.check_depth(db, user, core_id, sheet.depth)
   Sheet { depth, counts, label, note, tally_id } = sheet
   (id, grains) = (tx.new_id(), grains_by_plant(db, counts))
   db.slides.insert(id, state.Slide {
@@ -130,7 +129,7 @@ export mutation update(user: User, edit db: State, id: Text, change: Edit<Sheet>
 
   saved = access.slide_to_change(db, user, id)
   sheet = change.over(sheet_of(saved))
-  check_depth(db, user, saved.core_id, sheet)
+  lake_cores.check_depth(db, user, saved.core_id, sheet.depth)
   Sheet { depth, counts, label, note, tally_id } = sheet
   changed = state.Slide {
     ..saved,
@@ -198,13 +197,6 @@ spec fn has_counts(grains: Map<Text, Grains>, counts: [Count]) -> Bool {
 
 spec fn entered(counts: [Count], plant_id: Str) -> Int {
   counts.sum(count => if count.plant_id == plant_id { count.grains } else { 0 })
-}
-
-fn check_depth(db: State, user: User, core_id: Str, sheet: Sheet) {
-  length = access.core(db, user, core_id).details.length
-  if sheet.depth > length {
-    fail calls.invalid("This core ends at {cm(length)}.", field: "depth")
-  }
 }
 
 // Zeros aren't saved, so a plant type that nobody has seen can still be removed.
