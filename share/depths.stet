@@ -11,6 +11,10 @@ pub const deepest: Depth = 100_000
 pub type SamplingStep = Decimal(1)
   where 0.1 <= it <= 10, "Enter centimeters from 0.1 to 10, to one decimal place at most."
 
+// For a field that shows the message itself. A `where` can't name a constant, so a test compares
+// them.
+pub const step_message = "Enter centimeters from 0.1 to 10, to one decimal place at most."
+
 // Fine enough for what's exactly halfway between two depths.
 pub type FineDepth = Decimal(2) where 0 <= it <= 100_000
 

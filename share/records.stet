@@ -14,6 +14,10 @@ pub type SlideLabel = Text where it.char_count() <= 30, "Keep the label to 30 ch
 // The limit is far more than anyone counts on one slide.
 pub type Grains = Int where 0 <= it <= 99_999, "Enter a whole number from 0 to 99,999."
 
+// For a field that shows the message itself. A `where` can't name a constant, so a test compares
+// them.
+pub const grains_message = "Enter a whole number from 0 to 99,999."
+
 pub data Count { key plant_id: Text, grains: Grains }
 
 // An analyst's count sheet for one slide. A plant type that they didn't see needn't have a row.

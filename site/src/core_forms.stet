@@ -2,6 +2,7 @@
 import editing { Draft }
 import router
 import widgets/dialog
+import ../../share/depths { step_message }
 import ../../share/records { CoreDetails }
 import ../../src/lake_cores { Core }
 import ./layout { Field }
@@ -51,8 +52,6 @@ pub view CoreEditor(core: Core, on.close) {
 }
 
 // A form only shows SamplingStep's own message for a number that it can read, and 0.25 isn't one.
-const step_range = "Enter centimeters from 0.1 to 10, to one decimal place at most."
-
 view CoreFields(edit details: Draft<CoreDetails>) {
   <Field label="Name" value={edit @details.name} required autocomplete="off"/>
   <Field label="Length in cm" inputmode="decimal" value={edit @details.length} required/>
@@ -60,7 +59,7 @@ view CoreFields(edit details: Draft<CoreDetails>) {
     label="Sample every (cm)"
     inputmode="decimal"
     value={edit @details.step}
-    form-problem={if @details.step.value() is none { step_range }}
+    form-problem={if @details.step.value() is none { step_message }}
     required
   />
   <label>"Where it was taken" <textarea value={edit @details.site}></textarea></label>

@@ -1,6 +1,6 @@
 // A tile for each plant type, to tap for one more grain or to type a count in.
 import editing { Draft }
-import ../../../share/records { Count, Grains }
+import ../../../share/records { Count, Grains, grains_message }
 import ../../../src/plants { PlantType }
 import ../plant_name { PlantName }
 import ../sums
@@ -78,7 +78,7 @@ view Tile(plant: PlantType, entry: Entry, saved: Grains?, on.tap, on.type: Entry
       }
     />
     if entry is :mistyped(_) and not @is_typing {
-      <small class="field-error" role="alert">"Enter a whole number from 0 to 99,999."</small>
+      <small class="field-error" role="alert">{grains_message}</small>
     }
   </li>
 }

@@ -1,0 +1,3 @@
+import json
+
+expect json.decode<SamplingStep>("0") fails e and "{e}" == step_message

@@ -1,0 +1,3 @@
+import json
+
+expect json.decode<Grains>("-1") fails e and "{e}" == grains_message
