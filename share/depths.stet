@@ -26,6 +26,9 @@ pub fn halfway(upper: Depth, lower: Depth) -> FineDepth {
   FineDepth.units((upper.units + lower.units) * 5)
 }
 
+// Depths are to one decimal place, so there's none between 5 and 5.1 cm.
+pub fn have_one_between(upper: Depth, lower: Depth) -> Bool { lower - upper > 0.1 }
+
 // A depth as people write it, such as "12.5" or "40".
 pub fn number(depth: Depth) -> Text {
   if depth.units % 10 == 0 { "{depth.units / 10}" } else { "{depth}" }

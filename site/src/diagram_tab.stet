@@ -64,7 +64,8 @@ view Suggestion(core_id: Str, diagram: Diagram, gap: Gap) {
       <h2>"It changed most between {depths.number(gap.upper)} and {cm(gap.lower)}"</h2>
       <p>{history.change(diagram, older: [gap.lower], newer: [gap.upper])}</p>
       if diagram.chronology.has_dates() { <p>{when(diagram.chronology, gap)}</p> }
-      if gap.middle is none and gap.lower - gap.upper > 0.1 {
+      // The step is to blame only if a finer one would leave room.
+      if gap.middle is none and depths.have_one_between(gap.upper, gap.lower) {
         <p>"No multiple of this core's sampling step lies between them."</p>
       }
     </div>
