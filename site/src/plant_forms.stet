@@ -1,8 +1,8 @@
 // A lab head's forms for a plant type and for the minimum.
 import editing { Draft }
-import widgets/dialog
 import ../../share/botany { Group, PlantDetails }
 import ../../src/plants { Minimum, PlantType }
+import ./form_dialog { FormDialog }
 import ./layout { Field }
 
 pub view NewPlantForm() {
@@ -27,23 +27,19 @@ pub view NewPlantForm() {
 pub view PlantEditor(plant: PlantType, on.close) {
   var draft = Draft.of(plant.details)
 
-  <dialog.Dialog aria-label="Edit {plant.details.name}" on.close={on.close()}>
-    <form
-      edits={edit @draft}
-      key={plant.id}
-      on.submit={
-        await Server.plants.update(plant.id, form)
-        on.close()
-      }
-    >
-      <h2>"Edit {plant.details.name}"</h2>
-      <PlantFields details={edit @draft}/>
-      <footer>
-        <button type="button" on.click={on.close()}>"Cancel"</button>
-        <button class="primary">"Save"</button>
-      </footer>
-    </form>
-  </dialog.Dialog>
+  <FormDialog
+    title="Edit {plant.details.name}"
+    accept="Save"
+    edits={edit @draft}
+    key={plant.id}
+    on.submit={
+      await Server.plants.update(plant.id, form)
+      on.close()
+    }
+    on.close={on.close()}
+  >
+    <PlantFields details={edit @draft}/>
+  </FormDialog>
 }
 
 view PlantFields(edit details: Draft<PlantDetails>) {

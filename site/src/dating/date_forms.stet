@@ -7,29 +7,26 @@ import widgets/menus
 import ../../../share/dating { DateDetails }
 import ../../../share/depths { cm }
 import ../../../src/dates { Date }
+import ../form_dialog { FormDialog }
 import ../layout { Field }
 import ../reason_dialog { ReasonDialog }
 
 pub view NewDateDialog(core_id: Str, on.close) {
   var draft = Draft<DateDetails>.blank()
 
-  <dialog.Dialog aria-label="Add a date" on.close={on.close()}>
-    <form
-      edits={edit @draft}
-      key={1}
-      on.submit={
-        _ = await Server.dates.add(core_id, form)
-        on.close()
-      }
-    >
-      <h2>"Add a date"</h2>
-      <DateFields details={edit @draft}/>
-      <footer>
-        <button type="button" on.click={on.close()}>"Cancel"</button>
-        <button class="primary">"Add"</button>
-      </footer>
-    </form>
-  </dialog.Dialog>
+  <FormDialog
+    title="Add a date"
+    accept="Add"
+    edits={edit @draft}
+    key={1}
+    on.submit={
+      _ = await Server.dates.add(core_id, form)
+      on.close()
+    }
+    on.close={on.close()}
+  >
+    <DateFields details={edit @draft}/>
+  </FormDialog>
 }
 
 pub view DateMenu(date: Date) {
@@ -73,23 +70,19 @@ pub view DateMenu(date: Date) {
 view DateEditor(date: Date, on.close) {
   var draft = Draft.of(date.details)
 
-  <dialog.Dialog aria-label="Correct the date" on.close={on.close()}>
-    <form
-      edits={edit @draft}
-      key={date.id}
-      on.submit={
-        await Server.dates.update(date.core_id, date.id, form)
-        on.close()
-      }
-    >
-      <h2>"Correct the date"</h2>
-      <DateFields details={edit @draft}/>
-      <footer>
-        <button type="button" on.click={on.close()}>"Cancel"</button>
-        <button class="primary">"Save"</button>
-      </footer>
-    </form>
-  </dialog.Dialog>
+  <FormDialog
+    title="Correct the date"
+    accept="Save"
+    edits={edit @draft}
+    key={date.id}
+    on.submit={
+      await Server.dates.update(date.core_id, date.id, form)
+      on.close()
+    }
+    on.close={on.close()}
+  >
+    <DateFields details={edit @draft}/>
+  </FormDialog>
 }
 
 view DateFields(edit details: Draft<DateDetails>) {
