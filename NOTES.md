@@ -1,5 +1,7 @@
 # Notes
 
+README.md gives the method's other rules, and lists the known faults, where the count sheet falls short of these.
+
 ## Rules that always hold
 Who may see and do what:
 - A visitor sees nothing of the lab's work. People get in only by a lab head's invitation.

@@ -2,6 +2,7 @@ import test_tabs { css }
 import server/scenarios
 import ./account { joined, signed_in }
 import ./diagrams
+import ./helpers/count_sheet { tally }
 import ./lake_cores
 import ./main { play }
 
@@ -15,6 +16,27 @@ test "a head can load the sample once, and an analyst can't" with scenarios, tes
     tab.click("Load a sample core")
     expect tab.texts(css("h1")) == ["Heron Tarn"]
     expect head.send(Server.sample.load()) fails e and e.message.starts_with("The sample can only")
+  })
+}
+
+test "the example in README.md runs as it's shown" with scenarios, test_tabs {
+  play(() => {
+    tab = signed_in("head").open_tab("/")
+    tab.click("Load a sample core")
+    expect tab.is_visible("5 zones") and tab.is_visible("It changed most between 420 and 432 cm")
+    (oldest, youngest) = (".zones li:last-child", ".zones li:first-child")
+    expect tab.texts(css("{oldest} :is(.zone-number, b, .common)"))[..4]
+      == ["Zone 1", "420–480 cm", "Grasses 31.2%", "Sedges 20.9%"]
+    expect tab.texts(css("{youngest} :is(.zone-number, b, .common)"))[..4]
+      == ["Zone 5", "0–96 cm", "Grasses 35.8%", "Heather 15.8%"]
+
+    tab.click("Sample at 426 cm next")
+    tally(tab, "h h h")
+    tab.type("Birch", "100")
+    tab.press("enter")
+    expect tab.is_visible("103 in the total")
+    tab.click("Save slide")
+    expect tab.is_visible("Count 197 more at 426 cm")
   })
 }
 
