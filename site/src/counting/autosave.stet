@@ -1,5 +1,7 @@
 // All that the count sheet relies on in drafts.Autosave beyond its guide, `stet doc FORMS.draft`.
 // Check each part after upgrading Stet, with src/scenes/resaving.tests and test/plain_http.py.
+// The guide says that a draft ends once its form's call is saved, which save_once.stet works
+// around.
 import browser
 import drafts { Field, Summary }
 import editing { Draft }
